@@ -1,0 +1,60 @@
+// The rule that the title never flips: its rotation changes by a limited step in each frame.
+//
+// Rotations are whole thousandths of a degree here, so the rule is exact and is proved. They're
+// never wrapped, so a title that turns past 180° goes on to 181°.
+
+pub const units_per_degree = 1000
+
+const half_turn = 180 * units_per_degree
+
+pub spec fn is_gradual(rotations: [Int], step: Int) -> Bool {
+  every i in 1..rotations.size { -step <= rotations[i] - rotations[i - 1] <= step }
+}
+
+// Adds whole turns to each angle, so that it's reached from the one before by the short way.
+pub fn unwrap(angles: [Int]) -> List<Int> {
+  claim result.size == angles.size
+  claim is_gradual(result, 180_000)
+  claim every i in 0..angles.size { (result[i] - angles[i]) % 360_000 == 0 }
+
+  var unwrapped = List<Int>()
+  for angle in angles {
+    last = unwrapped.last() else angle
+    turns = (last - angle + half_turn).floor_div(2 * half_turn)
+    unwrapped.push(angle + turns * 2 * half_turn)
+  }
+
+  unwrapped
+}
+
+// Spreads out each turn that's faster than `step` in a frame, and leaves gentle ones as they are.
+//
+// Chasing the wanted rotations would make every turn late, and chasing them from the end would make
+// it early. Halfway between the two, a turn is centered on the moment that called for it.
+pub fn soften(wanted: [Int], step: Size) -> List<Int> {
+  claim result.size == wanted.size
+  claim is_gradual(result, step)
+  claim if is_gradual(wanted, step) {
+    every i in 0..wanted.size { result[i] == wanted[i] }
+  }
+
+  late = chase(wanted, step)
+  early = chase(wanted.reversed(), step).reversed()
+  List.filled_by(wanted.size, i => (late[i] + early[i]).floor_div(2))
+}
+
+fn chase(wanted: [Int], step: Size) -> List<Int> {
+  claim result.size == wanted.size
+  claim is_gradual(result, step)
+  claim if is_gradual(wanted, step) {
+    every i in 0..wanted.size { result[i] == wanted[i] }
+  }
+
+  var rotations = List<Int>()
+  for target in wanted {
+    last = rotations.last() else target
+    rotations.push(target.clamp(last - step, last + step))
+  }
+
+  rotations
+}

@@ -1,0 +1,92 @@
+// How the title moves: the designer's choices, and the pose that they give it in each frame.
+import json { Json }
+import ./curve { Curve }
+import ./sphere { Place, Vector, carry, front, zenith }
+import ./turning { is_gradual, units_per_degree }
+
+pub const max_places = 24
+
+pub type Places = List<Place> where 2 <= it.size <= max_places, "must have 2 to 24 points"
+pub type Seconds = Int where 2 <= it <= 60
+pub type FrameRate = Int where it == 24 or it == 30 or it == 60
+
+// In degrees a second.
+pub type TurnRate = Int where 10 <= it <= 90
+
+pub table Pacing | label: Str {
+  steady         | "Steady"
+  eased          | "Ease in and out"
+}
+
+pub table Upright | label: Str {
+  audience        | "For an audience facing front"
+  rim             | "Level with the dome's rim"
+}
+
+pub data Flight {
+  places: Places,
+  seconds: Seconds = 12,
+  frame_rate: FrameRate = 30,
+  pacing: Pacing = :steady,
+  upright: Upright = :audience,
+  turn_rate: TurnRate = 45,
+}
+
+pub Flight is Json
+
+// `rotation` is clockwise, in thousandths of a degree. At 0, the title's top is toward the top of
+// the fisheye frame. Unlike a roll from the horizon, that still means something at the zenith.
+pub data Pose { direction: Vector, rotation: Int }
+
+// Where an audience that faces the front is looking when it looks straight ahead.
+const straight_ahead = sphere.direction(0.0, 20.0)
+
+pub fn Flight.frame_count(self) -> Size { @seconds * @frame_rate }
+
+// The first frame is at the first place, and the last frame at the last.
+pub fn Flight.poses(self) -> List<Pose> {
+  claim result.size == @seconds * @frame_rate
+  claim is_gradual(result.map(pose => pose.rotation), @turn_rate * 1000 / @frame_rate)
+
+  curve = Curve.through(@places)
+  count = @frame_count()
+  directions =
+    List.filled_by(count, frame => curve.at(@pacing.progress(F64(frame) / F64(count - 1))))
+  wanted = turning.unwrap(directions.map(direction => @upright.rotation_at(direction)))
+  rotations = turning.soften(wanted, @turn_rate * units_per_degree / @frame_rate)
+  List.filled_by(count, frame => Pose { direction: directions[frame], rotation: rotations[frame] })
+}
+
+// How much of the path is covered once a share of the time has passed.
+fn Pacing.progress(self, time: F64) -> F64 {
+  match self {
+    :steady => time
+    :eased => time * time * (3.0 - 2.0 * time)
+  }
+}
+
+// The rotation that would make a title upright, if it could turn as fast as it liked.
+fn Upright.rotation_at(self, direction: Vector) -> Int {
+  up = match self {
+    // An eye carries its sense of up along as it turns. The one direction for which that fails is
+    // straight behind, which is below the rim.
+    :audience => carry(sphere.heading(straight_ahead, zenith), straight_ahead, direction)
+    // This reverses at the zenith, so it relies on being softened.
+    :rim => sphere.heading(direction, zenith)
+  }
+
+  unturned = Pose { direction, rotation: 0 }
+  degrees = up.dot(unturned.right()).atan2(up.dot(unturned.up())).to_degrees()
+  (degrees * F64(units_per_degree)).round().to_int() else panic("an angle is finite")
+}
+
+pub fn Pose.degrees(self) -> F64 { F64(@rotation) / F64(units_per_degree) }
+
+// The way from the title's center to its top.
+pub fn Pose.up(self) -> Vector {
+  angle = @degrees().to_radians()
+  carry(sphere.right * angle.sin() - front * angle.cos(), zenith, @direction)
+}
+
+// The way that the title is read, from inside the dome.
+pub fn Pose.right(self) -> Vector { @direction.cross(@up()) }

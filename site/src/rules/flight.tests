@@ -1,0 +1,73 @@
+import ./sphere { angle_between, direction }
+
+const overhead = Flight { places: [Place(0.0, 30.0), Place(180.0, 30.0)], seconds: 20 }
+
+fn pose_at(place: Place, upright: Upright) -> Pose {
+  Flight { places: [place, place], seconds: 2, upright }.poses()[0]
+}
+
+// The title's top may swing by the turn limit, and by what moving over a sphere makes it swing.
+fn expect_no_flip(flight: Flight) {
+  poses = flight.poses()
+  turn_limit = F64(flight.turn_rate) / F64(flight.frame_rate)
+  move_limit = 1.5 * Curve.through(flight.places).length() / F64(poses.size - 1)
+  for i in 1..poses.size {
+    moved = angle_between(poses[i - 1].direction, poses[i].direction)
+    expect moved <= move_limit + 1e-4
+    expect angle_between(poses[i - 1].up(), poses[i].up()) <= turn_limit + 1.5 * moved + 1e-4
+  }
+}
+
+test "the frames run from the first place to the last" {
+  poses = overhead.poses()
+  expect poses.size == 600
+  expect angle_between(poses[0].direction, direction(0.0, 30.0)) < 1e-6
+  expect angle_between(poses[100].direction, direction(0.0, 30.0 + 12000.0 / 599.0)) < 1e-6
+  expect angle_between(poses[599].direction, direction(180.0, 30.0)) < 1e-6
+}
+
+test "an eased flight starts from rest, and peaks at one and a half times the steady speed" {
+  poses = Flight { ..overhead, pacing: :eased }.poses()
+  expect angle_between(poses[0].direction, poses[1].direction) < 0.002
+  expect angle_between(poses[299].direction, poses[300].direction).is_near(180.0 / 599.0, 1e-4)
+}
+
+test "a title at the front is upright, and reads to the right" {
+  pose = pose_at(Place(0.0, 0.0), each(Upright.audience, Upright.rim))
+  expect pose.rotation == 0
+  expect angle_between(pose.up(), zenith) < 1e-6
+  expect angle_between(pose.right(), sphere.right) < 1e-6
+}
+
+test "a title that's level with the rim has its top toward the middle of the frame" {
+  expect pose_at(Place(90.0, 25.0), :rim).rotation == -90_000
+  expect pose_at(Place(-135.0, 60.0), :rim).rotation == 135_000
+  expect angle_between(pose_at(Place(90.0, 0.0), :rim).up(), zenith) < 1e-6
+}
+
+// A dome that's tilted by 20° has the room's horizon through these two places.
+expect pose_at(Place(90.0, 0.0), :audience).rotation == -70_000
+expect pose_at(Place(-90.0, 0.0), :audience).rotation == 70_000
+
+test "for an audience facing front, a title sails straight overhead without turning" {
+  expect overhead.poses().all(pose => pose.rotation == 0)
+}
+
+test "a title that's level with the rim turns round slowly, and is halfway at the zenith" {
+  poses = Flight { ..overhead, upright: :rim }.poses()
+  expect poses[0].rotation == 0
+  expect poses[300].degrees().abs().is_near(90.0, 1.0)
+  expect poses[599].rotation.abs() == 180_000
+}
+
+test "passing through the zenith, or just beside it, never flips the title" {
+  top = Place(90.0, each(90.0, 89.9, 88.0))
+  from = each(0.0, 45.0, 90.0, 180.0)
+  places: Places = [Place(from, 10.0), top, Place(from - 180.0, 10.0)]
+  expect_no_flip(Flight { places, seconds: 4, upright: each(Upright.audience, Upright.rim) })
+}
+
+test "no path makes the title flip or jump" (flight: Flight) {
+  set_time_limit(120s)
+  expect_no_flip(flight)
+}

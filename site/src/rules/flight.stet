@@ -5,9 +5,10 @@ import ./sphere { Place, Vector, carry, front, zenith }
 import ./turning { is_gradual, units_per_degree }
 
 pub const max_places = 24
+pub const max_seconds = 60
 
 pub type Places = List<Place> where 2 <= it.size <= max_places, "must have 2 to 24 points"
-pub type Seconds = Int where 2 <= it <= 60
+pub type Seconds = Int where 2 <= it <= max_seconds
 pub type FrameRate = Int where it == 24 or it == 30 or it == 60
 
 // In degrees a second.

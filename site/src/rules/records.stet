@@ -1,0 +1,79 @@
+// The export: one record for each frame, with the title's direction and rotation.
+import csv
+import json { Json }
+import ./flight { Flight, Pose }
+import ./sphere
+
+pub type Thousandths = Decimal(3)
+pub type Millionths = Decimal(6)
+
+// `x`, `y` and `z` point from the dome's center to the title's, and `up_x` to `up_z` from there
+// toward the title's top. The angles say the same in degrees.
+pub data Record {
+  frame: Int,
+  seconds: Thousandths,
+  azimuth: Thousandths,
+  elevation: Thousandths,
+  rotation: Thousandths,
+  x: Millionths,
+  y: Millionths,
+  z: Millionths,
+  up_x: Millionths,
+  up_y: Millionths,
+  up_z: Millionths,
+}
+
+pub Record is Json
+pub Record is csv.Csv
+
+pub fn of(flight: Flight) -> List<Record> {
+  claim result.size == flight.seconds * flight.frame_rate
+  claim every i in 0..result.size { result[i].frame == i }
+  claim every i in 1..result.size {
+    (result[i].rotation.units - result[i - 1].rotation.units).abs() * flight.frame_rate
+      <= flight.turn_rate * 1000
+  }
+
+  // Whatever the settings, nobody sees the title snap round by as much as 4° in a frame.
+  claim every i in 1..result.size {
+    (result[i].rotation.units - result[i - 1].rotation.units).abs() < 4000
+  }
+
+  poses = flight.poses()
+  List.filled_by(poses.size, frame => record(frame, poses[frame], flight.frame_rate))
+}
+
+fn record(frame: Int, pose: Pose, frame_rate: Int) -> Record {
+  claim result.frame == frame and result.rotation.units == pose.rotation
+
+  up = pose.up()
+  Record {
+    frame,
+    seconds: nearest(F64(frame) / F64(frame_rate)),
+    azimuth: nearest(sphere.azimuth_of(pose.direction)),
+    elevation: nearest(sphere.elevation_of(pose.direction)),
+    rotation: Thousandths.units(pose.rotation),
+    x: nearest(pose.direction.x),
+    y: nearest(pose.direction.y),
+    z: nearest(pose.direction.z),
+    up_x: nearest(up.x),
+    up_y: nearest(up.y),
+    up_z: nearest(up.z),
+  }
+}
+
+fn nearest<D: Decimal>(value: F64) -> D {
+  D.from_float(value, :half_even) else panic("an angle or a direction is finite")
+}
+
+pub fn to_csv(flight: Flight) -> Text {
+  var writer = csv.Writer.for_programs(',', line_ending: :lf)
+  writer.write_header<Record>()
+  for row in of(flight) {
+    writer.write_record(row) catch _ { panic("a record has only numbers") }
+  }
+
+  writer.take_text()
+}
+
+pub fn to_json(flight: Flight) -> Text { json.encode(of(flight)) }

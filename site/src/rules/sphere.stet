@@ -78,3 +78,9 @@ pub fn onto_dome(point: Vector) -> Vector {
   if point.z >= 0.0 { return point }
   vec3(point.x, point.y, 0.0).normalize() else front
 }
+
+// Where a line of sight from inside the sphere meets it. `sight` is a unit vector.
+pub fn seen_from(eye: Vector, sight: Vector) -> Vector {
+  along = eye.dot(sight)
+  eye + sight * ((along * along + 1.0 - eye.length_squared()).sqrt() - along)
+}

@@ -32,7 +32,7 @@ pub fn Place.nearest(toward: Vector) -> Place {
 }
 
 // Adding zero turns a negative zero, which would be shown as "-0", into a plain one.
-fn tenths(angle: F64) -> F64 { angle.round_to(1) + 0.0 }
+pub fn tenths(angle: F64) -> F64 { angle.round_to(1) + 0.0 }
 
 pub fn direction(azimuth: F64, elevation: F64) -> Vector {
   (around, up) = (azimuth.to_radians(), elevation.to_radians())

@@ -1,0 +1,15 @@
+// What follows from the show. Nothing here depends on the playhead, so playing costs little.
+import ../rules/comfort { Track }
+import ../rules/curve { Curve }
+import ./editor
+
+pub live flight = editor.show.flight
+pub live title = editor.show.title
+pub live theater = editor.show.theater
+pub live limits = editor.show.limits
+
+pub live path = Curve.through(@flight.places)
+pub live poses = @flight.poses()
+pub live letters = @title.letters()
+pub live patches = @title.patches(@poses)
+pub live reports = comfort.survey(Track(@patches, @flight.frame_rate), @theater, @limits)

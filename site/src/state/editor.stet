@@ -1,0 +1,4 @@
+// The show that's being edited.
+import ../rules/examples { Example }
+
+pub live show = Example.sweep.show()

@@ -1,0 +1,68 @@
+// The dome through a lens. The projection frame and the view from a seat are both this one view.
+import ../drawing/lens { Lens }
+import ../drawing/scenery
+import ../drawing/shapes
+import ../rules/gauge { Gauge }
+import ../state/analysis
+import ../state/playback
+import ../state/viewer
+
+pub view Dome(lens: Lens, label: Str, children: view(), ...svg) {
+  <svg
+    class="dome"
+    viewBox="0 0 {lens.size().x} {lens.size().y}"
+    role="group"
+    aria-label={label}
+    ...
+  >
+    <Sky lens={lens}/>
+    children()
+    <Route lens={lens}/>
+    <Title lens={lens}/>
+  </svg>
+}
+
+view Sky(lens: Lens) {
+  live sky = scenery.sky(lens)
+
+  <path class="sky" d={@sky.dome}/>
+  <path class="grid" d={@sky.grid}/>
+  <path class="stars" d={@sky.faint_stars}/>
+  <path class="stars bright" d={@sky.bright_stars}/>
+  <path
+    class="range"
+    d={scenery.range_edge(lens, viewer.eye, viewer.gaze, F64(analysis.limits.range))}
+  />
+}
+
+// The path, marked wherever it troubles the chosen seat, with a dot for each second.
+view Route(lens: Lens) {
+  live points = analysis.poses.map(pose => pose.direction)
+  live ticks = List.filled_by(analysis.flight.seconds, i => @points[i * analysis.flight.frame_rate])
+
+  fn stretches(over: Gauge) -> Text {
+    over.spans().map(span => shapes.line(lens, @points[span.first..span.last + 1])).join("")
+  }
+
+  <path class="route out-of-range" d={stretches(viewer.report.offset)}/>
+  <path class="route whole" d={shapes.line(lens, analysis.path.samples.map(it => it.point))}/>
+  <path class="route too-fast" d={stretches(viewer.report.speed)}/>
+  <path class="route ticks" d={shapes.dots(lens, @ticks)}/>
+}
+
+view Title(lens: Lens) {
+  live patch = analysis.patches[playback.frame]
+
+  <g class="title" aria-hidden="true">
+    <path d={shapes.outline(lens, @patch)}/>
+    for i, letter in analysis.letters key i {
+      <text
+        font-size={shapes.letter_size}
+        y="36"
+        transform={shapes.letter_transform(lens, @patch, letter)}
+      >
+        {letter.text}
+      </text>
+    }
+  </g>
+}

@@ -1,0 +1,48 @@
+// The two pictures of the dome, side by side.
+import ../drawing/scenery
+import ../drawing/shapes
+import ../state/analysis
+import ../state/viewer
+import ./dome { Dome }
+
+pub view Stage() {
+  <div class="stage">
+    <section class="panel">
+      <header><h2>"Projection frame"</h2><small>"Fisheye"</small></header>
+      <Dome id="fisheye" lens={:fisheye} label="The path in the projection frame"><Compass/></Dome>
+    </section>
+    <section class="panel">
+      <header>
+        <h2>"From seat {viewer.seat.name()}"</h2>
+        <label>
+          <input
+            type="checkbox"
+            role="switch"
+            checked={viewer.is_following}
+            on.change={viewer.follow(checked)}
+          />
+          "Follow the title"
+        </label>
+      </header>
+      <Dome id="seat-view" lens={viewer.seat_lens} label="The path from the seat"><Audience/></Dome>
+    </section>
+  </div>
+}
+
+view Compass() {
+  <g class="compass">
+    <text x="240" y="473">"FRONT"</text>
+    <text x="240" y="16">"BACK"</text>
+    <text transform="translate(16 240) rotate(-90)">"LEFT"</text>
+    <text transform="translate(464 240) rotate(90)">"RIGHT"</text>
+  </g>
+}
+
+view Audience() {
+  for i, head in scenery.heads(viewer.seat_lens, analysis.theater, viewer.seat.row) key i {
+    <g class="person" transform="translate({shapes.coordinates(head.center)}) scale({head.radius})">
+      <ellipse rx="0.9" ry="1.05"/>
+      <rect x="-2.3" y="0.7" width="4.6" height="9" rx="1.3"/>
+    </g>
+  }
+}

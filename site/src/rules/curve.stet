@@ -19,14 +19,25 @@ pub fn Curve.through(places: [Place]) -> Curve {
   for leg in 0..points.size - 1 {
     controls = controls_of(points, leg)
     for step in 1..=samples_per_leg {
-      point = onto_dome(bezier(controls, F64(step) / F64(samples_per_leg)))
-      last = samples[samples.size - 1]
-      distance = last.distance + angle_between(last.point, point)
-      samples.push(Sample { point, leg, distance })
+      add_sample(edit samples, onto_dome(bezier(controls, F64(step) / F64(samples_per_leg))), leg)
     }
   }
 
   Curve { samples }
+}
+
+// Joins points by plain arcs, with no smoothing.
+pub fn Curve.joining(points: [Vector]) -> Curve {
+  require points.size >= 2
+
+  var samples = List<Sample>()
+  for i, point in points { add_sample(edit samples, point, max(i - 1, 0)) }
+  Curve { samples }
+}
+
+fn add_sample(edit samples: List<Sample>, point: Vector, leg: Size) {
+  distance = samples.last().map(last => last.distance + angle_between(last.point, point)) else 0.0
+  samples.push(Sample { point, leg, distance })
 }
 
 // The length in degrees, as seen from the center of the dome.

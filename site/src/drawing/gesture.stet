@@ -1,0 +1,62 @@
+// One drag on a picture of the dome, from the press to the release.
+import ../rules/curve { Curve }
+import ../rules/flight { Places }
+import ../rules/reshaping
+import ../rules/sphere { Place, Vector }
+import ./lens { Lens, Spot }
+
+pub table Tool | label: Str | hint: Str {
+  reshape      | "Reshape"  | "Drag a point in either view, or drag the line to bend it."
+  slide        | "Slide"    | "Drag anywhere to slide the whole path over the dome."
+  draw         | "Draw"     | "Draw a stroke in either view, and it becomes the path."
+}
+
+// A point's `offset` keeps it from jumping to the pointer when it's caught by its edge.
+type Grip =
+  | point(index: Size, offset: Spot)
+  | path(from: Vector, before: Places)
+  | pen(stroke: List<Vector>)
+
+// `places` is what the path would be if the drag ended now.
+pub type Gesture { pub readonly lens: Lens, pub readonly places: Places, grip: Grip }
+
+// Returns none if there's nothing within `reach` of the spot for the tool to take hold of.
+pub fn Gesture.begin(tool: Tool, lens: Lens, places: Places, spot: Spot, reach: F64) -> Gesture? {
+  match tool {
+    :reshape => hold_point(lens, places, spot, reach) else bend_line(lens, places, spot, reach)
+    :slide => Gesture { lens, places, grip: :path(lens.point_at(spot), places) }
+    :draw => Gesture { lens, places, grip: :pen([lens.point_at(spot)]) }
+  }
+}
+
+fn hold_point(lens: Lens, places: Places, spot: Spot, reach: F64) -> Gesture? {
+  offsets = List.filled_by(places.size, i => (i, lens.project(places[i].direction()) - spot))
+  (index, offset) = try offsets.min_by(((_, gap)) => gap.length())
+  if offset.length() > reach { return none }
+  Gesture { lens, places, grip: :point(index, offset) }
+}
+
+fn bend_line(lens: Lens, places: Places, spot: Spot, reach: F64) -> Gesture? {
+  path = Curve.through(places)
+  nearest = try path.samples.min_by(sample => (lens.project(sample.point) - spot).length())
+  offset = lens.project(nearest.point) - spot
+  if offset.length() > reach { return none }
+  index = nearest.leg + 1
+  longer = try reshaping.with_place(places, index, Place.nearest(nearest.point))
+  Gesture { lens, places: longer, grip: :point(index, offset) }
+}
+
+pub fn Gesture.move_to(edit self, spot: Spot) {
+  match edit @grip {
+    :point(index, offset) => @places[index] = Place.nearest(@lens.point_at(spot + offset))
+    :path(from, before) => @places = reshaping.slid(before, from, @lens.point_at(spot))
+    :pen(stroke) => {
+      stroke.push(@lens.point_at(spot))
+      if reshaping.along_stroke(stroke) is some(drawn) { @places = drawn }
+    }
+  }
+}
+
+pub fn Gesture.held_index(self) -> Size? {
+  if @grip is :point(index, _) { index } else { none }
+}

@@ -1,0 +1,49 @@
+import vectors { vec2 }
+
+// In the fisheye, a degree is 2.4 units, so these are drawn at (96, 240) and (384, 240).
+const across: Places = [Place(-90.0, 30.0), Place(90.0, 30.0)]
+
+fn dragged(tool: Tool, places: Places, spots: [(F64, F64)]) -> Places? {
+  var gesture = try Gesture.begin(tool, :fisheye, places, vec2(spots[0].0, spots[0].1), 10.0)
+  for (x, y) in spots[1..] { gesture.move_to(vec2(x, y)) }
+  gesture.places
+}
+
+test "a point that's caught by its edge moves as far as the pointer does" {
+  expect dragged(:reshape, across, [(389.0, 240.0), (245.0, 360.0)])
+    == [Place(-90.0, 30.0), Place(0.0, 40.0)]
+}
+
+test "dragging the line adds a point between its neighbors" {
+  expect dragged(:reshape, across, [(240.0, 240.0), (240.0, 288.0)])
+    == [across[0], Place(0.0, 70.0), across[1]]
+}
+
+expect dragged(:reshape, across, [(240.0, 251.0)]) is none
+
+test "a full path can't be bent further, and a shortest one can't lose a point" {
+  full: Places = List.filled(23, across[0]) + [across[1]]
+  expect dragged(:reshape, full, [(240.0, 240.0)]) is none
+  expect reshaping.without_place(across, 0) is none
+}
+
+test "sliding moves every point by the same turn of the sphere" {
+  expect dragged(:slide, across, [(240.0, 240.0), (100.0, 90.0), (264.0, 240.0)])
+    == [Place(-90.0, 40.0), Place(90.0, 20.0)]
+}
+
+test "a stroke becomes evenly spaced points, and a slip changes nothing" {
+  expect dragged(:draw, across, [(240.0, 432.0), (240.0, 430.0), (240.0, 312.0)])
+    == [Place(0.0, 10.0), Place(0.0, 35.0), Place(0.0, 60.0)]
+  expect dragged(:draw, across, [(240.0, 432.0), (240.0, 430.0)]) == across
+}
+
+test "any drag leaves a path" (
+  tool: Tool,
+  places: Places,
+  first: (u8, u8),
+  moves: List<(i16, i16)>,
+) {
+  spots = [(F64(first.0), F64(first.1))] + moves.map(((x, y)) => (F64(x), F64(y)))
+  expect dragged(tool, places, spots) is not none or tool == :reshape
+}

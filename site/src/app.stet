@@ -1,12 +1,18 @@
+import widgets/tooltips
+import ./state/editor
+import ./views/masthead { Masthead }
+import ./views/points { PathBar }
 import ./views/stage { Stage }
 import ./views/transport { Transport }
 
 view Page() {
-  <div class="app dark">
-    <header class="masthead"><h1>"Paths Across the Dome"</h1></header>
+  <div class="app dark" on.keydown.escape={editor.cancel_drag()}>
+    <Masthead/>
     <main>
+      <PathBar/>
       <Stage/>
       <Transport/>
     </main>
+    <tooltips.Tooltips/>
   </div>
 }

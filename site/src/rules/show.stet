@@ -1,6 +1,6 @@
 // Everything that a designer chooses. This is what's saved, and what Undo goes back through.
 import json { Json }
-import ./flight { Flight }
+import ./flight { Flight, Places }
 import ./theater { Theater }
 import ./title { Title }
 
@@ -19,3 +19,7 @@ pub data Show {
 }
 
 pub Show is Json
+
+pub fn Show.with_places(self, places: Places) -> Show {
+  Show { ..self, flight: Flight { ..@flight, places } }
+}

@@ -1,4 +1,117 @@
-// The show that's being edited.
+// The show that's being edited, its history, and the drag that's under way.
+//
+// A drag is only laid over the saved show until it's released. So abandoning one takes no undoing,
+// and any other change abandons it first.
+import storage
+import extra/undo
+import ../drawing/gesture { Gesture, Tool }
+import ../drawing/lens { Lens, Spot }
 import ../rules/examples { Example }
+import ../rules/flight { Places }
+import ../rules/reshaping
+import ../rules/show { Show }
+import ../rules/sphere { Place }
 
-pub live show = Example.sweep.show()
+pub data Drag { pointer: Int, gesture: Gesture }
+
+live saved = storage.slot("show", Example.sweep.show(), on.outside_change: forget_history())
+
+var history = undo.History<Show>.new(max_steps: 200)
+
+// The control that made the latest step, while it's still being slid or typed in.
+var busy_control: Text? = none
+var chosen_point: Size = 0
+
+pub var drag: Drag? = none
+pub var tool = Tool.reshape
+
+pub live show = if @drag is some(drag) {
+  @saved.value.with_places(drag.gesture.places)
+} else {
+  @saved.value
+}
+
+pub live places = @show.flight.places
+pub live selected_point: Size = min(@chosen_point, @places.size - 1)
+pub live can_undo = @history.can_undo()
+pub live can_redo = @history.can_redo()
+
+// Changes that come one after another from the same `control` are undone together.
+pub fn replace_show(next: Show, control: Text? = none) {
+  @drag = none
+  if next == @saved.value { return }
+  if control is none or control != @busy_control { @history.record(@saved.value) }
+  @busy_control = control
+  @saved.set(next)
+}
+
+pub fn adjust(control: Str, change: fn(edit Show)) {
+  var next = copy @saved.value
+  change(edit next)
+  replace_show(next, control: control)
+}
+
+pub fn finish_adjusting() { @busy_control = none }
+
+pub fn step_back() { revisit(shown => @history.undo(edit shown)) }
+
+pub fn step_forward() { revisit(shown => @history.redo(edit shown)) }
+
+// During a drag, this takes back only the drag.
+fn revisit(step: fn(edit Show) -> Bool) {
+  if @drag is not none { return cancel_drag() }
+  @busy_control = none
+  var shown = copy @saved.value
+  if step(edit shown) { @saved.set(shown) }
+}
+
+// Undo would otherwise erase what another tab has saved.
+fn forget_history() {
+  @history.clear()
+  @busy_control = none
+  @drag = none
+}
+
+pub fn choose_tool(chosen: Tool) { @tool = chosen }
+
+pub fn select_point(index: Size) { @chosen_point = index }
+
+pub fn move_point(index: Size, place: Place) {
+  adjust("point {index}", it => it.flight.places[index] = place)
+}
+
+// The new point goes after the selected one, or before it if that's the last.
+pub fn add_point() {
+  leg = min(@selected_point, @places.size - 2)
+  longer = reshaping.split_leg(@places, leg) else return
+  set_places(longer)
+  @chosen_point = leg + 1
+}
+
+pub fn remove_point() {
+  set_places(reshaping.without_place(@places, @selected_point) else return)
+}
+
+fn set_places(next: Places) { replace_show(@saved.value.with_places(next)) }
+
+pub fn begin_drag(pointer: Int, through: Lens, spot: Spot, reach: F64) {
+  if @drag is some(drag) and drag.pointer != pointer { return }
+  begun = Gesture.begin(@tool, through, @saved.value.flight.places, spot, reach) else return
+  if begun.held_index() is some(index) { @chosen_point = index }
+  @drag = Drag { pointer, gesture: begun }
+}
+
+pub fn continue_drag(pointer: Int, spot: Spot) {
+  if @drag?.pointer != pointer { return }
+  if edit @drag is some(drag) { drag.gesture.move_to(spot) }
+}
+
+pub fn end_drag(pointer: Int) {
+  if @drag?.pointer != pointer { return }
+
+  // What's been drawn will want adjusting, and another stroke would replace it.
+  if @tool == :draw and @show != @saved.value { @tool = :reshape }
+  set_places(@places)
+}
+
+pub fn cancel_drag() { @drag = none }

@@ -2,6 +2,7 @@
 import ../drawing/lens { following, resting }
 import ../rules/theater { Seat }
 import ./analysis
+import ./editor
 import ./playback
 
 var chosen = Seat { row: 2, column: 2 }
@@ -15,7 +16,10 @@ pub live report =
 pub live eye = analysis.theater.eye(@seat)
 pub live gaze = analysis.theater.gaze()
 
-pub live seat_lens = if @is_following {
+// The view holds still while it's dragged in, or following the title would chase the pointer.
+pub live seat_lens = if editor.drag is some(drag) and drag.gesture.lens is :seat(_) {
+  drag.gesture.lens
+} else if @is_following {
   following(@eye, @gaze, analysis.poses[playback.frame].direction)
 } else {
   resting(@eye, @gaze)

@@ -1,4 +1,7 @@
-.dome { display: block; width: 100%; background: var(--room); user-select: none; }
+.dome { display: block; width: 100%; background: var(--room); touch-action: none; user-select: none; }
+.tool-slide { cursor: move; }
+.tool-draw { cursor: crosshair; }
+.tool-reshape .route { cursor: copy; }
 path { fill: none; stroke-linecap: round; stroke-linejoin: round; }
 
 .sky { fill: #111b3b; stroke: #4f65a8; stroke-width: 1.5; }

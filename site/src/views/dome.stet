@@ -1,24 +1,46 @@
 // The dome through a lens. The projection frame and the view from a seat are both this one view.
-import ../drawing/lens { Lens }
+import vectors { vec2 }
+import ../drawing/lens { Lens, Spot }
 import ../drawing/scenery
 import ../drawing/shapes
 import ../rules/gauge { Gauge }
 import ../state/analysis
+import ../state/editor
 import ../state/playback
 import ../state/viewer
+import ./points { Handles }
+
+// How near a press has to be to a point or the line, in screen pixels.
+const mouse_reach = 14.0
+const finger_reach = 24.0
 
 pub view Dome(lens: Lens, label: Str, children: view(), ...svg) {
+  fn units_per_pixel(event: PointerEvent) -> F64 { lens.size().x / max(event.width, 1.0) }
+
+  fn spot_of(event: PointerEvent) -> Spot { vec2(event.x, event.y) * units_per_pixel(event) }
+
+  fn press(event: PointerEvent) {
+    if event.button != 0 { return }
+    reach = if event.touch { finger_reach } else { mouse_reach }
+    editor.begin_drag(event.id, lens, spot_of(event), reach * units_per_pixel(event))
+  }
+
   <svg
-    class="dome"
+    class="dome tool-{editor.tool.name}"
     viewBox="0 0 {lens.size().x} {lens.size().y}"
     role="group"
     aria-label={label}
+    on.pointerdown={press(event)}
+    on.pointermove={editor.continue_drag(event.id, spot_of(event))}
+    on.pointerup={editor.end_drag(event.id)}
+    on.pointercancel={editor.cancel_drag()}
     ...
   >
     <Sky lens={lens}/>
     children()
     <Route lens={lens}/>
     <Title lens={lens}/>
+    <Handles lens={lens}/>
   </svg>
 }
 

@@ -1,0 +1,4 @@
+.masthead { display: flex; flex-wrap: wrap; grid-column: 1 / -1; align-items: center; justify-content: space-between; gap: 0.5rem 1rem; --gap: 0.25rem; }
+hgroup { display: flex; flex-wrap: wrap; align-items: baseline; gap: 0 1rem; }
+h1 { margin: 0; color: var(--title); font-size: 1.3rem; }
+hgroup p { margin: 0; color: var(--muted-foreground); }

@@ -1,0 +1,105 @@
+// The path's points: their handles on the dome, and the bar that edits them.
+import icons { Icon }
+import vectors { vec2 }
+import ../drawing/gesture { Tool }
+import ../drawing/lens { Lens }
+import ../drawing/shapes
+import ../rules/flight { max_places }
+import ../rules/sphere { Place }
+import ../state/editor
+
+const nudge_distance = 4.8
+
+pub view Handles(lens: Lens) {
+  for i, place in editor.places key i {
+    <g
+      class="handle"
+      class.selected={i == editor.selected_point}
+      transform="translate({shapes.coordinates(lens.project(place.direction()))})"
+      role="button"
+      tabindex="0"
+      aria-label="Point {i + 1}"
+      on.focus={editor.select_point(i)}
+      on.keydown={nudge(lens, i, event)}
+      on.keyup={editor.finish_adjusting()}
+    >
+      <circle r="9"/>
+      <text y="3.8">"{i + 1}"</text>
+    </g>
+  }
+}
+
+// An arrow key moves a point that way in the picture, whichever picture it is.
+fn nudge(through: Lens, index: Size, press: KeyEvent) {
+  step = match press.key {
+    "ArrowLeft" => vec2(-1.0, 0.0)
+    "ArrowRight" => vec2(1.0, 0.0)
+    "ArrowUp" => vec2(0.0, -1.0)
+    "ArrowDown" => vec2(0.0, 1.0)
+    else => return
+  }
+
+  press.prevent_default()
+  spot = through.project(editor.places[index].direction()) + step * nudge_distance
+  editor.move_point(index, Place.nearest(through.point_at(spot)))
+}
+
+pub view PathBar() {
+  <div class="path-bar">
+    <div class="segmented" role="group" aria-label="Tool">
+      for tool in Tool.all {
+        <button aria-pressed={tool == editor.tool} on.click={editor.choose_tool(tool)}>
+          {tool.label}
+        </button>
+      }
+    </div>
+    <p class="muted">{editor.tool.hint}</p>
+    <SelectedPoint
+      key={editor.selected_point}
+      index={editor.selected_point}
+      place={editor.places[editor.selected_point]}
+    />
+    <div class="row">
+      <button
+        class="icon"
+        aria-label="Add a point"
+        data-tip="Add a point"
+        disabled={editor.places.size == max_places}
+        on.click={editor.add_point()}
+      >
+        <Icon name={icons.plus}/>
+      </button>
+      <button
+        class="icon"
+        aria-label="Remove this point"
+        data-tip="Remove this point"
+        disabled={editor.places.size == 2}
+        on.click={editor.remove_point()}
+      >
+        <Icon name={icons.minus}/>
+      </button>
+    </div>
+  </div>
+}
+
+view SelectedPoint(index: Size, place: Place) {
+  <div class="selected-point" on.change={editor.finish_adjusting()}>
+    <strong>"Point {index + 1} of {editor.places.size}"</strong>
+    <label>
+      "Azimuth"
+      <input
+        inputmode="text"
+        value={place.azimuth}
+        on.change={editor.move_point(index, Place { ..place, azimuth: value })}
+      />
+    </label>
+    <label>
+      "Elevation"
+      <input
+        inputmode="decimal"
+        value={place.elevation}
+        on.change={editor.move_point(index, Place { ..place, elevation: value })}
+      />
+    </label>
+  </div>
+}

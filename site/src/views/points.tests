@@ -1,0 +1,105 @@
+import test_tabs { BrowserTab, css, open_tab }
+import ../rules/samples { climb }
+import ./driver { hold, numbers_in, open_with, saved_show }
+
+with test_tabs
+
+// Where the climb's first point is drawn in the fisheye, at 2.4 units to a degree.
+const start = (240.0, 408.0)
+const first_handle = `#fisheye [aria-label="Point 1"]`
+
+fn is_point_near(tab: BrowserTab, index: Size, place: Place) -> Bool {
+  sphere.angle_between(saved_show(tab).flight.places[index].direction(), place.direction()) < 1.0
+}
+
+test "a drag in the fisheye is one step to undo, and outlasts a reload" {
+  tab = open_with(climb)
+  hold(tab, "#fisheye", start, (300.0, 300.0))
+  tab.point_at(css("#fisheye"), 384.0, 240.0)
+  tab.pointer_up()
+  expect is_point_near(tab, 0, Place(90.0, 30.0))
+  tab.click("Undo")
+  expect saved_show(tab) == climb and tab.is_disabled("Undo")
+  tab.click("Redo")
+  tab.reload()
+  expect numbers_in(tab, first_handle, "transform")[0].is_near(384.0, 2.0)
+}
+
+test "a point that's dragged in the seat's view lands under the pointer" {
+  tab = open_with(climb)
+  if each(false, true) { tab.click("Follow the title") }
+  handle = `#seat-view [aria-label="Point 2"]`
+  at = numbers_in(tab, handle, "transform")
+  hold(tab, "#seat-view", (at[0], at[1]), (500.0, 200.0))
+  moved = numbers_in(tab, handle, "transform")
+  expect moved[0].is_near(500.0, 2.0) and moved[1].is_near(200.0, 2.0)
+  tab.pointer_up()
+  expect saved_show(tab).flight.places[1].azimuth > 10.0
+}
+
+test "a drag that's interrupted leaves no trace" {
+  tab = open_with(climb)
+  hold(tab, "#fisheye", (240.0, 350.0), (300.0, 350.0))
+  expect tab.is_visible("Point 2 of 3")
+  tab.press("escape")
+  tab.point_at(css("#fisheye"), 320.0, 350.0)
+  tab.pointer_up()
+  expect tab.is_visible("Point 2 of 2")
+  expect saved_show(tab) == climb and tab.is_disabled("Undo")
+}
+
+test "a second finger doesn't take over a drag, and a canceled touch undoes it" {
+  tab = open_with(climb)
+  tab.finger_down(css("#fisheye"), start.0, start.1)
+  tab.finger_move(css("#fisheye"), 300.0, 380.0)
+  tab.finger_down(css("#fisheye"), 240.0, 216.0, finger: 2)
+  tab.finger_move(css("#fisheye"), 100.0, 216.0, finger: 2)
+  expect numbers_in(tab, first_handle, "transform")[0].is_near(300.0, 2.0)
+  tab.cancel_touch()
+  expect numbers_in(tab, first_handle, "transform") == [240.0, 408.0]
+  expect saved_show(tab) == climb
+}
+
+test "a drawn stroke replaces the path, which can then be slid" {
+  tab = open_with(climb)
+  tab.click("Draw")
+  hold(tab, "#fisheye", (120.0, 240.0), (360.0, 240.0))
+  tab.pointer_up()
+  expect is_point_near(tab, 0, Place(-90.0, 40.0)) and is_point_near(tab, 4, Place(90.0, 40.0))
+  expect tab.attribute("Reshape", "aria-pressed") == "true"
+  tab.click("Slide")
+  hold(tab, "#fisheye", (264.0, 240.0), (288.0, 240.0))
+  tab.pointer_up()
+  expect is_point_near(tab, 0, Place(-90.0, 50.0)) and is_point_near(tab, 4, Place(90.0, 30.0))
+}
+
+test "points can be added, nudged and removed without a pointer" {
+  tab = open_with(climb)
+  expect tab.is_disabled("Remove this point")
+  tab.click("Add a point")
+  expect tab.is_visible("Point 2 of 3") and is_point_near(tab, 1, Place(0.0, 60.0))
+  tab.click("Remove this point")
+  expect saved_show(tab) == climb
+  tab.press_in(css(first_handle), "up")
+  expect saved_show(tab).flight.places[0] == Place(0.0, 22.0)
+}
+
+test "a typed angle moves the point, unless it's blank or off the dome" {
+  tab = open_with(climb)
+  tab.type("Azimuth", "-35.5")
+  tab.type("Elevation", each("95", "", "high"))
+  tab.press("enter")
+  expect saved_show(tab).flight.places[0] == Place(-35.5, 20.0)
+}
+
+test "a change in another tab shows here, and Undo can't erase it" {
+  tab = open_with(climb)
+  tab.type("Azimuth", "10")
+  tab.press("enter")
+  expect tab.is_enabled("Undo")
+  other = open_tab("/")
+  other.type("Elevation", "45")
+  other.press("enter")
+  expect tab.value("Elevation") == "45" and tab.is_disabled("Undo")
+  expect saved_show(tab).flight.places[0] == Place(10.0, 45.0)
+}

@@ -15,6 +15,7 @@
 
 .app {
   display: grid;
+  grid-template-columns: minmax(0, 1fr) 20rem;
   align-content: start;
   gap: var(--gutter);
   max-width: 120rem;
@@ -23,7 +24,7 @@
   padding: var(--gutter) 1rem;
 }
 
-.app > main { display: flex; flex-direction: column; gap: var(--gutter); min-width: 0; }
+.app > :is(main, aside) { display: flex; flex-direction: column; gap: var(--gutter); min-width: 0; }
 
 .panel { min-width: 0; overflow: hidden; border: 1px solid var(--border); border-radius: 0.75rem; background: var(--card); }
 .panel > header { display: flex; align-items: center; justify-content: space-between; gap: 0.75rem; min-height: 2.4rem; padding-inline: 0.875rem; }
@@ -33,3 +34,8 @@
 .calm { color: var(--calm); }
 .too-fast { color: var(--too-fast); }
 .out-of-range { color: var(--out-of-range); }
+
+@media (max-width: 1000px) {
+  .app { grid-template-columns: minmax(0, 1fr); }
+  .app > aside { display: grid; grid-template-columns: repeat(auto-fit, minmax(17rem, 1fr)); }
+}

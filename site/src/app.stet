@@ -1,5 +1,7 @@
+import widgets/toasts
 import widgets/tooltips
 import ./state/editor
+import ./views/audience { Audience }
 import ./views/masthead { Masthead }
 import ./views/points { PathBar }
 import ./views/stage { Stage }
@@ -13,6 +15,8 @@ view Page() {
       <Stage/>
       <Transport/>
     </main>
+    <aside><Audience/></aside>
+    <toasts.ToastList/>
     <tooltips.Tooltips/>
   </div>
 }

@@ -1,0 +1,122 @@
+// The verdict on the show, and a plan of the seats to choose one from.
+import widgets/toasts
+import ../rules/comfort { SeatReport }
+import ../rules/flight { max_seconds }
+import ../rules/theater { Seat, row_name }
+import ../state/analysis
+import ../state/editor
+import ../state/playback
+import ../state/viewer
+
+// The plan's units in one dome radius.
+const plan_scale = 230.0
+
+pub view Audience() {
+  live flagged = analysis.reports.count(it => it.is_flagged())
+  live too_fast = analysis.reports.count(it => it.speed.is_exceeded)
+  live out_of_range = analysis.reports.count(it => it.offset.is_exceeded)
+
+  <section class="panel audience">
+    <header>
+      <h2 id="verdict" aria-live="polite" class.calm={@flagged == 0}>
+        if @flagged == 0 {
+          "All {analysis.reports.size} seats are fine"
+        } else {
+          "{@flagged} of {analysis.reports.size} seats flagged"
+        }
+      </h2>
+      <small>"Pick a seat"</small>
+    </header>
+    <Plan/>
+    <ul class="legend">
+      <li><i class="fast"></i>"{@too_fast} too fast"</li>
+      <li><i class="far"></i>"{@out_of_range} out of range"</li>
+      <li><i></i>"{analysis.reports.size - @flagged} fine"</li>
+    </ul>
+    <button class="small" disabled={@too_fast == 0} on.click={slow_down()}>
+      "Slow it down for every seat"
+    </button>
+  </section>
+}
+
+fn slow_down() {
+  if comfort.gentle_seconds(editor.show) is some(seconds) {
+    editor.adjust("slow down", it => it.flight.seconds = seconds)
+    editor.finish_adjusting()
+    toasts.show("At {seconds} seconds, the title is too fast for nobody.", kind: :success)
+  } else {
+    toasts.show(
+      "Even {max_seconds} seconds is too fast. Try a shorter path, or a lower turn limit.",
+      kind: :warning,
+    )
+  }
+}
+
+view Plan() {
+  <svg viewBox="-160 -142 320 318" role="radiogroup" aria-label="Seats" on.keydown={walk(event)}>
+    <text y="-122">"FRONT"</text>
+    for row in 0..analysis.theater.rows {
+      <text x="-146" y={4.0 - analysis.theater.eye(Seat { row, column: 0 }).y * plan_scale}>
+        {row_name(row)}
+      </text>
+    }
+    for report in analysis.reports key report.seat.name() { <Chair report={report}/> }
+  </svg>
+}
+
+// A flagged seat also gets a dot while the playhead is on a frame that troubles it.
+view Chair(report: SeatReport) {
+  live eye = analysis.theater.eye(report.seat) * plan_scale
+  live size = min(12.0 / F64(analysis.theater.seats_per_row), 1.2)
+  live is_chosen = report.seat == viewer.seat
+
+  <g
+    id="seat-{report.seat.row}-{report.seat.column}"
+    class="seat"
+    class.fast={report.speed.is_exceeded}
+    class.far={report.offset.is_exceeded}
+    transform="translate({@eye.x} {-@eye.y}) scale({@size})"
+    role="radio"
+    aria-checked={@is_chosen}
+    aria-label="{report.seat.name()}: {describe(report)}"
+    data-tip="{report.seat.name()}: {describe(report)}"
+    tabindex={if @is_chosen { 0 } else { -1 }}
+    on.click={viewer.sit(report.seat.row, report.seat.column)}
+  >
+    <rect class="target" x="-10.5" y="-11" width="21" height="22" rx="7"/>
+    <rect
+      class="cushion"
+      x="-7"
+      y="-7"
+      width="14"
+      height="14"
+      rx={if report.speed.is_exceeded { 2 } else { 7 }}
+    />
+    if report.speed.is_over(playback.frame) or report.offset.is_over(playback.frame) {
+      <circle r="2.6"/>
+    }
+  </g>
+}
+
+fn describe(report: SeatReport) -> Text {
+  match (report.speed.is_exceeded, report.offset.is_exceeded) {
+    (true, true) => "too fast and out of range"
+    (true, false) => "too fast"
+    (false, true) => "out of range"
+    (false, false) => "fine"
+  }
+}
+
+fn walk(press: KeyEvent) {
+  Seat { row, column } = viewer.seat
+  match press.key {
+    "ArrowLeft" => viewer.sit(row, column - 1)
+    "ArrowRight" => viewer.sit(row, column + 1)
+    "ArrowUp" => viewer.sit(row - 1, column)
+    "ArrowDown" => viewer.sit(row + 1, column)
+    else => return
+  }
+
+  press.prevent_default()
+  Window.focus("seat-{viewer.seat.row}-{viewer.seat.column}")
+}

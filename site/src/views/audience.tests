@@ -1,0 +1,59 @@
+import test_tabs { css, role }
+import ../rules/samples { climb }
+import ../rules/show { Limits, Show }
+import ../rules/sphere { Place }
+import ./driver { open_with, saved_show }
+
+with test_tabs
+
+test "the plan flags each seat for its own reason" {
+  tab = open_with(climb)
+  expect tab.texts(css("#verdict")) == ["5 of 9 seats flagged"]
+  expect tab.texts(css(".legend li")) == ["3 too fast", "5 out of range", "4 fine"]
+  for label in ["A2: too fast and out of range", "B1: out of range", "B2: fine", "C3: fine"] {
+    expect tab.is_visible(label)
+  }
+
+  expect tab.count(css(".seat.fast")) == 3 and tab.count(css(".seat.far")) == 5
+}
+
+test "a seat that's only too fast is flagged too" {
+  tab = open_with(Show { ..climb, limits: Limits { speed: 14, range: 86 } })
+  expect tab.texts(css("#verdict")) == ["2 of 9 seats flagged"]
+  expect tab.is_visible("A1: too fast") and tab.is_visible("A2: fine")
+}
+
+test "a dot marks the seats that the current frame troubles" {
+  tab = open_with(climb)
+  for (frame, troubled) in [(0, 3), (37, 1), (60, 0), (120, 2), (239, 5)] {
+    tab.type("Frame", "{frame}")
+    expect tab.count(css(".seat circle")) == troubled
+  }
+}
+
+test "choosing a seat gives its own readings, by a click or by the arrows" {
+  tab = open_with(climb)
+  tab.click("A1: too fast and out of range")
+  expect tab.is_visible("From seat A1")
+  expect tab.texts(css(".readings dd")) == ["0.0°", "60.2°", "0.0°", "8.9°/s", "64.2°"]
+  expect tab.texts(css(".readings .out-of-range")) == ["64.2°"]
+  for arrow in ["left", "down", "down", "down", "right"] { tab.press(arrow) }
+  expect tab.is_focused(role(:radio, "C2: fine"))
+  expect tab.texts(css(".readings dd"))[3..] == ["6.2°/s", "13.8°"]
+}
+
+test "slowing down clears every flag for speed" {
+  tab = open_with(climb)
+  tab.click("Slow it down for every seat")
+  expect saved_show(tab).flight.seconds == 10
+  expect tab.is_visible("0 too fast") and tab.is_disabled("Slow it down for every seat")
+}
+
+test "when slowing down can't help, the page says so and changes nothing" {
+  hopeless =
+    Show { ..climb, limits: Limits { speed: 2 } }.with_places([Place(0.0, 0.0), Place(180.0, 0.0)])
+  tab = open_with(hopeless)
+  tab.click("Slow it down for every seat")
+  expect tab.has_text(css(".toast"), "Even 60 seconds is too fast.")
+  expect saved_show(tab) == hopeless
+}

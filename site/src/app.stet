@@ -4,6 +4,7 @@ import ./state/editor
 import ./views/audience { Audience }
 import ./views/masthead { Masthead }
 import ./views/points { PathBar }
+import ./views/settings { Settings }
 import ./views/stage { Stage }
 import ./views/transport { Transport }
 
@@ -15,7 +16,7 @@ view Page() {
       <Stage/>
       <Transport/>
     </main>
-    <aside><Audience/></aside>
+    <aside><Audience/><Settings/></aside>
     <toasts.ToastList/>
     <tooltips.Tooltips/>
   </div>

@@ -25,6 +25,7 @@
 }
 
 .app > :is(main, aside) { display: flex; flex-direction: column; gap: var(--gutter); min-width: 0; }
+.measurements { display: grid; flex: 1; grid-template-columns: repeat(auto-fit, minmax(min(27rem, 100%), 1fr)); gap: var(--gutter); }
 
 .panel { min-width: 0; overflow: hidden; border: 1px solid var(--border); border-radius: 0.75rem; background: var(--card); }
 .panel > header { display: flex; align-items: center; justify-content: space-between; gap: 0.75rem; min-height: 2.4rem; padding-inline: 0.875rem; }

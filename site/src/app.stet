@@ -4,6 +4,7 @@ import ./state/editor
 import ./views/audience { Audience }
 import ./views/masthead { Masthead }
 import ./views/points { PathBar }
+import ./views/row_table { RowTable }
 import ./views/settings { Settings }
 import ./views/stage { Stage }
 import ./views/transport { Transport }
@@ -15,6 +16,7 @@ view Page() {
       <PathBar/>
       <Stage/>
       <Transport/>
+      <div class="measurements"><RowTable/></div>
     </main>
     <aside><Audience/><Settings/></aside>
     <toasts.ToastList/>

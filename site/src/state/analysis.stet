@@ -1,6 +1,7 @@
 // What follows from the show. Nothing here depends on the playhead, so playing costs little.
 import ../rules/comfort { Track }
 import ../rules/curve { Curve }
+import ../rules/rows
 import ./editor
 
 pub live flight = editor.show.flight
@@ -13,3 +14,4 @@ pub live poses = @flight.poses()
 pub live letters = @title.letters()
 pub live patches = @title.patches(@poses)
 pub live reports = comfort.survey(Track(@patches, @flight.frame_rate), @theater, @limits)
+pub live row_reports = rows.by_row(@reports, @theater.seats_per_row)

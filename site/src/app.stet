@@ -6,6 +6,7 @@ import ./views/masthead { Masthead }
 import ./views/points { PathBar }
 import ./views/row_table { RowTable }
 import ./views/settings { Settings }
+import ./views/speed_chart { SpeedChart }
 import ./views/stage { Stage }
 import ./views/transport { Transport }
 
@@ -16,7 +17,7 @@ view Page() {
       <PathBar/>
       <Stage/>
       <Transport/>
-      <div class="measurements"><RowTable/></div>
+      <div class="measurements"><SpeedChart/><RowTable/></div>
     </main>
     <aside><Audience/><Settings/></aside>
     <toasts.ToastList/>

@@ -25,6 +25,10 @@ pub fn Track.speed(self, eye: Vector, frame: Size) -> F64 {
   angle_with_cosine(least) * F64(@frame_rate)
 }
 
+pub fn Track.speed_from(self, eye: Vector, limits: Limits) -> Gauge {
+  Gauge(List.filled_by(@frames.size, frame => @speed(eye, frame)), F64(limits.speed))
+}
+
 // How far the furthest landmark is from where someone is looking, in degrees.
 pub fn Track.offset(self, eye: Vector, gaze: Vector, frame: Size) -> F64 {
   var least = 1.0
@@ -65,11 +69,10 @@ fn watch_from(seat: Seat, track: Track, house: Theater, limits: Limits) -> SeatR
   claim result.is_flagged() == not is_comfortable(track, house.eye(seat), house.gaze(), limits)
 
   (eye, gaze) = (house.eye(seat), house.gaze())
-  speeds = List.filled_by(track.frames.size, frame => track.speed(eye, frame))
   offsets = List.filled_by(track.frames.size, frame => track.offset(eye, gaze, frame))
   SeatReport {
     seat,
-    speed: Gauge(speeds, F64(limits.speed)),
+    speed: track.speed_from(eye, limits),
     offset: Gauge(offsets, F64(limits.range)),
   }
 }

@@ -8,6 +8,7 @@ import extra/space
 
 pub type Vector = vectors.Vec3<F64>
 
+pub const center: Vector = vec3(0.0, 0.0, 0.0)
 pub const zenith: Vector = vec3(0.0, 0.0, 1.0)
 pub const front: Vector = vec3(0.0, 1.0, 0.0)
 pub const right: Vector = vec3(1.0, 0.0, 0.0)

@@ -2,6 +2,7 @@
 import ../rules/comfort { Track }
 import ../rules/curve { Curve }
 import ../rules/rows
+import ../rules/sphere
 import ./editor
 
 pub live flight = editor.show.flight
@@ -13,5 +14,8 @@ pub live path = Curve.through(@flight.places)
 pub live poses = @flight.poses()
 pub live letters = @title.letters()
 pub live patches = @title.patches(@poses)
-pub live reports = comfort.survey(Track(@patches, @flight.frame_rate), @theater, @limits)
+live track = Track(@patches, @flight.frame_rate)
+
+pub live center_speed = @track.speed_from(sphere.center, @limits)
+pub live reports = comfort.survey(@track, @theater, @limits)
 pub live row_reports = rows.by_row(@reports, @theater.seats_per_row)

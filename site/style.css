@@ -32,6 +32,9 @@
 .panel h2 { margin: 0; font-size: 0.875rem; }
 .panel small { color: var(--muted-foreground); }
 
+.glossary { display: grid; grid-template-columns: fit-content(35%) 1fr; gap: 0.5rem 1rem; }
+.glossary > * { margin: 0; }
+
 .calm { color: var(--calm); }
 .too-fast { color: var(--too-fast); }
 .out-of-range { color: var(--out-of-range); }

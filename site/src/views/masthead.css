@@ -2,3 +2,4 @@
 hgroup { display: flex; flex-wrap: wrap; align-items: baseline; gap: 0 1rem; }
 h1 { margin: 0; color: var(--title); font-size: 1.3rem; }
 hgroup p { margin: 0; color: var(--muted-foreground); }
+.example { display: grid; padding-block: 0.25rem; }

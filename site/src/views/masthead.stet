@@ -1,8 +1,15 @@
 // The page's name, and the buttons that act on the whole show.
 import icons { Icon }
+import uploads
+import widgets/menus
+import ../rules/examples { Example }
 import ../state/editor
+import ../state/files
+import ./export_dialog { ExportDialog }
 
 pub view Masthead() {
+  var is_exporting = false
+
   <header class="masthead">
     <hgroup>
       <h1>"Paths Across the Dome"</h1>
@@ -27,6 +34,31 @@ pub view Masthead() {
       >
         <Icon name={icons.redo_2}/>
       </button>
+      <ExampleMenu/>
+      <uploads.FileButton
+        class="ghost"
+        accept=".json"
+        multiple={false}
+        on.files={for file in value { files.open_show(file) }}
+      >
+        "Open"
+      </uploads.FileButton>
+      <button class="ghost" on.click={files.save_show()}>"Save"</button>
+      <button class="primary" on.click={@is_exporting = true}>
+        <Icon name={icons.download}/>"Export"
+      </button>
     </div>
   </header>
+  if @is_exporting { <ExportDialog on.close={@is_exporting = false}/> }
+}
+
+view ExampleMenu() {
+  <menus.Menu class="ghost">
+    view label() { "Examples" <Icon name={icons.chevron_down}/> }
+    for example in Example.all {
+      <menus.MenuItem aria-label={example.label} on.click={editor.replace_show(example.show())}>
+        <span class="example">{example.label}<small class="muted">{example.lesson}</small></span>
+      </menus.MenuItem>
+    }
+  </menus.Menu>
 }

@@ -1,0 +1,25 @@
+// Saves the whole show to a file, and opens such a file again.
+import browser
+import json
+import widgets/toasts
+import ../rules/show { Show }
+import ./editor
+
+// A show takes a few kilobytes, so a file this large is something else, such as a video.
+const max_bytes = 1_000_000
+
+pub fn save_show() {
+  Files.download(File([json.encode(editor.show)], "dome-show.json"))
+}
+
+pub action open_show(file: File) {
+  queue if running
+
+  text = if Files.size(file) <= max_bytes { await Files.read_text(file) } else { none }
+  if text is some(contents) and json.try_decode<Show>(contents) is some(opened) {
+    editor.replace_show(opened)
+    toasts.show("Opened {Files.name(file)}.", kind: :success)
+  } else {
+    toasts.show("{Files.name(file)} isn't a show from this page's Save button.", kind: :error)
+  }
+}

@@ -1,0 +1,60 @@
+import json
+import test_tabs { css, open_tab }
+import ../rules/samples { climb }
+import ./driver { open_with, saved_show }
+import ../rules/records
+
+with test_tabs
+
+test "the downloads have a record for each frame of the show as it now is" {
+  tab = open_with(climb)
+  tab.click("Motion")
+  tab.type("Duration", "3")
+  tab.type("Frame rate", "24 frames a second")
+  tab.click("Export")
+  expect tab.is_visible("Export 72 frames") and tab.is_visible("This path still flags 9 seats.")
+  tab.click("Download CSV")
+  tab.click("Download JSON")
+  downloads = tab.downloads()
+  expect downloads.map(it => it.name) == ["title-frames.csv", "title-frames.json"]
+  sheet = downloads[0].text()
+  expect sheet.lines().size == 73
+  expect sheet.lines()[72].starts_with("71,2.958,180.000,80.000,0.000,")
+  expect json.decode<List<records.Record>>(downloads[1].text()).size == 72
+}
+
+test "an example replaces the show, and Undo brings that back" {
+  example = Example.all[each(0..4)]
+  tab = open_with(climb)
+  tab.click("Examples")
+  tab.click(example.label)
+  expect saved_show(tab) == example.show()
+  expect tab.is_visible("All 77 seats are fine") == (example == :rise)
+  tab.click("Undo")
+  expect saved_show(tab) == climb
+}
+
+test "a saved show opens in another browser" {
+  tab = open_with(climb)
+  tab.click("Save")
+  other = open_tab("/", browser: "laptop")
+  other.add_file("show.json", "application/json", tab.downloads()[0].body)
+  other.type(css("input[type=file]"), "show.json")
+  expect saved_show(other) == climb
+}
+
+test "a file that isn't a show, or breaks its limits, is refused" {
+  text = each("", "[1, 2]", json.encode(climb).replace(`"seconds":8`, `"seconds":0`))
+  tab = open_with(climb)
+  tab.add_file("odd.json", "application/json", text.bytes)
+  tab.type(css("input[type=file]"), "odd.json")
+  expect tab.has_text(css(".toast"), "odd.json isn't a show")
+  expect saved_show(tab) == climb
+}
+
+test "damaged storage gives the first example" {
+  tab = open_tab("/")
+  tab.store(:local, "show", "\{")
+  tab.reload()
+  expect tab.value("Words") == Example.sweep.show().title.words
+}

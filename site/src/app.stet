@@ -1,7 +1,7 @@
 import widgets/toasts
 import widgets/tooltips
-import ./state/editor
 import ./views/audience { Audience }
+import ./views/help { Help }
 import ./views/masthead { Masthead }
 import ./views/points { PathBar }
 import ./views/row_table { RowTable }
@@ -11,7 +11,7 @@ import ./views/stage { Stage }
 import ./views/transport { Transport }
 
 view Page() {
-  <div class="app dark" on.keydown.escape={editor.cancel_drag()}>
+  <div class="app dark" on.keydown={help.run_shortcut(event)}>
     <Masthead/>
     <main>
       <PathBar/>
@@ -20,6 +20,7 @@ view Page() {
       <div class="measurements"><SpeedChart/><RowTable/></div>
     </main>
     <aside><Audience/><Settings/></aside>
+    <Help/>
     <toasts.ToastList/>
     <tooltips.Tooltips/>
   </div>

@@ -53,7 +53,7 @@ fn slow_down() {
 }
 
 view Plan() {
-  <svg viewBox="-160 -142 320 318" role="radiogroup" aria-label="Seats" on.keydown={walk(event)}>
+  <svg viewBox="-160 -142 320 318" role="radiogroup" aria-label="Seats">
     <text y="-122">"FRONT"</text>
     for row in 0..analysis.theater.rows {
       <text x="-146" y={4.0 - analysis.theater.eye(Seat { row, column: 0 }).y * plan_scale}>
@@ -81,6 +81,7 @@ view Chair(report: SeatReport) {
     aria-label="{report.seat.name()}: {describe(report)}"
     data-tip="{report.seat.name()}: {describe(report)}"
     tabindex={if @is_chosen { 0 } else { -1 }}
+    on.keydown={walk(event)}
     on.click={viewer.sit(report.seat.row, report.seat.column)}
   >
     <rect class="target" x="-10.5" y="-11" width="21" height="22" rx="7"/>

@@ -6,6 +6,7 @@ import ../rules/examples { Example }
 import ../state/editor
 import ../state/files
 import ./export_dialog { ExportDialog }
+import ./help
 
 pub view Masthead() {
   var is_exporting = false
@@ -33,6 +34,9 @@ pub view Masthead() {
         on.click={editor.step_forward()}
       >
         <Icon name={icons.redo_2}/>
+      </button>
+      <button class="ghost icon" aria-label="Help" data-tip="Help" on.click={help.open()}>
+        <Icon name={icons.circle_question_mark}/>
       </button>
       <ExampleMenu/>
       <uploads.FileButton

@@ -1,7 +1,7 @@
 // What's drawn around the title: the dome's grid, its stars, and the rest of the audience.
 import random
 import ../rules/sphere { Vector, direction }
-import ../rules/theater { Theater }
+import ../rules/theater { Seat, Theater }
 import ./lens { Lens, Spot }
 import ./shapes
 
@@ -50,16 +50,18 @@ pub fn range_edge(lens: Lens, eye: Vector, gaze: Vector, range: F64) -> Text {
   shapes.line(lens, points.filter(point => point.z >= 0.0))
 }
 
-pub data Head { center: Spot, radius: F64 }
+// `lean` is in degrees clockwise. A wide view bends its uprights toward the edges.
+pub data Head { center: Spot, radius: F64, lean: F64 }
 
 const head_radius_meters = 0.1
 
-// The heads in the rows ahead of `row`, with the furthest first.
-pub fn heads(lens: Lens, house: Theater, row: Size) -> List<Head> {
+// The heads in the rows ahead of a seat, with the furthest first.
+pub fn heads(lens: Lens, house: Theater, from: Seat) -> List<Head> {
   rise = sphere.zenith * (head_radius_meters / house.radius_meters())
-  house.seats().filter(seat => seat.row < row).map(seat => {
-    crown = house.eye(seat) - rise
-    center = lens.project(crown - rise)
-    Head { center, radius: (lens.project(crown) - center).length() }
+  eyes = house.seats().filter(seat => seat.row < from.row).map(seat => house.eye(seat))
+  eyes.sorted_by(eye => -(eye - house.eye(from)).length()).map(eye => {
+    center = lens.project(eye - rise * 2.0)
+    upward = lens.project(eye - rise) - center
+    Head { center, radius: upward.length(), lean: upward.x.atan2(-upward.y).to_degrees() }
   })
 }

@@ -15,9 +15,9 @@ pub table Example | label: Str          | lesson: Str {
 pub fn Example.show(self) -> Show {
   match self {
     :sweep => Show {
-      title: Title { words: "DISTANT WORLDS", width: 52 },
+      title: Title { words: "ANDROMEDA", width: 48 },
       flight: Flight {
-        places: [Place(-42.0, 22.0), Place(-32.0, 50.0), Place(28.0, 60.0), Place(52.0, 30.0)],
+        places: [Place(-44.0, 16.0), Place(-36.0, 62.0), Place(56.0, 36.0)],
         seconds: 8,
       },
     }

@@ -4,7 +4,7 @@ import ./analysis
 // A hidden tab gets no frames, and the show shouldn't leap ahead when it comes back.
 const longest_gap_ms = 250.0
 
-var position = 0.5
+var position = 0.25
 pub var is_playing = false
 
 pub live last_frame = analysis.flight.frame_count() - 1

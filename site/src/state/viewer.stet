@@ -5,7 +5,7 @@ import ./analysis
 import ./editor
 import ./playback
 
-var chosen = Seat { row: 2, column: 2 }
+var chosen = Seat { row: 1, column: 3 }
 pub var is_following = false
 
 pub live seat = analysis.theater.nearest_seat(@chosen.row, @chosen.column)

@@ -33,6 +33,7 @@ test "a dot marks the seats that the current frame troubles" {
 
 test "choosing a seat gives its own readings, by a click or by the arrows" {
   tab = open_with(climb)
+  tab.type("Frame", "120")
   tab.click("A1: too fast and out of range")
   expect tab.is_visible("From seat A1")
   expect tab.texts(css(".readings dd")) == ["0.0°", "60.2°", "0.0°", "8.9°/s", "64.2°"]

@@ -39,14 +39,20 @@ pub view Dome(lens: Lens, label: Str, children: view(), ...svg) {
     <Sky lens={lens}/>
     children()
     <Route lens={lens}/>
-    <Title lens={lens}/>
+    <g clip-path="url(#{rim_id(lens)})"><Title lens={lens}/></g>
     <Handles lens={lens}/>
   </svg>
+}
+
+// No light falls below the rim, so the title is cut off there.
+fn rim_id(through: Lens) -> Literal {
+  if through is :fisheye { "fisheye-rim" } else { "seat-rim" }
 }
 
 view Sky(lens: Lens) {
   live sky = scenery.sky(lens)
 
+  <clipPath id={rim_id(lens)}><path d={@sky.dome}/></clipPath>
   <path class="sky" d={@sky.dome}/>
   <path class="grid" d={@sky.grid}/>
   <path class="stars" d={@sky.faint_stars}/>

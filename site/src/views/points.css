@@ -1,4 +1,5 @@
 .handle { outline: none; cursor: grab; }
+.handle.faded:not(:hover, :focus-visible) { opacity: 0.3; }
 .handle circle { fill: #0a1024; stroke: white; stroke-width: 1.5; }
 .handle text { fill: white; font-size: 11px; font-weight: 700; text-anchor: middle; }
 .handle.selected circle { fill: white; }
@@ -10,3 +11,14 @@
 .selected-point, label { display: flex; flex-wrap: wrap; align-items: center; gap: 0.5rem; }
 label { color: var(--muted-foreground); font-weight: 400; }
 input { width: 4.2rem; font-variant-numeric: tabular-nums; }
+
+/* The pictures shrink with the window, and the handles shouldn't. */
+@media (max-width: 1250px) {
+  .handle > * { transform: scale(1.35); }
+}
+
+@media (max-width: 480px) {
+  .selected-point, label { gap: 0.3rem; font-size: 0.75rem; }
+  label { flex-direction: column; align-items: start; gap: 0; }
+  .selected-point strong { margin-right: 0.5rem; }
+}

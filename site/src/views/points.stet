@@ -7,6 +7,7 @@ import ../drawing/shapes
 import ../rules/flight { max_places }
 import ../rules/sphere { Place }
 import ../state/editor
+import ../state/playback
 
 const nudge_distance = 4.8
 
@@ -14,6 +15,7 @@ pub view Handles(lens: Lens) {
   for i, place in editor.places key i {
     <g
       class="handle"
+      class.faded={playback.is_playing}
       class.selected={i == editor.selected_point}
       transform="translate({shapes.coordinates(lens.project(place.direction()))})"
       role="button"
@@ -88,7 +90,6 @@ view SelectedPoint(index: Size, place: Place) {
     <label>
       "Azimuth"
       <input
-        inputmode="text"
         value={place.azimuth}
         on.change={editor.move_point(index, Place { ..place, azimuth: value })}
       />

@@ -27,6 +27,7 @@ test "a drag in the fisheye is one step to undo, and outlasts a reload" {
 
 test "a point that's dragged in the seat's view lands under the pointer" {
   tab = open_with(climb)
+  tab.type("Frame", "180")
   if each(false, true) { tab.click("Follow the title") }
   handle = `#seat-view [aria-label="Point 2"]`
   at = numbers_in(tab, handle, "transform")

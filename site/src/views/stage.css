@@ -1,7 +1,6 @@
 .stage { display: grid; grid-template-columns: 2fr 3fr; gap: var(--gutter); }
 .compass { fill: #8593bd; font-size: 11px; letter-spacing: 0.16em; text-anchor: middle; }
-.person { fill: #070a14; stroke: #222d52; }
-.person * { vector-effect: non-scaling-stroke; }
+.person { fill: url(#skylight); }
 
 @media (max-width: 700px) {
   .stage { grid-template-columns: 1fr; }

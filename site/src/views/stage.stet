@@ -24,7 +24,7 @@ pub view Stage() {
           "Follow the title"
         </label>
       </header>
-      <Dome id="seat-view" lens={viewer.seat_lens} label="The path from the seat"><Audience/></Dome>
+      <Dome id="seat-view" lens={viewer.seat_lens} label="The path from the seat"><People/></Dome>
     </section>
   </div>
 }
@@ -38,11 +38,18 @@ view Compass() {
   </g>
 }
 
-view Audience() {
-  for i, head in scenery.heads(viewer.seat_lens, analysis.theater, viewer.seat.row) key i {
-    <g class="person" transform="translate({shapes.coordinates(head.center)}) scale({head.radius})">
-      <ellipse rx="0.9" ry="1.05"/>
-      <rect x="-2.3" y="0.7" width="4.6" height="9" rx="1.3"/>
+view People() {
+  <linearGradient id="skylight" x2="0" y2="1">
+    <stop stop-color="#1d2850"/>
+    <stop offset="0.9" stop-color="#04060d"/>
+  </linearGradient>
+  for i, head in scenery.heads(viewer.seat_lens, analysis.theater, viewer.seat) key i {
+    <g
+      class="person"
+      transform="translate({shapes.coordinates(head.center)}) rotate({head.lean}) scale({head.radius})"
+    >
+      <rect x="-2.2" y="0.9" width="4.4" height="4" rx="1.5"/>
+      <ellipse rx="0.9" ry="1.1"/>
     </g>
   }
 }

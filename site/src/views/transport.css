@@ -8,3 +8,8 @@
 .readings div { min-width: 3.6rem; }
 dt { color: var(--muted-foreground); font-size: 0.72rem; }
 dd { margin: 0; font-weight: 600; font-variant-numeric: tabular-nums; }
+
+@media (max-width: 480px) {
+  .readings { flex: 1; justify-content: space-between; column-gap: 0.4rem; }
+  .readings div { min-width: 3rem; }
+}

@@ -20,5 +20,5 @@ test "scrubbing pauses, and shows that frame" {
   tab.type("Frame", "239")
   expect tab.is_visible("Play")
   expect tab.texts(css("#clock")) == ["7.97 s · frame 239"]
-  expect tab.texts(css(".readings dd"))[..2] == ["52.0°", "30.0°"]
+  expect tab.texts(css(".readings dd"))[..2] == ["56.0°", "36.0°"]
 }

@@ -25,7 +25,7 @@ pub fn Example.show(self) -> Show {
       title: Title { words: "ZENITH", width: 36 },
       flight: Flight {
         places: [Place(0.0, 20.0), Place(0.0, 90.0), Place(180.0, 40.0)],
-        seconds: 14,
+        seconds: 16,
         upright: :rim,
       },
     }

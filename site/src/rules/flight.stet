@@ -30,7 +30,7 @@ pub data Flight {
   frame_rate: FrameRate = 30,
   pacing: Pacing = :steady,
   upright: Upright = :audience,
-  turn_rate: TurnRate = 45,
+  turn_rate: TurnRate = 30,
 }
 
 pub Flight is Json
@@ -54,7 +54,9 @@ pub fn Flight.poses(self) -> List<Pose> {
   directions =
     List.filled_by(count, frame => curve.at(@pacing.progress(F64(frame) / F64(count - 1))))
   wanted = turning.unwrap(directions.map(direction => @upright.rotation_at(direction)))
-  rotations = turning.soften(wanted, @turn_rate * units_per_degree / @frame_rate)
+  step = @turn_rate * units_per_degree / @frame_rate
+  half_second = @frame_rate / 2
+  rotations = turning.ease(turning.soften(wanted, step), step, half_second)
   List.filled_by(count, frame => Pose { direction: directions[frame], rotation: rotations[frame] })
 }
 

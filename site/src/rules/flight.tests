@@ -60,6 +60,13 @@ test "a title that's level with the rim turns round slowly, and is halfway at th
   expect poses[599].rotation.abs() == 180_000
 }
 
+test "a turn overhead gathers speed and loses it without a jolt" {
+  rotations = Flight { ..overhead, upright: :rim }.poses().map(pose => pose.rotation)
+  for i in 2..rotations.size {
+    expect (rotations[i] - 2 * rotations[i - 1] + rotations[i - 2]).abs() <= 40
+  }
+}
+
 test "passing through the zenith, or just beside it, never flips the title" {
   top = Place(90.0, each(90.0, 89.9, 88.0))
   from = each(0.0, 45.0, 90.0, 180.0)

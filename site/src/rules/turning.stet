@@ -38,9 +38,24 @@ pub fn soften(wanted: [Int], step: Size) -> List<Int> {
     every i in 0..wanted.size { result[i] == wanted[i] }
   }
 
-  late = chase(wanted, step)
-  early = chase(wanted.reversed(), step).reversed()
-  List.filled_by(wanted.size, i => (late[i] + early[i]).floor_div(2))
+  // Only one of the two is turning at a time, so each goes at twice the pace.
+  late = chase(wanted, 2 * step)
+  early = chase(wanted.reversed(), 2 * step).reversed()
+  chase(List.filled_by(wanted.size, i => (late[i] + early[i]).floor_div(2)), step)
+}
+
+// Rounds off the start and end of each turn, by averaging over `reach` frames on either side.
+pub fn ease(rotations: [Int], step: Size, reach: Size) -> List<Int> {
+  claim result.size == rotations.size
+  claim is_gradual(result, step)
+
+  chase(List.filled_by(rotations.size, i => average_around(rotations, i, reach)), step)
+}
+
+// The window narrows near the ends, so that a steady turn comes through unchanged.
+fn average_around(rotations: [Int], frame: Size, reach: Size) -> Int {
+  side = min(reach, min(frame, rotations.size - 1 - frame))
+  rotations[frame - side..frame + side + 1].sum().floor_div(2 * side + 1)
 }
 
 fn chase(wanted: [Int], step: Size) -> List<Int> {

@@ -1,5 +1,5 @@
 // What each seat sees of the title, and the rule that flags a seat.
-import ./flight { FrameRate, Seconds, max_seconds }
+import ./flight { Flight, FrameRate, Seconds, max_seconds }
 import ./gauge { Gauge, Span }
 import ./show { Limits, Show }
 import ./sphere { Vector }
@@ -78,17 +78,21 @@ fn watch_from(seat: Seat, track: Track, house: Theater, limits: Limits) -> SeatR
 }
 
 // A longer duration at which the title is too fast for no seat, or none if the longest won't do.
+// A turn doesn't slow down in proportion to the time, so this searches by halves and measures.
 pub fn gentle_seconds(design: Show) -> Seconds? {
-  var slower = copy design.flight
-  loop {
-    track = Track(design.title.patches(slower.poses()), slower.frame_rate)
-    reports = survey(track, design.theater, design.limits)
-    if not reports.any(report => report.speed.is_exceeded) { return slower.seconds }
-    if slower.seconds == max_seconds { return none }
-
-    // Speed falls almost in proportion to time. Turning doesn't, so each guess is measured.
-    peak = reports.map(report => report.speed.peak).max() else panic("a theater has seats")
-    guess = (F64(slower.seconds) * peak / F64(design.limits.speed)).ceil()
-    slower.seconds = guess.to_int_clamped(slower.seconds + 1, max_seconds)
+  if is_too_fast(design, max_seconds) { return none }
+  var too_short: Int = design.flight.seconds - 1, enough = max_seconds
+  while enough - too_short > 1 {
+    middle = (too_short + enough) / 2
+    if is_too_fast(design, middle) { too_short = middle } else { enough = middle }
   }
+
+  enough
+}
+
+fn is_too_fast(design: Show, seconds: Seconds) -> Bool {
+  poses = Flight { ..design.flight, seconds }.poses()
+  track = Track(design.title.patches(poses), design.flight.frame_rate)
+  eyes = design.theater.seats().map(seat => design.theater.eye(seat))
+  eyes.any(eye => track.speed_from(eye, design.limits).is_exceeded)
 }

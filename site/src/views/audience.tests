@@ -1,7 +1,9 @@
 import test_tabs { css, role }
-import ../rules/samples { climb }
+import ../rules/flight { Flight }
+import ../rules/samples { climb, in_starting_theater, voyage }
 import ../rules/show { Limits, Show }
 import ../rules/sphere { Place }
+import ../rules/title { Title }
 import ./driver { open_with, saved_show }
 
 with test_tabs
@@ -57,4 +59,37 @@ test "when slowing down can't help, the page says so and changes nothing" {
   tab.click("Slow it down for every seat")
   expect tab.has_text(css(".toast"), "Even 60 seconds is too fast.")
   expect saved_show(tab) == hopeless
+}
+
+test "a seat is flagged for the part of a wide title that passes nearest to it" {
+  (azimuth, seat) = each((-20.0, "A1"), (20.0, "A11"))
+  tab = open_with(voyage(azimuth))
+  expect tab.texts(css("#verdict")) == ["1 of 77 seats flagged"]
+  expect tab.is_visible("{seat}: too fast")
+  expect tab.texts(css(".rows td:nth-child(2)"))[0] == "16.7°/s"
+
+  tab.click("Slow it down for every seat")
+  expect saved_show(tab).flight.seconds == 6
+  expect tab.texts(css("#verdict")) == ["All 77 seats are fine"]
+  expect tab.texts(css(".rows td:nth-child(2)"))[0] == "13.9°/s"
+}
+
+test "a title of the starting width is flagged for its fastest part too" {
+  flight = Flight { places: [Place(-35.0, 8.0), Place(-35.0, 40.0)], seconds: 5 }
+  tab = open_with(Show { ..in_starting_theater(flight), limits: Limits { speed: 14, range: 120 } })
+  expect tab.texts(css("#verdict")) == ["1 of 77 seats flagged"]
+  expect tab.is_visible("A1: too fast")
+  expect tab.texts(css(".rows td:nth-child(2)"))[0] == "14.8°/s"
+}
+
+// From G1, the lower edge reaches 111.8°, though its ends and its middle are all within 106.4°.
+test "a seat is flagged when only part of the title's edge is out of its range" {
+  behind = Flight { places: [Place(180.0, 10.0), Place(180.0, 10.0)], seconds: 2, upright: :rim }
+  tab = open_with(Show {
+    title: Title { words: "IO", width: 90 },
+    flight: behind,
+    limits: Limits { range: 110 },
+  })
+
+  expect tab.is_visible("G1: out of range")
 }

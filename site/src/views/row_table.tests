@@ -1,4 +1,4 @@
-import test_tabs { css, role }
+import test_tabs { css, open_tab, role }
 import ../rules/samples { climb }
 import ../rules/show { Show }
 import ../rules/theater { Theater }
@@ -32,4 +32,8 @@ test "a row's button takes its fastest seat" {
 test "the largest theater has all of its rows listed" {
   tab = open_with(Show { ..climb, theater: Theater { rows: 10 } })
   expect tab.texts(css(".rows td:first-child")).join("") == "ABCDEFGHIJ"
+}
+
+test "the opening sweep's fastest part is what row A shows" {
+  expect open_tab("/").texts(css(".rows td:nth-child(2)"))[0] == "23.9°/s"
 }

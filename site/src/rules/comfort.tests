@@ -1,7 +1,9 @@
+import random
 import vectors { vec3 }
-import ./flight { Flight, Pose }
+import ./flight { Flight, Places, Pose, Upright }
 import ./samples { climb }
 import ./sphere { Place, angle_between }
+import ./title { Title }
 
 fn track_of(design: Show) -> Track {
   Track(design.title.patches(design.flight.poses()), design.flight.frame_rate)
@@ -58,6 +60,92 @@ test "every measurement agrees with angles that are taken one at a time" (any_sh
     expect track.speed(eye, frame).is_near(fastest * F64(design.flight.frame_rate), 1e-3)
     expect track.offset(eye, gaze, frame).is_near(furthest, 1e-3)
   }
+}
+
+// The whole title, as it's drawn, at points that are at most half a degree apart.
+fn every_part(patch: Patch) -> List<Vector> {
+  across = spread_over(patch.half_width)
+  spread_over(patch.half_height).flat_map(y => across.map(x => patch.point(x, y)))
+}
+
+fn spread_over(half: F64) -> List<F64> {
+  steps = (half * 4.0).ceil().to_int() else panic("a size is finite")
+  List.filled_by(steps + 1, i => half * (2.0 * F64(i) / F64(steps) - 1.0))
+}
+
+// Holds one frame's figures to the accuracy that README.md gives, by trying every part of the
+// title.
+fn expect_true_figures(design: Show, frame: Size) {
+  patches = design.title.patches(design.flight.poses()[frame - 1..frame + 1])
+  (before, now) = (every_part(patches[0]), every_part(patches[1]))
+  (house, rate) = (design.theater, design.flight.frame_rate)
+  for report in survey(Track(patches, rate), house, design.limits) {
+    (eye, gaze) = (house.eye(report.seat), house.gaze())
+    var fastest = 0.0, furthest = 0.0
+    for i, part in now {
+      fastest = max(fastest, angle_between(before[i] - eye, part - eye) * F64(rate))
+      furthest = max(furthest, angle_between(part - eye, gaze))
+    }
+
+    expect report.speed.values[1].is_near(fastest, 0.02 * fastest + 1e-9)
+    offset = report.offset.values[1]
+    expect if furthest <= 120.0 { offset.is_near(furthest, 0.5) } else { offset > 119.5 }
+  }
+}
+
+// Nine seats take in the four corners, which are the nearest to the dome.
+test "any show's figures are those of the fastest and furthest parts" (any_show: Show, at: u16) {
+  set_time_limit(120s)
+  design = Show { ..any_show, theater: Theater { ..any_show.theater, rows: 3, seats_per_row: 3 } }
+  expect_true_figures(design, 1 + Int(at) % (design.flight.frame_count() - 1))
+}
+
+// Generated shows seldom come this close to a seat, where the speed has its sharpest peak.
+test "the figures hold for a title that passes low, close to the seats" (seed: u64) {
+  set_time_limit(120s)
+  var chance = random.new(seed)
+  places =
+    List.filled_by(3, _ => Place(chance.float() * 360.0 - 180.0, chance.float().powi(2) * 50.0))
+  design = Show {
+    title: Title { words: "I".repeat(chance.between(1, 40)), width: chance.between(10, 90) },
+    flight: Flight { places, seconds: 2, upright: Upright.all[chance.below(2)], turn_rate: 90 },
+    theater: Theater {
+      diameter: chance.between(8, 30),
+      tilt: chance.between(0, 30),
+      recline: chance.between(10, 50),
+      rows: 3,
+      seats_per_row: 3,
+    },
+  }
+
+  expect_true_figures(design, chance.between(1, 59))
+}
+
+// The sight lines of one frame and the next are then almost opposite.
+test "the figures hold for a title that leaps right past a seat in one frame" {
+  set_time_limit(120s)
+  design = Show {
+    title: Title { words: "IO", width: 60 },
+    flight: Flight {
+      places: List.filled_by(24, i => Place(F64((i * 160) % 360 - 180), 0.0)),
+      seconds: 2,
+      frame_rate: 24,
+      upright: :rim,
+    },
+    theater: Theater { diameter: 30, rows: 3, seats_per_row: 3 },
+  }
+
+  expect_true_figures(design, each(1..12))
+}
+
+test "the figures hold for the tiny first step of a slow, eased title" {
+  places: Places = [Place(-40.0, 10.0), Place(-40.0, 11.0)]
+  expect_true_figures(Show { ..climb, flight: Flight { places, seconds: 60, pacing: :eased } }, 1)
+}
+
+test "a title that stays put has no speed at all" (place: Place) {
+  still = Show { ..climb, flight: Flight { places: [place, place], seconds: 2 } }
+  expect reports_on(still).all(it => it.speed.peak == 0.0)
 }
 
 expect gentle_seconds(climb) == 10

@@ -28,9 +28,10 @@ The show is kept in the browser. Save and Open move it as a file, and Undo takes
 - Proved: there are as many records as the seconds times the frame rate, numbered in order from 0.
 - Only tested: the figures in each record, and that the CSV and JSON files read back as those records.
 
-**A seat is flagged whenever the title is too fast for it or leaves its viewing range.**
+**A seat is flagged whenever any part of the title is too fast for it or leaves its viewing range.**
+- A seat's speed is that of the title's fastest part, anywhere within its outline, and its angle is that of the furthest part. Before they're rounded up for showing, a speed is right to within 2%, and an angle of up to 120° to within half a degree. That goes for every width, seat and theater. The plan, the table, the chart, the figures by the playhead, the colors on the path and "Slow it down for every seat" all go by these figures.
 - Proved: every seat is reported on, and it's flagged if, and only if, the speed or the angle that's measured from it is over the limit in some frame.
-- Only tested: the measuring itself, which is compared with a separate calculation, and which of the two reasons is given.
+- Only tested: that accuracy, against a slow calculation that tries the whole title half a degree at a time, and which of the two reasons is given.
 
 Everything else is only tested, including the curve, the two projections, dragging, saving and all that the page draws. The page tests read back the figures, the plan, the table, the chart and the dome's drawings.
 
@@ -38,7 +39,7 @@ Everything else is only tested, including the curve, the two projections, draggi
 
 The brief leaves these open, and this is what the page does.
 
-- **The title is measured at seven points:** its center, its corners and the middles of its long edges. The fastest gives its speed and the furthest its angle, so turning on the spot counts as moving. A part that's below the rim isn't drawn, but is still measured.
+- **Speed is measured from each frame to the next,** for every part of the title, so turning on the spot counts as moving. A part that's below the rim isn't drawn, but is still measured.
 - **The viewing range is a cone** around a seat's resting gaze. Every seat faces the front, and looks above level by its recline. A figure that equals its limit passes, and figures are rounded up. The starting limits, 15°/s and 70°, are a guess and not a standard.
 - **The floor is raked to match the dome,** with every eye 1.2 m below the plane of the rim. So tilt changes where people look, and not how fast the title seems. Nobody's head blocks the view.
 - **Upright has two meanings.** For an audience facing front, the title sails overhead without turning. Level with the rim, it turns round as it passes the zenith. The turn limit comes first, so on a fast path, or one that circles the zenith, the title can lean for a long time.
@@ -49,7 +50,7 @@ The brief leaves these open, and this is what the page does.
 
 | In site/src | What's there |
 |-|-|
-| rules/ | The sphere, the curve, the title's poses, the theater, the flags and the export. The claims are all here. |
+| rules/ | The sphere, the curve, the title's poses, the theater, the measuring, the flags and the export. The claims are all here. |
 | drawing/ | The two lenses, what's drawn through them, and what a drag does. |
 | state/ | The show and its history, the playhead and the chosen seat. |
 | views/ | The markup, its styles and the page tests. |

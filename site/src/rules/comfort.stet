@@ -1,47 +1,34 @@
 // What each seat sees of the title, and the rule that flags a seat.
 import ./flight { Flight, FrameRate, Seconds, max_seconds }
 import ./gauge { Gauge, Span }
+import ./outline { Outline }
 import ./show { Limits, Show }
 import ./sphere { Vector }
 import ./theater { Seat, Theater }
-import ./title { Landmarks, Patch, landmark_count }
+import ./title { Patch }
 
-// Where the title's landmarks are in each frame.
-pub data Track { frames: List<Landmarks>, frame_rate: FrameRate } where frames.size >= 2
+// Where the title is in each frame.
+pub data Track { frames: List<Outline>, frame_rate: FrameRate } where frames.size >= 2
 
 pub fn Track.new(patches: [Patch], frame_rate: FrameRate) -> Track {
-  Track { frames: patches.map(patch => patch.landmarks()), frame_rate }
+  Track { frames: patches.map(patch => Outline(patch)), frame_rate }
 }
 
-// How fast the fastest landmark crosses someone's view, in degrees a second. A frame's speed is
+// How fast the fastest part crosses someone's view, in degrees a second. A frame's speed is
 // measured from the frame before, and the first frame shares the second's.
 pub fn Track.speed(self, eye: Vector, frame: Size) -> F64 {
   later = max(frame, 1)
-  var least = 1.0
-  for i in 0..landmark_count {
-    least = min(least, cosine(@frames[later - 1][i] - eye, @frames[later][i] - eye))
-  }
-
-  angle_with_cosine(least) * F64(@frame_rate)
+  @frames[later].greatest_move(@frames[later - 1], eye) * F64(@frame_rate)
 }
 
 pub fn Track.speed_from(self, eye: Vector, limits: Limits) -> Gauge {
   Gauge(List.filled_by(@frames.size, frame => @speed(eye, frame)), F64(limits.speed))
 }
 
-// How far the furthest landmark is from where someone is looking, in degrees.
+// How far the furthest part is from where someone is looking, in degrees.
 pub fn Track.offset(self, eye: Vector, gaze: Vector, frame: Size) -> F64 {
-  var least = 1.0
-  for landmark in @frames[frame] { least = min(least, cosine(landmark - eye, gaze)) }
-  angle_with_cosine(least)
+  @frames[frame].greatest_offset(eye, gaze)
 }
-
-// Comparing cosines leaves one angle to work out for a frame, and not one for each landmark.
-fn cosine(a: Vector, b: Vector) -> F64 {
-  a.dot(b) / (a.length_squared() * b.length_squared()).sqrt()
-}
-
-fn angle_with_cosine(value: F64) -> F64 { max(value, -1.0).acos().to_degrees() }
 
 pub data SeatReport { seat: Seat, speed: Gauge, offset: Gauge }
 

@@ -23,7 +23,10 @@ pub fn in_starting_theater(flight: Flight) -> Show {
 // and its end.
 pub fn voyage(azimuth: Azimuth) -> Show {
   Show {
-    ..in_starting_theater(Flight { places: [Place(azimuth, 5.0), Place(azimuth, 40.0)], seconds: 5 }),
+    ..in_starting_theater(Flight {
+      places: [Place(azimuth, 5.0), Place(azimuth, 40.0)],
+      seconds: 5,
+    }),
     title: Title { words: "A Voyage to the Edge", width: 90 },
   }
 }

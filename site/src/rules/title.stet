@@ -66,21 +66,3 @@ pub fn Title.patches(self, poses: [Pose]) -> List<Patch> {
 pub fn Patch.point(self, across: F64, above: F64) -> Vector {
   sphere.travel(sphere.travel(@center, @right, across), @up, above)
 }
-
-pub const landmark_count = 7
-
-pub type Landmarks = [Vector; landmark_count]
-
-// The points that are measured. A title can whip its ends round while its center barely moves.
-pub fn Patch.landmarks(self) -> Landmarks {
-  (side, top) = (@half_width, @half_height)
-  [
-    @center,
-    @point(-side, top),
-    @point(0.0, top),
-    @point(side, top),
-    @point(-side, -top),
-    @point(0.0, -top),
-    @point(side, -top),
-  ]
-}

@@ -10,11 +10,11 @@ test "letters share the title's width, from left to right" {
   expect letters.map(it => it.middle.round_to(6)) == [-15.0, -5.0, 5.0, 15.0]
 }
 
-test "the landmarks are the center, the corners, and the middles of the long edges" {
+test "a patch reaches to the title's corners, and the middles of its long edges" {
   patch =
     Title { words: "ABCDE", width: 41 }.patches([Pose { direction: sphere.front, rotation: 0 }])[0]
-  angles = patch.landmarks()
-    .map(it => (sphere.azimuth_of(it).round_to(6), sphere.elevation_of(it).round_to(6)))
-  expect angles
-    == [(0.0, 0.0), (-20.5, 5.0), (0.0, 5.0), (20.5, 5.0), (-20.5, -5.0), (0.0, -5.0), (20.5, -5.0)]
+  (across, above) = (each(-1.0, 0.0, 1.0), each(-1.0, 0.0, 1.0))
+  point = patch.point(across * patch.half_width, above * patch.half_height)
+  expect sphere.azimuth_of(point).round_to(6) == across * 20.5
+  expect sphere.elevation_of(point).round_to(6) == above * 5.0
 }

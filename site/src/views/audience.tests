@@ -66,12 +66,12 @@ test "a seat is flagged for the part of a wide title that passes nearest to it" 
   tab = open_with(voyage(azimuth))
   expect tab.texts(css("#verdict")) == ["1 of 77 seats flagged"]
   expect tab.is_visible("{seat}: too fast")
-  expect tab.texts(css(".rows td:nth-child(2)"))[0] == "16.7°/s"
+  expect tab.texts(css(".rows td:nth-child(2)"))[0] == "16.8°/s"  // 16.705, rounded up.
 
   tab.click("Slow it down for every seat")
   expect saved_show(tab).flight.seconds == 6
   expect tab.texts(css("#verdict")) == ["All 77 seats are fine"]
-  expect tab.texts(css(".rows td:nth-child(2)"))[0] == "13.9°/s"
+  expect tab.texts(css(".rows td:nth-child(2)"))[0] == "14.0°/s"  // 13.92, rounded up.
 }
 
 test "a title of the starting width is flagged for its fastest part too" {

@@ -8,7 +8,7 @@ with test_tabs
 
 test "each row shows its worst speed and angle, and how many of its seats are flagged" {
   tab = open_with(climb)
-  expect tab.texts(css(".rows td:nth-child(2)")) == ["14.3°/s", "9.0°/s", "7.0°/s"]
+  expect tab.texts(css(".rows td:nth-child(2)")) == ["14.3°/s", "9.0°/s", "7.1°/s"]
   expect tab.texts(css(".rows td:nth-child(3)")) == ["85.6°", "67.1°", "47.6°"]
   expect tab.texts(css(".rows td:nth-child(4)")) == ["3 of 3", "2 of 3", "0 of 3"]
   expect tab.texts(css(".rows span.too-fast")) == ["14.3°/s"]

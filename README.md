@@ -55,6 +55,8 @@ The brief leaves these open, and this is what the page does.
 | state/ | The show and its history, the playhead and the chosen seat. |
 | views/ | The markup, its styles and the page tests. |
 
+The seats are measured in WebAssembly, which keeps dragging smooth, so a host's content policy has to allow `'wasm-unsafe-eval'`, as the one that's built with the site does.
+
 The page uses Stet's look, data table, tabs, menus, dialog, toasts, tooltips, shortcuts, uploads, icons and undo. It leaves out three parts that might have fitted:
 - extra/zoomable, because a drag on either picture edits the path, and so can't also pan.
 - extra/panes, because the two pictures have fixed shapes and share one height.

@@ -1,3 +1,4 @@
+import site
 import widgets/toasts
 import widgets/tooltips
 import ./views/audience { Audience }
@@ -9,6 +10,8 @@ import ./views/settings { Settings }
 import ./views/speed_chart { SpeedChart }
 import ./views/stage { Stage }
 import ./views/transport { Transport }
+
+const config = site.Config { wasm: ["site/src/rules/comfort"] }
 
 view Page() {
   <div class="app dark" on.keydown={help.run_shortcut(event)}>

@@ -30,6 +30,16 @@ pub fn Track.offset(self, eye: Vector, gaze: Vector, frame: Size) -> F64 {
   @frames[frame].greatest_offset(eye, gaze)
 }
 
+// These two run as Wasm in the page, which keeps dragging smooth. Each call copies the track in, so
+// they take every eye at once, and give each one a figure for each frame.
+export fn speeds(track: Track, eyes: [Vector]) -> List<List<F64>> {
+  eyes.map(eye => List.filled_by(track.frames.size, frame => track.speed(eye, frame)))
+}
+
+export fn offsets(track: Track, eyes: [Vector], gaze: Vector) -> List<List<F64>> {
+  eyes.map(eye => List.filled_by(track.frames.size, frame => track.offset(eye, gaze, frame)))
+}
+
 pub data SeatReport { seat: Seat, speed: Gauge, offset: Gauge }
 
 pub fn SeatReport.is_flagged(self) -> Bool { @speed.is_exceeded or @offset.is_exceeded }
@@ -48,20 +58,14 @@ pub fn survey(track: Track, house: Theater, limits: Limits) -> List<SeatReport> 
     report.is_flagged() == not is_comfortable(track, house.eye(report.seat), house.gaze(), limits)
   }
 
-  house.seats().map(seat => watch_from(seat, track, house, limits))
-}
-
-fn watch_from(seat: Seat, track: Track, house: Theater, limits: Limits) -> SeatReport {
-  claim result.seat == seat
-  claim result.is_flagged() == not is_comfortable(track, house.eye(seat), house.gaze(), limits)
-
-  (eye, gaze) = (house.eye(seat), house.gaze())
-  offsets = List.filled_by(track.frames.size, frame => track.offset(eye, gaze, frame))
-  SeatReport {
-    seat,
-    speed: track.speed_from(eye, limits),
-    offset: Gauge(offsets, F64(limits.range)),
-  }
+  seats = house.seats()
+  eyes = seats.map(seat => house.eye(seat))
+  (all_speeds, all_offsets) = (speeds(track, eyes), offsets(track, eyes, house.gaze()))
+  List.filled_by(seats.size, i => SeatReport {
+    seat: seats[i],
+    speed: Gauge(all_speeds[i], F64(limits.speed)),
+    offset: Gauge(all_offsets[i], F64(limits.range)),
+  })
 }
 
 // A longer duration at which the title is too fast for no seat, or none if the longest won't do.
@@ -81,5 +85,5 @@ fn is_too_fast(design: Show, seconds: Seconds) -> Bool {
   poses = Flight { ..design.flight, seconds }.poses()
   track = Track(design.title.patches(poses), design.flight.frame_rate)
   eyes = design.theater.seats().map(seat => design.theater.eye(seat))
-  eyes.any(eye => track.speed_from(eye, design.limits).is_exceeded)
+  speeds(track, eyes).any(values => Gauge(values, F64(design.limits.speed)).is_exceeded)
 }

@@ -78,3 +78,26 @@ test "no path makes the title flip or jump" (flight: Flight) {
   set_time_limit(120s)
   expect_no_flip(flight)
 }
+
+fn level_rotations(places: Places, pacing: Pacing = :steady, seconds: Seconds = 12) -> List<Int> {
+  Flight { places, pacing, seconds, upright: :rim }.poses().map(pose => pose.rotation)
+}
+
+test "a title that rises to the zenith keeps the rotation that it arrives with" {
+  top = each(Place(40.0, 89.9), Place(40.0, 90.0), Place(-135.0, 90.0))
+  expect level_rotations([Place(40.0, 20.0), top], pacing: each(Pacing.all))
+    == List.filled(360, -40_000)
+}
+
+test "a title that drops from the zenith already has the rotation that it leaves with" {
+  expect level_rotations([Place(0.0, 90.0), Place(90.0, 30.0)], pacing: each(Pacing.all))
+    == List.filled(360, -90_000)
+}
+
+// In 10 seconds, frame 161 is exactly at the zenith, after 70° of the 130°.
+test "a frame that falls on the zenith doesn't send the title the long way round" {
+  top = Place(0.0, 90.0)
+  rotations = level_rotations([Place(170.0, 20.0), top, top, Place(-170.0, 30.0)], seconds: 10)
+  expect rotations[0] == -170_000 and rotations[299] == -190_000
+  expect rotations.all(rotation => -190_000 <= rotation <= -170_000)
+}

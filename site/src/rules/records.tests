@@ -33,3 +33,9 @@ test "both files read back as exactly one record for each frame" (flight: Flight
   expect records.map(it => it.frame) == List.filled_by(flight.seconds * flight.frame_rate, i => i)
   expect json.decode<List<Record>>(to_json(flight)) == records
 }
+
+test "a title that stays at the zenith isn't rotated" {
+  records = of(Flight { places: [Place(0.0, 90.0), Place(90.0, 90.0)], upright: :rim })
+  expect records.size == 360
+  expect records.all(it => it.elevation == 90.0 and it.rotation == 0.0)
+}

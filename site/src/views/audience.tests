@@ -1,5 +1,5 @@
 import test_tabs { css, role }
-import ../rules/flight { Flight }
+import ../rules/flight { Flight, Pacing }
 import ../rules/samples { climb, in_starting_theater, voyage }
 import ../rules/show { Limits, Show }
 import ../rules/sphere { Place }
@@ -92,4 +92,19 @@ test "a seat is flagged when only part of the title's edge is out of its range" 
   })
 
   expect tab.is_visible("G1: out of range")
+}
+
+test "rising to the zenith, or dropping from it, is too fast for nobody" {
+  (from, to, pacing, rotation) = each(
+    (Place(40.0, 20.0), Place(40.0, 90.0), Pacing.steady, "-40.0°"),
+    (Place(40.0, 20.0), Place(-135.0, 90.0), Pacing.steady, "-40.0°"),
+    (Place(0.0, 90.0), Place(90.0, 30.0), Pacing.steady, "-90.0°"),
+    (Place(0.0, 90.0), Place(90.0, 30.0), Pacing.eased, "-90.0°"),
+  )
+  tab = open_with(in_starting_theater(Flight { places: [from, to], pacing, upright: :rim }))
+  expect tab.texts(css(".legend li"))[0] == "0 too fast"
+  for frame in ["0", "359"] {
+    tab.type("Frame", frame)
+    expect tab.texts(css(".readings dd"))[2] == rotation
+  }
 }

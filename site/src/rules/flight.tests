@@ -1,4 +1,5 @@
-import ./sphere { angle_between, direction }
+import ./records
+import ./sphere { Azimuth, angle_between, direction }
 
 const overhead = Flight { places: [Place(0.0, 30.0), Place(180.0, 30.0)], seconds: 20 }
 
@@ -100,4 +101,66 @@ test "a frame that falls on the zenith doesn't send the title the long way round
   rotations = level_rotations([Place(170.0, 20.0), top, top, Place(-170.0, 30.0)], seconds: 10)
   expect rotations[0] == -170_000 and rotations[299] == -190_000
   expect rotations.all(rotation => -190_000 <= rotation <= -170_000)
+}
+
+// Paths that often start, end, pause or turn back at the zenith, whatever azimuth is typed for it.
+type Stop = top(Azimuth) | lower(Place)
+type Stops = List<Stop> where 2 <= it.size <= 5
+
+fn places_of(stops: Stops) -> Places {
+  stops.map(stop => match stop {
+    :top(azimuth) => Place(azimuth, 90.0)
+    :lower(place) => place
+  })
+}
+
+// Away from the zenith, being level means following the azimuth. The zenith itself asks for
+// nothing.
+test "a level title turns no more than its azimuth does away from the zenith" (
+  stops: Stops,
+  pacing: Pacing,
+  seconds: Seconds,
+) {
+  poses = Flight { places: places_of(stops), pacing, seconds, upright: :rim }.poses()
+  azimuths = poses
+    .filter(pose => angle_between(pose.direction, zenith) > 1e-8)
+    .map(pose => sphere.azimuth_of(pose.direction))
+  var called_for = 0.0, turned = 0.0
+  for i in 1..azimuths.size {
+    called_for += ((azimuths[i] - azimuths[i - 1] + 180.0).floor_mod(360.0) - 180.0).abs()
+  }
+
+  for i in 1..poses.size {
+    turned += (poses[i].degrees() - poses[i - 1].degrees()).abs()
+  }
+
+  // Each frame's rotation is rounded to a thousandth of a degree.
+  expect turned <= called_for + 0.001 * F64(poses.size)
+  if azimuths.is_empty() { expect poses.all(pose => pose.rotation == 0) }
+}
+
+test "a level title that only goes up and down keeps its one rotation" (
+  stops: Stops,
+  degrees: i8,
+  pacing: Pacing,
+  seconds: Seconds,
+) {
+  places: Places = places_of(stops).map(it => if it.elevation > 89.9 {
+    Place(it.azimuth, 90.0)
+  } else {
+    Place(F64(degrees), it.elevation)
+  })
+
+  level = if places.all(it => it.elevation == 90.0) { 0 } else { -Int(degrees) * 1000 }
+  expect level_rotations(places, pacing: pacing, seconds: seconds).all(it => it == level)
+}
+
+test "the azimuth that's typed for the zenith makes no difference to the export" (
+  stops: Stops,
+  pacing: Pacing,
+  upright: Upright,
+) {
+  typed = Flight { places: places_of(stops), seconds: 2, pacing, upright }
+  plain: Places = typed.places.map(it => if it.elevation == 90.0 { Place(0.0, 90.0) } else { it })
+  expect records.of(typed) == records.of(Flight { ..typed, places: plain })
 }

@@ -24,6 +24,10 @@ The show is kept in the browser. Save and Open move it as a file, and Undo takes
 - Proved: from one exported record to the next, the rotation changes by no more than the turn limit allows, and by less than 4° whatever the settings.
 - Only tested: that the title's direction and its top move smoothly on the sphere, that it ends up upright, and that a turn is centered on the zenith and has no jolt.
 
+**Starting or ending at the zenith never by itself turns the title.**
+- One that's level with the rim keeps the rotation that it arrives with, or already has the one that it leaves with, at either pacing. If it stays at the zenith for the whole show, its rotation is 0. The azimuth that's typed for a point at the zenith makes no difference.
+- All of that is only tested, on generated paths that start, end, pause or turn back there.
+
 **The export has exactly one record for each frame.**
 - Proved: there are as many records as the seconds times the frame rate, numbered in order from 0.
 - Only tested: the figures in each record, and that the CSV and JSON files read back as those records.

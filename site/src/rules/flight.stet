@@ -53,7 +53,8 @@ pub fn Flight.poses(self) -> List<Pose> {
   count = @frame_count()
   directions =
     List.filled_by(count, frame => curve.at(@pacing.progress(F64(frame) / F64(count - 1))))
-  wanted = turning.unwrap(directions.map(direction => @upright.rotation_at(direction)))
+  upright = directions.map(direction => @upright.rotation_at(direction))
+  wanted = turning.unwrap(turning.fill_gaps(upright))
   step = @turn_rate * units_per_degree / @frame_rate
   half_second = @frame_rate / 2
   rotations = turning.ease(turning.soften(wanted, step), step, half_second)
@@ -68,8 +69,10 @@ fn Pacing.progress(self, time: F64) -> F64 {
   }
 }
 
-// The rotation that would make a title upright, if it could turn as fast as it liked.
-fn Upright.rotation_at(self, direction: Vector) -> Int {
+// The rotation that would make a title upright, if it could turn as fast as it liked. It's none at
+// the zenith for a title that's level with the rim, since every rotation is level there.
+fn Upright.rotation_at(self, direction: Vector) -> Int? {
+  if self == :rim and sphere.is_at_zenith(direction) { return none }
   up = match self {
     // An eye carries its sense of up along as it turns. The one direction for which that fails is
     // straight behind, which is below the rim.
@@ -80,7 +83,7 @@ fn Upright.rotation_at(self, direction: Vector) -> Int {
 
   unturned = Pose { direction, rotation: 0 }
   degrees = up.dot(unturned.right()).atan2(up.dot(unturned.up())).to_degrees()
-  (degrees * F64(units_per_degree)).round().to_int() else panic("an angle is finite")
+  some((degrees * F64(units_per_degree)).round().to_int() else panic("an angle is finite"))
 }
 
 pub fn Pose.degrees(self) -> F64 { F64(@rotation) / F64(units_per_degree) }

@@ -103,6 +103,13 @@ test "a frame that falls on the zenith doesn't send the title the long way round
   expect rotations.all(rotation => -190_000 <= rotation <= -170_000)
 }
 
+test "a title that goes straight on from such a frame is halfway round there" {
+  from = each(0.0, 10.0, 90.0, 140.0)
+  rotations = level_rotations([Place(from, 20.0), Place(from - 180.0, 30.0)], seconds: 10)
+  expect (rotations[299] - rotations[0]).abs() == 180_000
+  expect 89_000 <= (rotations[161] - rotations[0]).abs() <= 91_000
+}
+
 // Paths that often start, end, pause or turn back at the zenith, whatever azimuth is typed for it.
 type Stop = top(Azimuth) | lower(Place)
 type Stops = List<Stop> where 2 <= it.size <= 5

@@ -25,7 +25,10 @@ pub Place is Json
 
 pub fn Place.new(azimuth: Azimuth, elevation: Elevation) -> Place { Place { azimuth, elevation } }
 
-pub fn Place.direction(self) -> Vector { direction(@azimuth, @elevation) }
+// Rounding would leave a trace of the azimuth at the zenith, where it should make no difference.
+pub fn Place.direction(self) -> Vector {
+  direction(if @elevation == 90.0 { 0.0 } else { @azimuth }, @elevation)
+}
 
 // The nearest place to a direction, to a tenth of a degree. One below the rim gives the rim.
 pub fn Place.nearest(toward: Vector) -> Place {
@@ -40,9 +43,11 @@ pub fn direction(azimuth: F64, elevation: F64) -> Vector {
   vec3(around.sin() * up.cos(), around.cos() * up.cos(), up.sin())
 }
 
+pub fn is_at_zenith(toward: Vector) -> Bool { toward.xy().length() < negligible }
+
 // At the zenith every azimuth is as good as another, so this gives 0 there.
 pub fn azimuth_of(toward: Vector) -> F64 {
-  if toward.xy().length() < negligible { return 0.0 }
+  if is_at_zenith(toward) { return 0.0 }
   toward.x.atan2(toward.y).to_degrees()
 }
 

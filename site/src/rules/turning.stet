@@ -11,6 +11,33 @@ pub spec fn is_gradual(rotations: [Int], step: Int) -> Bool {
   every i in 1..rotations.size { -step <= rotations[i] - rotations[i - 1] <= step }
 }
 
+// Gives an angle to each frame that has none of its own, without adding any turn. Between two
+// angles, it takes the nearest to 0 on the short way. At either end, it takes the one beside it.
+pub fn fill_gaps(angles: [Int?]) -> List<Int> {
+  claim result.size == angles.size
+  claim every i in 0..angles.size { angles[i] is none or angles[i] == result[i] }
+
+  (before, after) = (hold(angles), hold(angles.reversed()).reversed())
+  List.filled_by(angles.size, i => {
+    (low, high) = (min(before[i], after[i]), max(before[i], after[i]))
+    if high - low <= half_turn { 0.clamp(low, high) } else { before[i] }
+  })
+}
+
+// Each gap keeps the angle before it. One at the start takes the first angle, or 0 if there's none.
+fn hold(angles: [Int?]) -> List<Int> {
+  claim result.size == angles.size
+  claim every i in 0..angles.size { angles[i] is none or angles[i] == result[i] }
+
+  var held = List<Int>(), last = angles.filter_map(angle => angle).first() else 0
+  for angle in angles {
+    last = angle else last
+    held.push(last)
+  }
+
+  held
+}
+
 // Adds whole turns to each angle, so that it's reached from the one before by the short way.
 pub fn unwrap(angles: [Int]) -> List<Int> {
   claim result.size == angles.size

@@ -56,10 +56,13 @@ fn spread_over(half: F64) -> List<F64> {
   List.filled_by(steps + 1, i => half * (2.0 * F64(i) / F64(steps) - 1.0))
 }
 
-// Holds one frame's figures to the accuracy that README.md gives, by trying every part of the
-// title.
 fn expect_true_figures(design: Show, frame: Size) {
-  patches = design.title.patches(design.flight.poses()[frame - 1..frame + 1])
+  expect_true_step(design, design.flight.poses()[frame - 1..frame + 1])
+}
+
+// Holds the figures between two poses to the accuracy that README.md gives, by trying every part.
+fn expect_true_step(design: Show, poses: [Pose]) {
+  patches = design.title.patches(poses)
   (before, now) = (every_part(patches[0]), every_part(patches[1]))
   (house, rate) = (design.theater, design.flight.frame_rate)
   for report in survey(Track(patches, rate), house, design.limits) {
@@ -119,6 +122,20 @@ test "the figures hold for a title that leaps right past a seat in one frame" {
   }
 
   expect_true_figures(design, each(1..12))
+}
+
+// A search found that this leap past seat A1 is 3% out, unless the grid is finer for a leap.
+test "the figures hold for the hardest leap that's known" {
+  design = Show {
+    ..climb,
+    title: Title { words: "IO", width: 29 },
+    theater: Theater { ..climb.theater, diameter: 30 },
+  }
+
+  expect_true_step(design, [
+    Pose { direction: sphere.direction(7.4, 0.0), rotation: -66_700 },
+    Pose { direction: sphere.direction(-106.2, 1.0), rotation: -63_000 },
+  ])
 }
 
 test "the figures hold for the tiny first step of a slow, eased title" {

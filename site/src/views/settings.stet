@@ -171,7 +171,7 @@ view ComfortFields() {
     on.slide={adjust("range", it => it.limits.range = value)}
   />
   <small>
-    "It's also flagged if even a corner of the title strays further than this from where they look at rest. The dashed line on the dome is that edge."
+    "It's also flagged if any part of the title strays further than this from where they look at rest. The dashed line on the dome is that edge."
   </small>
 }
 

@@ -1,7 +1,8 @@
 import random
 import vectors { vec3 }
 import ./flight { Flight, Places, Pose, Upright }
-import ./samples { climb }
+import ./model
+import ./samples { climb, drawn_show }
 import ./sphere { Place, angle_between }
 import ./title { Title }
 
@@ -45,37 +46,29 @@ test "a title on the right is out of range first for those on the left" {
   expect reports[0].offset.is_exceeded and not reports[2].offset.is_exceeded
 }
 
-// The whole title, as it's drawn, at points that are at most half a degree apart.
-fn every_part(patch: Patch) -> List<Vector> {
-  across = spread_over(patch.half_width)
-  spread_over(patch.half_height).flat_map(y => across.map(x => patch.point(x, y)))
-}
-
-fn spread_over(half: F64) -> List<F64> {
-  steps = (half * 4.0).ceil().to_int() else panic("a size is finite")
-  List.filled_by(steps + 1, i => half * (2.0 * F64(i) / F64(steps) - 1.0))
-}
-
 fn expect_true_figures(design: Show, frame: Size) {
   expect_true_step(design, design.flight.poses()[frame - 1..frame + 1])
 }
 
 // Holds the figures between two poses to the accuracy that README.md gives, by trying every part.
 fn expect_true_step(design: Show, poses: [Pose]) {
-  patches = design.title.patches(poses)
-  (before, now) = (every_part(patches[0]), every_part(patches[1]))
-  (house, rate) = (design.theater, design.flight.frame_rate)
-  for report in survey(Track(patches, rate), house, design.limits) {
-    (eye, gaze) = (house.eye(report.seat), house.gaze())
-    var fastest = 0.0, furthest = 0.0
-    for i, part in now {
-      fastest = max(fastest, angle_between(before[i] - eye, part - eye) * F64(rate))
-      furthest = max(furthest, angle_between(part - eye, gaze))
-    }
+  track = Track(design.title.patches(poses), design.flight.frame_rate)
+  frames = poses.map(pose => model.parts(design.title, pose))
+  for report in survey(track, design.theater, design.limits) {
+    model.figures(design, report.seat, frames, 1)
+      .expect_close(report.speed.values[1], report.offset.values[1])
+  }
+}
 
-    expect report.speed.values[1].is_near(fastest, 0.02 * fastest + 1e-9)
-    offset = report.offset.values[1]
-    expect if furthest <= 120.0 { offset.is_near(furthest, 0.5) } else { offset > 119.5 }
+test "a drawn show's figures are true of every seat, in every frame" (seed: u64) {
+  set_time_limit(120s)
+  design = drawn_show(seed)
+  frames = design.flight.poses().map(pose => model.parts(design.title, pose))
+  for report in reports_on(design) {
+    for frame in 0..frames.size {
+      model.figures(design, report.seat, frames, frame)
+        .expect_close(report.speed.values[frame], report.offset.values[frame])
+    }
   }
 }
 

@@ -1,12 +1,13 @@
-// A show that's simple enough to work out without this program. The figures that tests expect of
-// it came from a separate calculation in plain trigonometry.
-import ./flight { Flight }
+// Shows for the tests to share.
+import random { Rng }
+import ./flight { Flight, FrameRate, Pacing, Upright }
 import ./show { Limits, Show }
 import ./sphere { Azimuth, Place }
 import ./theater { Theater }
 import ./title { Title }
 
-// A title that's 41° by 10° climbs the center line for 80°, ending just past the zenith.
+// A title that's 41° by 10° climbs the center line for 80°, ending just past the zenith. The
+// figures that tests expect of it came from a separate calculation in plain trigonometry.
 pub const climb = Show {
   title: Title { words: "ABCDE", width: 41 },
   flight: Flight { places: [Place(0.0, 20.0), Place(180.0, 80.0)], seconds: 8 },
@@ -29,4 +30,41 @@ pub fn voyage(azimuth: Azimuth) -> Show {
     }),
     title: Title { words: "A Voyage to the Edge", width: 90 },
   }
+}
+
+// A show that's small enough to try every part of every frame from every seat. Its path may go
+// anywhere, or keep within a few degrees of the zenith, where a title turns the most.
+pub fn drawn_show(seed: u64, max_seconds: flight.Seconds = 3) -> Show {
+  var chance = random.new(seed)
+  lowest = [0, 0, 60, 85][chance.below(4)]
+  rates: [FrameRate; 3] = [24, 30, 60]
+  Show {
+    title: Title { words: "Milky Way, at first light", width: chance.between(10, 24) },
+    flight: Flight {
+      places: List.filled_by(chance.between(2, 4), _ => drawn_place(edit chance, lowest)),
+      seconds: chance.between(2, max_seconds),
+      frame_rate: rates[chance.below(3)],
+      pacing: Pacing.all[chance.below(2)],
+      upright: Upright.all[chance.below(2)],
+      turn_rate: chance.between(10, 90),
+    },
+    theater: Theater {
+      diameter: chance.between(8, 30),
+      tilt: chance.between(0, 30),
+      recline: chance.between(10, 50),
+      rows: chance.between(3, 4),
+      seats_per_row: chance.between(3, 5),
+    },
+    limits: Limits { speed: chance.between(2, 60), range: chance.between(20, 120) },
+  }
+}
+
+fn drawn_place(edit chance: Rng, lowest: Int) -> Place {
+  elevation = if chance.chance(0.2) {
+    [lowest, 90][chance.below(2)]
+  } else {
+    chance.between(lowest, 90)
+  }
+
+  Place(F64(chance.between(-180, 180)), F64(elevation))
 }

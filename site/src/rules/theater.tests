@@ -1,3 +1,5 @@
+import ./model
+
 expect Theater { rows: 3, seats_per_row: 3 }.seats().map(seat => seat.name()).join(" ")
   == "A1 A2 A3 B1 B2 B3 C1 C2 C3"
 
@@ -14,4 +16,11 @@ test "every eye is well inside the sphere, so a line of sight never has no lengt
   theater: Theater,
 ) {
   expect theater.seats().all(seat => theater.eye(seat).length() < 0.9)
+}
+
+test "every eye and the gaze are where the model has them" (theater: Theater) {
+  expect (theater.gaze() - model.gaze(theater)).length() < 1e-12
+  for seat in theater.seats() {
+    expect (theater.eye(seat) - model.eye(theater, seat)).length() < 1e-12
+  }
 }

@@ -1,0 +1,122 @@
+// A slow, plain account of what each seat sees, which the tests hold the program to.
+//
+// It takes only numbers from the program: a show's settings, and a pose's direction and rotation.
+// It must never call the program's geometry or use its constants, or one slip would change both.
+import unicode
+import vectors { vec3 }
+import ./flight { Pose }
+import ./samples { climb }
+import ./show { Show }
+import ./theater { Seat, Theater }
+import ./title { Title }
+
+pub type Point = vectors.Vec3<F64>
+
+fn sin(degrees: F64) -> F64 { degrees.to_radians().sin() }
+fn cos(degrees: F64) -> F64 { degrees.to_radians().cos() }
+
+pub fn angle(a: Point, b: Point) -> F64 { a.cross(b).length().atan2(a.dot(b)).to_degrees() }
+
+pub fn toward(azimuth: F64, elevation: F64) -> Point {
+  vec3(sin(azimuth) * cos(elevation), cos(azimuth) * cos(elevation), sin(elevation))
+}
+
+pub fn azimuth(point: Point) -> F64 { point.x.atan2(point.y).to_degrees() }
+pub fn elevation(point: Point) -> F64 { 90.0 - angle(point, vec3(0.0, 0.0, 1.0)) }
+
+// This is worked out in meters, and then given in dome radii.
+pub fn eye(house: Theater, seat: Seat) -> Point {
+  radius = F64(house.diameter) / 2.0
+  (middle, last_row) = (F64(house.seats_per_row - 1) / 2.0, F64(house.rows - 1))
+  aside = (F64(seat.column) - middle) / middle * 0.52 * radius
+  ahead = (0.4 - 1.08 * F64(seat.row) / last_row) * radius + aside * aside / (4.0 * radius)
+  vec3(aside, ahead, -1.2) / radius
+}
+
+// Someone looks above the room's level by their recline, and the dome's front is tilted below it.
+pub fn gaze(house: Theater) -> Point {
+  (ahead, up, tilt) = (cos(F64(house.recline)), sin(F64(house.recline)), F64(house.tilt))
+  vec3(0.0, ahead * cos(tilt) - up * sin(tilt), ahead * sin(tilt) + up * cos(tilt))
+}
+
+pub data Axes { center: Point, right: Point, top: Point }
+
+// A title that's level with the rim has a rotation of minus its azimuth. The rest is a roll.
+pub fn axes(pose: Pose) -> Axes {
+  (around, up) = (azimuth(pose.direction), elevation(pose.direction))
+  (level, upward) = (toward(around + 90.0, 0.0), toward(around, up + 90.0))
+  roll = F64(pose.rotation) / 1000.0 + around
+  Axes {
+    center: pose.direction,
+    right: level * cos(roll) - upward * sin(roll),
+    top: level * sin(roll) + upward * cos(roll),
+  }
+}
+
+// The title covers a range of longitude and latitude, on a globe whose north is its top.
+pub fn Axes.part(self, across: F64, above: F64) -> Point {
+  own = toward(across, above)
+  @right * own.x + @center * own.y + @top * own.z
+}
+
+pub fn height(lettering: Title) -> F64 {
+  var hundredths = 0
+  for letter in unicode.graphemes(lettering.words) { hundredths += letter_width(letter) }
+  if hundredths == 0 { 16.0 } else { min(100.0 * F64(lettering.width) / F64(hundredths), 16.0) }
+}
+
+// In hundredths of the title's height.
+fn letter_width(letter: Str) -> Int {
+  match letter {
+    " " | "I" | "i" | "j" | "l" | "." | "," | ":" | ";" | "!" | "'" | "|" => 42
+    "f" | "r" | "t" | "-" | "(" | ")" => 52
+    "M" | "W" | "m" | "w" => 106
+    _ if letter.size > 2 => 106
+    _ if letter[0] is 'a'..='z' | '0'..='9' => 68
+    else => 82
+  }
+}
+
+// The whole title, at points that are at most half a degree apart.
+pub fn parts(lettering: Title, pose: Pose) -> List<Point> {
+  (own, across) = (axes(pose), spread_over(F64(lettering.width)))
+  spread_over(height(lettering)).flat_map(y => across.map(x => own.part(x, y)))
+}
+
+fn spread_over(size: F64) -> List<F64> {
+  steps = (size * 2.0).ceil().to_int() else panic("a size is finite")
+  List.filled_by(steps + 1, i => size * (F64(i) / F64(steps) - 0.5))
+}
+
+pub data Figures { speed: F64, offset: F64 }
+
+// What a seat sees in a frame, given the title's `parts` in each. The first frame has the second's
+// speed.
+pub fn figures(design: Show, seat: Seat, frames: [List<Point>], frame: Size) -> Figures {
+  (from, ahead) = (eye(design.theater, seat), gaze(design.theater))
+  later = if frame == 0 { 1 } else { frame }
+  var moved = 0.0, offset = 0.0
+  for i, part in frames[frame] {
+    moved = max(moved, angle(frames[later - 1][i] - from, frames[later][i] - from))
+    offset = max(offset, angle(part - from, ahead))
+  }
+
+  Figures { speed: moved * F64(design.flight.frame_rate), offset }
+}
+
+// Holds measured figures to the accuracy that README.md gives.
+pub fn Figures.expect_close(self, speed: F64, offset: F64) {
+  expect speed.is_near(@speed, 0.02 * @speed + 1e-9)
+  expect if @offset <= 120.0 { offset.is_near(@offset, 0.5) } else { offset > 119.5 }
+}
+
+// The model's own figures are checked against ones that can be worked out by hand.
+test "a title that rises along the front is seen from the back row as trigonometry says" {
+  house = Theater { diameter: 24, tilt: 10, recline: 20, rows: 3, seats_per_row: 3 }
+  design = Show { ..climb, theater: house }
+  frames: List<List<Point>> = [[toward(0.0, 0.0)], [toward(0.0, 90.0)]]
+
+  // The eye is 0.68 behind the center and 0.1 below it, so it looks up by 3.406° and then 58.276°.
+  seen = figures(design, Seat { row: 2, column: 1 }, frames, 1)
+  expect seen.speed.is_near(54.870 * 30.0, 0.05) and seen.offset.is_near(28.276, 0.001)
+}

@@ -1,5 +1,7 @@
+import vectors { vec3 }
 import ./examples { Example }
-import ./samples { climb }
+import ./model { Point, angle, toward }
+import ./samples { climb, drawn_show }
 import ./sphere { Place }
 
 test "a CSV file has a header, and then a line for each frame" {
@@ -38,4 +40,91 @@ test "a title that stays at the zenith isn't rotated" {
   records = of(Flight { places: [Place(0.0, 90.0), Place(90.0, 90.0)], upright: :rim })
   expect records.size == 360
   expect records.all(it => it.elevation == 90.0 and it.rotation == 0.0)
+}
+
+// A record as another program would read it: by its columns' names, as plain numbers.
+data Line {
+  frame: Int,
+  seconds: F64,
+  azimuth: F64,
+  elevation: F64,
+  rotation: F64,
+  x: F64,
+  y: F64,
+  z: F64,
+  up_x: F64,
+  up_y: F64,
+  up_z: F64,
+}
+
+Line is Json
+Line is csv.Csv
+
+fn Line.direction(self) -> Point { vec3(@x, @y, @z) }
+fn Line.top(self) -> Point { vec3(@up_x, @up_y, @up_z) }
+
+// Rounding to the files' decimal places moves a direction by less than this many degrees.
+const rounding = 0.001
+
+fn expect_true_files(flight: Flight) {
+  lines = csv.decode<Line>(to_csv(flight), ',')
+  expect json.decode<List<Line>>(to_json(flight)) == lines
+  for line in lines { expect_columns_agree(line, flight.frame_rate) }
+  expect_path_followed(lines, flight)
+  expect_no_flip(lines, flight)
+}
+
+// Whichever columns someone imports, they get the same title.
+fn expect_columns_agree(line: Line, frame_rate: Int) {
+  expect line.seconds.is_near(F64(line.frame) / F64(frame_rate), 0.000501)
+  expect line.direction().length().is_near(1.0, 1e-6) and line.z >= 0.0
+  expect line.top().length().is_near(1.0, 1e-6)
+  expect angle(line.direction(), toward(line.azimuth, line.elevation)) < rounding
+
+  rotation = (line.rotation * 1000.0).round().to_int() else panic("a rotation is finite")
+  expect angle(line.top(), model.axes(Pose { direction: line.direction(), rotation }).top)
+    < rounding
+}
+
+// The title goes from the first place to the last, by way of the others, and never jumps.
+fn expect_path_followed(lines: [Line], flight: Flight) {
+  stops = flight.places.map(place => toward(place.azimuth, place.elevation))
+  expect angle(lines[0].direction(), stops[0]) < rounding
+  expect angle(lines[lines.size - 1].direction(), stops[stops.size - 1]) < rounding
+
+  var shortest_way = 0.0
+  for i in 1..stops.size { shortest_way += angle(stops[i - 1], stops[i]) }
+
+  // A curve swings wide of the shortest way between its places, but never by a third.
+  top_pace = if flight.pacing == :eased { 1.5 } else { 1.0 }
+  stride = top_pace * shortest_way * 4.0 / 3.0 / F64(lines.size - 1) + rounding
+  for i in 1..lines.size {
+    expect angle(lines[i - 1].direction(), lines[i].direction()) <= stride
+  }
+
+  var frame = 0
+  for stop in stops {
+    while frame < lines.size and angle(lines[frame].direction(), stop) > stride { frame += 1 }
+    expect frame < lines.size
+  }
+}
+
+// The top may swing by the turn limit, and by what moving over a sphere makes it swing.
+fn expect_no_flip(lines: [Line], flight: Flight) {
+  turn_limit = F64(flight.turn_rate) / F64(flight.frame_rate)
+  for i in 1..lines.size {
+    (before, now) = (lines[i - 1], lines[i])
+    moved = angle(before.direction(), now.direction())
+    expect angle(before.top(), now.top()) <= turn_limit + 1.5 * moved + rounding
+  }
+}
+
+test "any path's files follow it, with no flip in the direction or the top" (flight: Flight) {
+  set_time_limit(120s)
+  expect_true_files(flight)
+}
+
+test "so do those of a path that often crosses the zenith or meets the rim" (seed: u64) {
+  set_time_limit(120s)
+  expect_true_files(drawn_show(seed, max_seconds: 12).flight)
 }

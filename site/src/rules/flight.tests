@@ -1,4 +1,6 @@
+import ./model
 import ./records
+import ./samples { drawn_show }
 import ./sphere { Azimuth, angle_between, direction }
 
 const overhead = Flight { places: [Place(0.0, 30.0), Place(180.0, 30.0)], seconds: 20 }
@@ -49,6 +51,64 @@ test "a title that's level with the rim has its top toward the middle of the fra
 // A dome that's tilted by 20° has the room's horizon through these two places.
 expect pose_at(Place(90.0, 0.0), :audience).rotation == -70_000
 expect pose_at(Place(-90.0, 0.0), :audience).rotation == 70_000
+
+test "a title that stays put is upright, anywhere on the dome" (place: Place, upright: Upright) {
+  if upright == :rim and place.elevation > 89.999 { return }  // Every rotation is level there.
+  expect model.lean(pose_at(place, upright), upright).abs() <= 0.001
+}
+
+// How far a title would have to turn on the way to each frame, to be upright in them all.
+fn turns_called_for(poses: [Pose], upright: Upright) -> List<F64> {
+  leans = poses.map(pose => model.lean(Pose { ..pose, rotation: 0 }, upright))
+  var totals: List<F64> = [0.0]
+  for i in 1..poses.size {
+    turn = ((leans[i] - leans[i - 1] + 180.0).floor_mod(360.0) - 180.0).abs()
+    is_unknown =
+      upright == :rim and poses[i - 1..i + 1].any(it => model.elevation(it.direction) > 89.999)
+    totals.push(totals[i - 1] + if is_unknown { 180.0 } else { turn })
+  }
+
+  totals
+}
+
+// Wherever the turn limit isn't in the way, only the easing of turns may make a title lean. That's
+// by a quarter of a second's turning, and not at all in the first and last frames.
+fn expect_upright(flight: Flight) {
+  poses = flight.poses()
+  totals = turns_called_for(poses, flight.upright)
+  for frame, pose in poses {
+    // Each frame's rotation is rounded to a thousandth of a degree.
+    var pace = 0.001
+    for other, total in totals {
+      if other != frame {
+        pace = max(pace, (total - totals[frame]) / F64(other - frame) + 0.002)
+      }
+    }
+
+    if pace * F64(flight.frame_rate) > F64(flight.turn_rate) { continue }
+    frames = min(flight.frame_rate / 4 + 1, min(frame, poses.size - 1 - frame))
+    expect model.lean(pose, flight.upright).abs() <= pace * F64(frames) + 0.002
+  }
+}
+
+test "on any path, a title is upright wherever the turn limit lets it be" (flight: Flight) {
+  set_time_limit(120s)
+  expect_upright(flight)
+}
+
+test "a title is upright on a drawn path, in either sense" (seed: u64, upright: Upright) {
+  set_time_limit(120s)
+  expect_upright(Flight { ..drawn_show(seed, max_seconds: 12).flight, upright })
+}
+
+// In a minute, no straight path that keeps off the back of the dome comes near the turn limit.
+test "a slow title never leans by a degree for an audience facing front" (from: Place, to: Place) {
+  set_time_limit(120s)
+  places: Places = [from, to].map(it => Place(it.azimuth / 2.0, it.elevation))
+  for pose in Flight { places, seconds: 60, frame_rate: 24 }.poses() {
+    expect model.lean(pose, :audience).abs() < 1.0
+  }
+}
 
 test "for an audience facing front, a title sails straight overhead without turning" {
   expect overhead.poses().all(pose => pose.rotation == 0)

@@ -4,7 +4,7 @@
 // It must never call the program's geometry or use its constants, or one slip would change both.
 import unicode
 import vectors { vec3 }
-import ./flight { Pose }
+import ./flight { Pose, Upright }
 import ./samples { climb }
 import ./show { Show }
 import ./theater { Seat, Theater }
@@ -44,12 +44,12 @@ pub data Axes { center: Point, right: Point, top: Point }
 // A title that's level with the rim has a rotation of minus its azimuth. The rest is a roll.
 pub fn axes(pose: Pose) -> Axes {
   (around, up) = (azimuth(pose.direction), elevation(pose.direction))
-  (level, upward) = (toward(around + 90.0, 0.0), toward(around, up + 90.0))
+  (level, rising) = (toward(around + 90.0, 0.0), toward(around, up + 90.0))
   roll = F64(pose.rotation) / 1000.0 + around
   Axes {
     center: pose.direction,
-    right: level * cos(roll) - upward * sin(roll),
-    top: level * sin(roll) + upward * cos(roll),
+    right: level * cos(roll) - rising * sin(roll),
+    top: level * sin(roll) + rising * cos(roll),
   }
 }
 
@@ -57,6 +57,20 @@ pub fn axes(pose: Pose) -> Axes {
 pub fn Axes.part(self, across: F64, above: F64) -> Point {
   own = toward(across, above)
   @right * own.x + @center * own.y + @top * own.z
+}
+
+// How far a title is turned clockwise from upright, from -180° to 180°.
+pub fn lean(pose: Pose, upright: Upright) -> F64 {
+  (own, up) = (axes(pose), upward(pose.direction, upright))
+  (-up.dot(own.right)).atan2(up.dot(own.top)).to_degrees()
+}
+
+fn upward(point: Point, upright: Upright) -> Point {
+  if upright == :rim { return toward(azimuth(point), elevation(point) + 90.0) }
+
+  // The top of someone's head, once they've turned to the point by the shortest way from 20° up.
+  (ahead, head) = (toward(0.0, 20.0), toward(0.0, 110.0))
+  head - (ahead + point) * (head.dot(point) / (1.0 + ahead.dot(point)))
 }
 
 pub fn height(lettering: Title) -> F64 {

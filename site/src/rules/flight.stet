@@ -2,7 +2,7 @@
 import json { Json }
 import ./curve { Curve }
 import ./sphere { Place, Vector, carry, front, zenith }
-import ./turning { is_gradual, units_per_degree }
+import ./turning { is_gradual, keeps_up, units_per_degree }
 
 pub const max_places = 24
 pub const max_seconds = 60
@@ -49,15 +49,22 @@ pub fn Flight.poses(self) -> List<Pose> {
   claim result.size == @seconds * @frame_rate
   claim is_gradual(result.map(pose => pose.rotation), @turn_rate * 1000 / @frame_rate)
 
+  // A title that never turned would be gradual too, so it also has to keep up with being upright.
+  spec upright = @upright.rotations_along(result.map(pose => pose.direction))
+  claim keeps_up(
+    result.map(pose => pose.rotation),
+    upright,
+    @turn_rate * 1000 / @frame_rate,
+    @frame_rate / 2,
+  )
+
   curve = Curve.through(@places)
   count = @frame_count()
   directions =
     List.filled_by(count, frame => curve.at(@pacing.progress(F64(frame) / F64(count - 1))))
-  upright = directions.map(direction => @upright.rotation_at(direction))
-  wanted = turning.unwrap(turning.fill_gaps(upright))
   step = @turn_rate * units_per_degree / @frame_rate
   half_second = @frame_rate / 2
-  rotations = turning.ease(turning.soften(wanted, step), step, half_second)
+  rotations = turning.follow(@upright.rotations_along(directions), step, half_second)
   List.filled_by(count, frame => Pose { direction: directions[frame], rotation: rotations[frame] })
 }
 
@@ -67,6 +74,17 @@ fn Pacing.progress(self, time: F64) -> F64 {
     :steady => time
     :eased => time * time * (3.0 - 2.0 * time)
   }
+}
+
+// The rotations that would keep a title upright, each reached from the last by the short way.
+pub fn Upright.rotations_along(self, directions: [Vector]) -> List<Int> {
+  claim result.size == directions.size
+  claim is_gradual(result, 180_000)
+  claim every i, direction in directions {
+    if @rotation_at(direction) is some(rotation) { (result[i] - rotation) % 360_000 == 0 }
+  }
+
+  turning.unwrap(turning.fill_gaps(directions.map(direction => @rotation_at(direction))))
 }
 
 // The rotation that would make a title upright, if it could turn as fast as it liked. It's none at

@@ -39,8 +39,23 @@ pub fn of(flight: Flight) -> List<Record> {
     (result[i].rotation.units - result[i - 1].rotation.units).abs() < 4000
   }
 
+  // So what's claimed of the poses goes for the export too.
+  claim every i, pose in flight.poses() { describes(result[i], pose) }
+
   poses = flight.poses()
   List.filled_by(poses.size, frame => record(frame, poses[frame], flight.frame_rate))
+}
+
+spec fn describes(row: Record, pose: Pose) -> Bool {
+  (direction, up) = (pose.direction, pose.up())
+  row.rotation.units == pose.rotation
+    and [row.x, row.y, row.z] == [
+      nearest<Millionths>(direction.x),
+      nearest<Millionths>(direction.y),
+      nearest<Millionths>(direction.z),
+    ]
+    and [row.up_x, row.up_y, row.up_z]
+      == [nearest<Millionths>(up.x), nearest<Millionths>(up.y), nearest<Millionths>(up.z)]
 }
 
 fn record(frame: Int, pose: Pose, frame_rate: Int) -> Record {
@@ -76,4 +91,8 @@ pub fn to_csv(flight: Flight) -> Text {
   writer.take_text()
 }
 
-pub fn to_json(flight: Flight) -> Text { json.encode(of(flight)) }
+pub fn to_json(flight: Flight) -> Text {
+  claim json.try_decode<List<Record>>(result) == of(flight)
+
+  json.encode(of(flight))
+}

@@ -44,6 +44,32 @@ pub data SeatReport { seat: Seat, speed: Gauge, offset: Gauge }
 
 pub fn SeatReport.is_flagged(self) -> Bool { @speed.is_exceeded or @offset.is_exceeded }
 
+pub table Verdict | label: Str {
+  fine            | "fine"
+  too_fast        | "too fast"
+  out_of_range    | "out of range"
+  both            | "too fast and out of range"
+}
+
+pub fn SeatReport.verdict(self) -> Verdict {
+  claim (result != :fine) == @is_flagged()
+
+  match (@speed.is_exceeded, @offset.is_exceeded) {
+    (true, true) => :both
+    (true, false) => :too_fast
+    (false, true) => :out_of_range
+    (false, false) => :fine
+  }
+}
+
+spec fn is_slow_enough(track: Track, eye: Vector, limits: Limits) -> Bool {
+  every frame in 0..track.frames.size { track.speed(eye, frame) <= F64(limits.speed) }
+}
+
+spec fn is_in_range(track: Track, eye: Vector, gaze: Vector, limits: Limits) -> Bool {
+  every frame in 0..track.frames.size { track.offset(eye, gaze, frame) <= F64(limits.range) }
+}
+
 spec fn is_comfortable(track: Track, eye: Vector, gaze: Vector, limits: Limits) -> Bool {
   every frame in 0..track.frames.size {
     track.speed(eye, frame) <= F64(limits.speed)
@@ -56,6 +82,33 @@ pub fn survey(track: Track, house: Theater, limits: Limits) -> List<SeatReport> 
   claim result.map(report => report.seat) == house.seats()
   claim every report in result {
     report.is_flagged() == not is_comfortable(track, house.eye(report.seat), house.gaze(), limits)
+  }
+
+  // Each reason is given just when it applies.
+  claim every report in result {
+    (report.verdict() is :too_fast | :both)
+      == not is_slow_enough(track, house.eye(report.seat), limits)
+  }
+
+  claim every report in result {
+    (report.verdict() is :out_of_range | :both)
+      == not is_in_range(track, house.eye(report.seat), house.gaze(), limits)
+  }
+
+  // Each gauge has its own seat's figure for every frame, so its peak is that seat's worst.
+  claim every report in result {
+    report.speed.limit == F64(limits.speed)
+      and report.offset.limit == F64(limits.range)
+      and report.speed.values.size == track.frames.size
+      and report.offset.values.size == track.frames.size
+  }
+
+  claim every report in result {
+    eye = house.eye(report.seat)
+    every frame in 0..track.frames.size {
+      identical(report.speed.values[frame], track.speed(eye, frame))
+        and identical(report.offset.values[frame], track.offset(eye, house.gaze(), frame))
+    }
   }
 
   seats = house.seats()

@@ -3,6 +3,10 @@
 // The frames from `first` to `last`, with both included.
 pub data Span { first: Size, last: Size }
 
+pub spec fn covers(spans: [Span], frame: Int) -> Bool {
+  any span in spans { span.first <= frame <= span.last }
+}
+
 pub type Gauge {
   pub readonly values: List<F64>,
   pub readonly limit: F64,
@@ -10,10 +14,32 @@ pub type Gauge {
   pub readonly is_exceeded: Bool,
 }
   claim @is_exceeded == (any value in @values { not (value <= @limit) })
+  claim is_peak(@peak, @values)
+
+// The greatest of the values, or 0 if none is greater. If any isn't a number, nor is the peak.
+spec fn is_peak(peak: F64, values: [F64]) -> Bool {
+  if any value in values { value.is_nan() } {
+    peak.is_nan()
+  } else {
+    peak >= 0.0
+      and (every value in values { value <= peak })
+      and (peak == 0.0 or any value in values { value == peak })
+  }
+}
 
 pub fn Gauge.new(take values: List<F64>, limit: F64) -> Gauge {
+  claim identical(result.values, old values) and identical(result.limit, limit)
+
+  // The peak that's shown never contradicts the flag.
+  claim if limit >= 0.0 { result.is_exceeded == not (result.peak <= limit) }
+
   var peak = 0.0
-  for value in values { peak = max(peak, value) }
+  for i, value in values {
+    invariant is_peak(peak, values[..i])
+
+    peak = max(peak, value)
+  }
+
   is_exceeded = not values.all(value => value <= limit)
   Gauge { values, limit, peak, is_exceeded }
 }
@@ -22,6 +48,10 @@ pub fn Gauge.new(take values: List<F64>, limit: F64) -> Gauge {
 pub fn Gauge.is_over(self, frame: Size) -> Bool { not (@values[frame] <= @limit) }
 
 pub fn Gauge.spans(self) -> List<Span> {
+  claim result.is_empty() == not @is_exceeded
+  claim every span in result { span.first <= span.last < @values.size }
+  claim every frame, value in @values { covers(result, frame) == not (value <= @limit) }
+
   spans_of(List.filled_by(@values.size, frame => @is_over(frame)))
 }
 

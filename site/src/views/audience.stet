@@ -78,8 +78,8 @@ view Chair(report: SeatReport) {
     transform="translate({@eye.x} {-@eye.y}) scale({@size})"
     role="radio"
     aria-checked={@is_chosen}
-    aria-label="{report.seat.name()}: {describe(report)}"
-    data-tip="{report.seat.name()}: {describe(report)}"
+    aria-label="{report.seat.name()}: {report.verdict().label}"
+    data-tip="{report.seat.name()}: {report.verdict().label}"
     tabindex={if @is_chosen { 0 } else { -1 }}
     on.keydown={walk(event)}
     on.click={viewer.sit(report.seat.row, report.seat.column)}
@@ -97,15 +97,6 @@ view Chair(report: SeatReport) {
       <circle r="2.6"/>
     }
   </g>
-}
-
-fn describe(report: SeatReport) -> Text {
-  match (report.speed.is_exceeded, report.offset.is_exceeded) {
-    (true, true) => "too fast and out of range"
-    (true, false) => "too fast"
-    (false, true) => "out of range"
-    (false, false) => "fine"
-  }
 }
 
 fn walk(press: KeyEvent) {

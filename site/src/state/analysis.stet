@@ -18,4 +18,4 @@ live track = Track(@patches, @flight.frame_rate)
 
 pub live center_speed = @track.speed_from(sphere.center, @limits)
 pub live reports = comfort.survey(@track, @theater, @limits)
-pub live row_reports = rows.by_row(@reports, @theater.seats_per_row)
+pub live row_reports = rows.by_row(@reports, @theater)

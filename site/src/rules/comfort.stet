@@ -121,22 +121,57 @@ pub fn survey(track: Track, house: Theater, limits: Limits) -> List<SeatReport> 
   })
 }
 
-// A longer duration at which the title is too fast for no seat, or none if the longest won't do.
-// A turn doesn't slow down in proportion to the time, so this searches by halves and measures.
-pub fn gentle_seconds(design: Show) -> Seconds? {
-  if is_too_fast(design, max_seconds) { return none }
-  var too_short: Int = design.flight.seconds - 1, enough = max_seconds
-  while enough - too_short > 1 {
-    middle = (too_short + enough) / 2
-    if is_too_fast(design, middle) { too_short = middle } else { enough = middle }
-  }
-
-  enough
+// Where the title would be in each frame, if the show lasted this long.
+fn track_lasting(design: Show, seconds: Seconds) -> Track {
+  poses = Flight { ..design.flight, seconds }.poses()
+  Track(design.title.patches(poses), design.flight.frame_rate)
 }
 
-fn is_too_fast(design: Show, seconds: Seconds) -> Bool {
-  poses = Flight { ..design.flight, seconds }.poses()
-  track = Track(design.title.patches(poses), design.flight.frame_rate)
+spec fn is_gentle(design: Show, seconds: Seconds) -> Bool {
+  (track, house) = (track_lasting(design, seconds), design.theater)
+  every seat in house.seats() { is_slow_enough(track, house.eye(seat), design.limits) }
+}
+
+// The first duration, from the show's own upward, at which the title is too fast for no seat.
+//
+// A longer show can be faster, since it has time for a turn that a shorter one cuts off. So each
+// duration has to be tried.
+pub fn gentle_seconds(design: Show) -> Seconds? {
+  claim if result is some(found) { found >= design.flight.seconds and is_gentle(design, found) }
+
+  // It passes over no duration that would do, and so refuses only if there's none.
+  claim every seconds in design.flight.seconds..(result else (max_seconds + 1)) {
+    not is_gentle(design, seconds)
+  }
+
   eyes = design.theater.seats().map(seat => design.theater.eye(seat))
-  speeds(track, eyes).any(values => Gauge(values, F64(design.limits.speed)).is_exceeded)
+  var suspect = 0
+  for seconds in design.flight.seconds..max_seconds + 1 {
+    invariant 0 <= suspect < eyes.size
+    invariant every shorter in design.flight.seconds..seconds { not is_gentle(design, shorter) }
+
+    track = track_lasting(design, seconds)
+    suspect = find_too_fast(track, eyes, design.limits, suspect) else return seconds
+  }
+
+  none
+}
+
+// An eye that the title is too fast for, if there's one. This runs as Wasm too. The eye that ruled
+// out one duration usually rules out the next, so it's passed as `suspect`, and is tried first.
+export fn find_too_fast(track: Track, eyes: [Vector], limits: Limits, suspect: Size) -> Size? {
+  claim (result is none) == (every eye in eyes { is_slow_enough(track, eye, limits) })
+
+  if track.is_too_fast(eyes[suspect], limits) { return suspect }
+  eyes.find_where(eye => track.is_too_fast(eye, limits))
+}
+
+fn Track.is_too_fast(self, eye: Vector, limits: Limits) -> Bool {
+  claim result == not is_slow_enough(self, eye, limits)
+
+  for frame in 0..@frames.size {
+    if not (@speed(eye, frame) <= F64(limits.speed)) { return true }
+  }
+
+  false
 }

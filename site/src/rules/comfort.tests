@@ -2,7 +2,7 @@ import random
 import vectors { vec3 }
 import ./flight { Flight, Places, Pose, Upright }
 import ./model
-import ./samples { climb, drawn_show }
+import ./samples { climb, drawn_show, hairpin }
 import ./sphere { Place, angle_between }
 import ./title { Title }
 
@@ -147,4 +147,42 @@ expect gentle_seconds(Show { ..climb, limits: Limits { speed: 15 } }) == 8
 test "a path may be too long for any duration" {
   flight = Flight { places: [Place(0.0, 0.0), Place(180.0, 0.0)] }
   expect gentle_seconds(Show { ..climb, flight, limits: Limits { speed: 2 } }) is none
+}
+
+// The greatest speed that the plan's reports give any seat, if the show lasts this long.
+fn top_speed(design: Show, seconds: Seconds) -> F64 {
+  reports = reports_on(Show { ..design, flight: Flight { ..design.flight, seconds } })
+  reports.map(it => it.speed.peak).max() else panic("a theater has seats")
+}
+
+test "a duration is found though the longest is too fast" {
+  expect top_speed(hairpin, 7) > 20.0 and top_speed(hairpin, max_seconds) > 20.0
+  expect gentle_seconds(hairpin) == 8
+}
+
+test "slowing down never shortens a show" {
+  expect gentle_seconds(Show { ..hairpin, flight: Flight { ..hairpin.flight, seconds: 30 } })
+    is none
+}
+
+// Each limit that one duration only just meets, or only just misses, is tried.
+test "slowing down gives the first duration that flags no seat for speed, if there is one" (
+  seed: u64,
+) {
+  set_time_limit(120s)
+  drawn = drawn_show(seed, max_seconds: 20)
+  design = Show {
+    ..drawn,
+    flight: Flight { ..drawn.flight, frame_rate: 24 },
+    theater: Theater { ..drawn.theater, rows: 3, seats_per_row: 3 },
+  }
+
+  first = design.flight.seconds
+  tops = List.filled_by(max_seconds + 1 - first, i => top_speed(design, first + i))
+  for speed in Set.of(
+    tops.flat_map(top => [top.floor(), top.ceil()].map(it => it.to_int_clamped(2, 60)))
+  ) {
+    expected = tops.find_where(top => top <= F64(speed)).map(i => first + i)
+    expect gentle_seconds(Show { ..design, limits: Limits { speed } }) == expected
+  }
 }

@@ -32,6 +32,21 @@ pub fn voyage(azimuth: Azimuth) -> Show {
   }
 }
 
+// A level title doubles back at the zenith. A short show cuts that turn off, and a long one makes
+// all of it, so the title is within 20°/s only from 8 to 17 seconds.
+pub const hairpin = Show {
+  title: Title { words: "ANDROMEDA", width: 48 },
+  flight: Flight {
+    places: [Place(-110.0, 89.0), Place(-120.0, 80.0), Place(-40.0, 90.0), Place(-140.0, 74.0)],
+    seconds: 4,
+    frame_rate: 24,
+    upright: :rim,
+    turn_rate: 90,
+  },
+  theater: Theater { rows: 3, seats_per_row: 3 },
+  limits: Limits { speed: 20 },
+}
+
 // A show that's small enough to try every part of every frame from every seat. Its path may go
 // anywhere, or keep within a few degrees of the zenith, where a title turns the most.
 pub fn drawn_show(seed: u64, max_seconds: flight.Seconds = 3) -> Show {

@@ -1,6 +1,6 @@
 import test_tabs { css, role }
 import ../rules/flight { Flight, Pacing }
-import ../rules/samples { climb, in_starting_theater, voyage }
+import ../rules/samples { climb, hairpin, in_starting_theater, voyage }
 import ../rules/show { Limits, Show }
 import ../rules/sphere { Place }
 import ../rules/title { Title }
@@ -50,6 +50,13 @@ test "slowing down clears every flag for speed" {
   tab.click("Slow it down for every seat")
   expect saved_show(tab).flight.seconds == 10
   expect tab.is_visible("0 too fast") and tab.is_disabled("Slow it down for every seat")
+}
+
+test "slowing down finds a duration between two that are too fast" {
+  tab = open_with(hairpin)
+  tab.click("Slow it down for every seat")
+  expect tab.has_text(css(".toast"), "At 8 seconds, the title is too fast for nobody.")
+  expect saved_show(tab).flight.seconds == 8 and tab.is_visible("0 too fast")
 }
 
 test "when slowing down can't help, the page says so and changes nothing" {

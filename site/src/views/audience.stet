@@ -40,6 +40,8 @@ pub view Audience() {
 }
 
 fn slow_down() {
+  // Any change abandons a drag, so the duration has to suit the path that's left.
+  editor.cancel_drag()
   if comfort.gentle_seconds(editor.show) is some(seconds) {
     editor.adjust("slow down", it => it.flight.seconds = seconds)
     editor.finish_adjusting()

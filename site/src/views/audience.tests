@@ -4,7 +4,7 @@ import ../rules/samples { climb, hairpin, in_starting_theater, voyage }
 import ../rules/show { Limits, Show }
 import ../rules/sphere { Place }
 import ../rules/title { Title }
-import ./driver { open_with, saved_show }
+import ./driver { hold, open_with, saved_show }
 
 with test_tabs
 
@@ -57,6 +57,16 @@ test "slowing down finds a duration between two that are too fast" {
   tab.click("Slow it down for every seat")
   expect tab.has_text(css(".toast"), "At 8 seconds, the title is too fast for nobody.")
   expect saved_show(tab).flight.seconds == 8 and tab.is_visible("0 too fast")
+}
+
+// The drag halves the climb, which would then be gentle in 9 seconds, and not in the 8 that it has.
+test "slowing down during a drag goes by the path that's left when the drag is abandoned" {
+  tab = open_with(Show { ..climb, limits: Limits { speed: 7 } })
+  hold(tab, "#fisheye", (240.0, 216.0), (240.0, 312.0))
+  tab.press_in("Slow it down for every seat", "enter")
+  tab.pointer_up()
+  expect saved_show(tab).flight.places == climb.flight.places
+  expect saved_show(tab).flight.seconds == 17 and tab.is_visible("0 too fast")
 }
 
 test "when slowing down can't help, the page says so and changes nothing" {

@@ -147,7 +147,6 @@ pub fn gentle_seconds(design: Show) -> Seconds? {
   eyes = design.theater.seats().map(seat => design.theater.eye(seat))
   var suspect = 0
   for seconds in design.flight.seconds..max_seconds + 1 {
-    invariant 0 <= suspect < eyes.size
     invariant every shorter in design.flight.seconds..seconds { not is_gentle(design, shorter) }
 
     track = track_lasting(design, seconds)

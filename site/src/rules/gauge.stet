@@ -34,11 +34,7 @@ pub fn Gauge.new(take values: List<F64>, limit: F64) -> Gauge {
   claim if limit >= 0.0 { result.is_exceeded == not (result.peak <= limit) }
 
   var peak = 0.0
-  for i, value in values {
-    invariant is_peak(peak, values[..i])
-
-    peak = max(peak, value)
-  }
+  for value in values { peak = max(peak, value) }
 
   is_exceeded = not values.all(value => value <= limit)
   Gauge { values, limit, peak, is_exceeded }

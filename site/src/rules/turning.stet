@@ -132,7 +132,6 @@ pub fn soften(wanted: [Int], step: Size) -> List<Int> {
   } by {
     chasing_stays_near(late, wanted, 2 * step, at, wanted[at], pace, wanted.size)
     chasing_back_stays_near(backward, wanted, 2 * step, at, pace)
-    prove is_within_reach(halfway, at, wanted[at], pace)
     chasing_stays_near(softened, halfway, step, at, wanted[at], pace, wanted.size)
   }
 

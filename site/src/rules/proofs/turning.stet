@@ -35,14 +35,7 @@ proof fn chasing_back_stays_near(rotations: [Int], wanted: [Int], step: Int, at:
   claim is_within_reach(rotations.reversed(), at, wanted[at], pace)
 
   last = wanted.size - 1
-  prove every i in 0..wanted.size {
-    (wanted[last - i] - wanted[at]).abs() <= pace * (i - (last - at)).abs()
-  }
-
   chasing_stays_near(rotations, wanted.reversed(), step, last - at, wanted[at], pace, wanted.size)
-  prove every i in 0..wanted.size {
-    (rotations[last - i] - wanted[at]).abs() <= pace * (i - at).abs()
-  }
 }
 
 proof fn sum_is_near(rotations: [Int], rotation: Int, gap: Int) {
@@ -112,12 +105,9 @@ proof fn quotient_is_no_further(a: Int, m: Int, b: Int, n: Int, step: Int) {
 
   (p, q) = (a.floor_div(m), b.floor_div(n))
   prove p * m <= a and b < (q + 1) * n
-  prove p * m * n <= a * n
-  prove b * m < (q + 1) * n * m
-  prove (p - q - 1 - step) * (m * n) < 0
 }
 
-// From one frame to the next, the window grows by two frames, shrinks by two, or slides by one.
+// So the chase at the end of `ease` changes nothing, if the rotations were already gradual.
 proof fn averages_are_gradual(rotations: [Int], frame: Int, step: Int, reach: Int) {
   require is_gradual(rotations, step) and 1 <= frame < rotations.size and reach >= 0
   claim (average(rotations, frame, reach) - average(rotations, frame - 1, reach)).abs() <= step
@@ -127,14 +117,17 @@ proof fn averages_are_gradual(rotations: [Int], frame: Int, step: Int, reach: In
   (start, end) = (frame - now, frame + now + 1)
   (old_sum, sum) = (rotations[old_start..old_end].sum(), rotations[start..end].sum())
   if now > before {
+    // Near the start, the window takes in two more frames.
     prove sum == old_sum + rotations[old_end] + rotations[old_end + 1]
     sum_trails(rotations, step, old_start, old_end)
     two_more_move_little(old_sum, 2 * before + 1, rotations[old_end], rotations[old_end + 1], step)
   } else if now < before {
+    // Near the end, it lets two go.
     prove old_sum == sum + rotations[start - 1] + rotations[start - 2]
     sum_leads(rotations, step, start, end)
     two_more_move_little(sum, 2 * now + 1, rotations[start - 1], rotations[start - 2], step)
   } else {
+    // In between, it swaps its first frame for the next one.
     prove sum == old_sum + rotations[old_end] - rotations[old_start]
     steps_add_up(rotations, step, old_start, old_end)
     sliding_moves_little(sum, old_sum, 2 * now + 1, step)
@@ -145,8 +138,6 @@ proof fn two_more_move_little(sum: Int, count: Int, near: Int, far: Int, step: I
   require count > 0 and (far - near).abs() <= step
   require 2 * (sum - count * near).abs() <= step * count * (count + 1)
   claim ((sum + near + far).floor_div(count + 2) - sum.floor_div(count)).abs() <= step
-
-  prove (count * far - count * near).abs() <= count * step
 
   quotients_are_near(sum + near + far, count + 2, sum, count, step)
 }

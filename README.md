@@ -20,24 +20,39 @@ The show is kept in the browser. Save and Open move it as a file, and Undo takes
 
 ## The rules that it keeps
 
+The proofs are about the functions in site/src/rules. They don't follow trigonometry, and say nothing of a call that panics. So the geometry is tested against *the model*, in rules/model.tests: a slow calculation that works out the title's outline, the eyes, the gaze and what's upright for itself, and shares no code with the page's geometry.
+
 **Passing overhead never flips the title.**
 - Proved: from one exported record to the next, the rotation changes by no more than the turn limit allows, and by less than 4° whatever the settings.
-- Only tested: that the title's direction and its top move smoothly on the sphere, that it ends up upright, and that a turn is centered on the zenith and has no jolt.
+- Only tested, by reading both exported files on generated paths: that the direction follows the points without a jump, that the top doesn't flip, and that the angles say the same as the vectors.
+- Only tested, on fixed paths: that a turn is centered on the zenith and has no jolt.
+
+**The title is upright wherever the turn limit lets it be.**
+- Proved: take a frame, and the slowest pace of turning that gets from its upright rotation to every other frame's in time. If that's within the turn limit, the title leans there by no more than half a second's turning at that pace, and not at all if it's the first frame or the last. Nothing is proved of the lean in other frames.
+- Only tested, against the model on generated paths: which rotation is upright, in both senses, and that the lean is really about half as much.
 
 **Starting or ending at the zenith never by itself turns the title.**
 - One that's level with the rim keeps the rotation that it arrives with, or already has the one that it leaves with, at either pacing. If it stays at the zenith for the whole show, its rotation is 0. The azimuth that's typed for a point at the zenith makes no difference.
 - All of that is only tested, on generated paths that start, end, pause or turn back there.
 
 **The export has exactly one record for each frame.**
-- Proved: there are as many records as the seconds times the frame rate, numbered in order from 0.
-- Only tested: the figures in each record, and that the CSV and JSON files read back as those records.
+- Proved: there are as many records as the seconds times the frame rate, numbered in order from 0. Each has the rotation, direction and top of that frame's pose, and the JSON file reads back as those records.
+- Only tested: the rounding, the time, azimuth and elevation in each record, and that the CSV file reads back as the same records.
 
 **A seat is flagged whenever any part of the title is too fast for it or leaves its viewing range.**
 - A seat's speed is that of the title's fastest part, anywhere within its outline, and its angle is that of the furthest part. Before they're rounded up for showing, a speed is right to within 2%, and an angle of up to 120° to within half a degree. That goes for every width, seat and theater. The plan, the table, the chart, the figures by the playhead, the colors on the path and "Slow it down for every seat" all go by these figures.
-- Proved: every seat is reported on, and it's flagged if, and only if, the speed or the angle that's measured from it is over the limit in some frame.
-- Only tested: that accuracy, against a slow calculation that tries the whole title half a degree at a time, and which of the two reasons is given.
+- Proved: every seat is reported on, and it's flagged if, and only if, the speed or the angle that's measured from it is over the limit in some frame. Each of the two reasons is given just when it applies, and a seat's peak is the greatest of its own figures.
+- Only tested: the measuring itself, with its accuracy, and where the eyes, the gaze and the outline are. The claims take those as given, and the model tries the whole title half a degree at a time. Rounding up is tested too.
 
-Everything else is only tested, including the curve, the two projections, dragging, saving and all that the page draws. The page tests read back the figures, the plan, the table, the chart and the dome's drawings.
+**Each row of the table sums up its own seats.**
+- Proved: there's a summary for each row. It has the number of that row's seats that are flagged, their greatest speed and angle, a seat that has that speed, and just the frames in which one of them is troubled.
+- Checked on every call: that it's given a report for each seat, in order, and that those have the same number of frames.
+
+**"Slow it down for every seat" gives a duration that's too fast for no seat, if there's one.**
+- Proved: it's the first such duration, from the show's own up to 60 seconds, and there's a refusal only if all of those are too fast for some seat. That goes by the same measured speeds as the flags.
+- Only tested: that the button changes just the duration, and that the plan then has no seat too fast.
+
+Everything else is only tested, including the curve, the two projections, dragging, saving, that the page gives the rules the right show, and all that it draws. The page tests read back the plan, the table and the downloads on 20 generated shows, and the chart, the figures by the playhead and the dome's drawings on fixed ones.
 
 ## What it assumes
 
@@ -45,8 +60,9 @@ The brief leaves these open, and this is what the page does.
 
 - **Speed is measured from each frame to the next,** for every part of the title, so turning on the spot counts as moving. A part that's below the rim isn't drawn, but is still measured.
 - **The viewing range is a cone** around a seat's resting gaze. Every seat faces the front, and looks above level by its recline. A figure that equals its limit passes, and figures are rounded up. The starting limits, 15°/s and 70°, are a guess and not a standard.
+- **Slowing down never shortens a show,** even if a shorter one would do. Near the zenith, a longer show can be faster, since it has time for a turn that a shorter one cuts off. So a duration beyond the one that's given may flag seats again.
 - **The floor is raked to match the dome,** with every eye 1.2 m below the plane of the rim. So tilt changes where people look, and not how fast the title seems. Nobody's head blocks the view.
-- **Upright has two meanings.** For an audience facing front, the title sails overhead without turning. Level with the rim, it turns round as it passes the zenith. The turn limit comes first, so on a fast path, or one that circles the zenith, the title can lean for a long time.
+- **Upright has two meanings.** For an audience facing front, the title sails overhead without turning. That's upright for someone at the dome's center who turns to it from 20° above the front of the rim, whatever the theater. Level with the rim, it turns round as it passes the zenith. The turn limit comes first, so on a fast path, or one that circles the zenith, the title can lean for a long time.
 - **Rotation is measured in the projection frame,** since a roll from the horizon has no meaning at the zenith. The exported azimuth does jump there, as any azimuth must.
 - **A show** has 2 to 24 points and up to 40 characters, and lasts 2 to 60 whole seconds at 24, 30 or 60 frames a second. Letters are placed one by one from left to right, so scripts that join or run from right to left aren't drawn correctly.
 
@@ -54,7 +70,7 @@ The brief leaves these open, and this is what the page does.
 
 | In site/src | What's there |
 |-|-|
-| rules/ | The sphere, the curve, the title's poses, the theater, the measuring, the flags and the export. The claims are all here. |
+| rules/ | The sphere, the curve, the title's poses, the theater, the measuring, the flags and the export. The claims are all here, with their lemmas in proofs/. |
 | drawing/ | The two lenses, what's drawn through them, and what a drag does. |
 | state/ | The show and its history, the playhead and the chosen seat. |
 | views/ | The markup, its styles and the page tests. |

@@ -1,6 +1,7 @@
 import json
 import test_tabs { css, open_tab }
 import ../rules/samples { climb }
+import ../rules/show { Show }
 import ./driver { open_with, saved_show }
 import ../rules/records
 
@@ -57,4 +58,11 @@ test "damaged storage gives the first example" {
   tab.store(:local, "show", "\{")
   tab.reload()
   expect tab.value("Words") == Example.sweep.show().title.words
+}
+
+// No test can kill the browser, but this is the one area that's put back after a crash.
+test "a change is saved where a crash can't take it" {
+  tab = open_tab("/")
+  tab.type("Words", "Mars")
+  expect json.try_decode<Show>(tab.stored(:unsent, "show") else "")?.title.words == "Mars"
 }

@@ -14,7 +14,10 @@ import ../rules/sphere { Place }
 
 pub data Drag { pointer: Int, gesture: Gesture }
 
-live saved = storage.slot("show", Example.sweep.show(), on.outside_change: forget_history())
+// Only the area `:unsent` outlasts a crash. Earlier versions of the page saved in the plain one.
+live saved_earlier = storage.slot("show", Example.sweep.show())
+live saved =
+  storage.slot("show", @saved_earlier.value, area: :unsent, on.outside_change: forget_history())
 
 var history = undo.History<Show>.new(max_steps: 200)
 

@@ -5,13 +5,13 @@ import ../rules/show { Show }
 
 pub fn open_with(design: Show) -> BrowserTab {
   tab = open_tab("/")
-  tab.store(:local, "show", json.encode(design))
+  tab.store(:unsent, "show", json.encode(design))
   tab.reload()
   tab
 }
 
 pub fn saved_show(tab: BrowserTab) -> Show {
-  json.try_decode<Show>(tab.stored(:local, "show") else "") else panic("a show has been saved")
+  json.try_decode<Show>(tab.stored(:unsent, "show") else "") else panic("a show has been saved")
 }
 
 // Presses at one spot of a picture and moves to another, without letting go.

@@ -1,5 +1,5 @@
 import json
-import test_tabs { css, open_tab }
+import test_tabs { TabStorageArea, css, open_tab }
 import ../rules/samples { climb }
 import ../rules/show { Show }
 import ./driver { open_with, saved_show }
@@ -55,7 +55,7 @@ test "a file that isn't a show, or breaks its limits, is refused" {
 
 test "damaged storage gives the first example" {
   tab = open_tab("/")
-  tab.store(:local, "show", "\{")
+  tab.store(each(TabStorageArea.local, TabStorageArea.unsent), "show", "\{")
   tab.reload()
   expect tab.value("Words") == Example.sweep.show().title.words
 }
@@ -65,4 +65,14 @@ test "a change is saved where a crash can't take it" {
   tab = open_tab("/")
   tab.type("Words", "Mars")
   expect json.try_decode<Show>(tab.stored(:unsent, "show") else "")?.title.words == "Mars"
+}
+
+test "a show from an earlier version of the page is still there, until it's changed" {
+  tab = open_tab("/")
+  tab.store(:local, "show", json.encode(climb))
+  tab.reload()
+  expect tab.value("Words") == "ABCDE"
+  tab.type("Words", "Mars")
+  tab.reload()
+  expect tab.value("Words") == "Mars" and saved_show(tab).flight == climb.flight
 }

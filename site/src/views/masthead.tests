@@ -76,3 +76,16 @@ test "a show from an earlier version of the page is still there, until it's chan
   tab.reload()
   expect tab.value("Words") == "Mars" and saved_show(tab).flight == climb.flight
 }
+
+test "a show is still to be had after a look at an example in another tab" {
+  tab = open_with(climb)
+  other = open_tab("/")
+  other.click("Examples")
+  other.click("Slow rise")
+  other.close()
+  expect tab.value("Words") == "First Light" and tab.is_disabled("Undo")
+  tab.click("Examples")
+  tab.click("Your earlier shows")
+  tab.click("ABCDE, 2 points, 8 s")
+  expect saved_show(tab) == climb
+}

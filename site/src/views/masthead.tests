@@ -1,7 +1,9 @@
 import json
-import test_tabs { TabStorageArea, css, open_tab }
+import test_tabs { BrowserTab, TabStorageArea, css, open_tab }
+import ../rules/examples { Example }
 import ../rules/samples { climb }
 import ../rules/show { Show }
+import ../rules/title { Title }
 import ./driver { open_with, saved_show }
 import ../rules/records
 
@@ -88,4 +90,55 @@ test "a show is still to be had after a look at an example in another tab" {
   tab.click("Your earlier shows")
   tab.click("ABCDE, 2 points, 8 s")
   expect saved_show(tab) == climb
+}
+
+// What someone might do between making a show and wanting it back.
+type Visit = rename | pick(Example) | open_file | reload | new_tab
+type Visits = List<Visit> where it.size <= 6
+
+// Does that, and returns the tab that they're then in. `name` is new each time.
+fn visit(take tab: BrowserTab, step: Visit, name: Str) -> BrowserTab {
+  match step {
+    :rename => tab.type("Words", name)
+    :pick(example) => {
+      tab.click("Examples")
+      tab.click(example.label)
+    }
+    :open_file => {
+      opened = Show { ..climb, title: Title { words: name } }
+      tab.add_file("{name}.json", "application/json", json.encode(opened).bytes)
+      tab.type(css("input[type=file]"), "{name}.json")
+    }
+    :reload => tab.reload()
+    :new_tab => {
+      tab.close()
+      return open_tab("/")
+    }
+  }
+
+  tab
+}
+
+test "every show of someone's own that's been replaced can be had back, newest first" (
+  steps: Visits,
+) {
+  set_time_limit(120s)
+  var tab = open_with(climb), replaced = List<Show>()
+  for i, step in steps {
+    shown = saved_show(tab)
+    if step is :pick(_) | :open_file and Example.all.all(it => it.show() != shown) {
+      replaced.insert(0, shown)
+    }
+
+    tab = visit(tab, step, "Take {i}")
+  }
+
+  tab.reload()
+  tab.click("Examples")
+  expect tab.is_visible("Your earlier shows") == not replaced.is_empty()
+  if replaced.is_empty() { return }
+  tab.click("Your earlier shows")
+  expect tab.texts(css(".shelved > span")) == replaced.map(it => it.title.words)
+  tab.click(css(".shelved", text: replaced[replaced.size - 1].title.words))
+  expect saved_show(tab) == replaced[replaced.size - 1]
 }

@@ -16,7 +16,7 @@ It's written in Stet, whose pages are experimental. It has only been tried in Ch
 3. **Set** the title, its motion, the theater and the limits of comfort.
 4. **Export** the frames as CSV or JSON. The dialog explains each column.
 
-The show is kept in the browser. Save and Open move it as a file, and Undo takes back up to 200 changes until the page is reloaded.
+The show is kept in the browser, and is the same in every tab. Save and Open move it as a file. Undo takes back up to 200 changes, until the page is reloaded or another tab changes the show. The last 10 shows that an example or a file has replaced are under Examples, as "Your earlier shows".
 
 ## The rules that it keeps
 

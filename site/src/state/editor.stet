@@ -9,15 +9,19 @@ import ../drawing/lens { Lens, Spot }
 import ../rules/examples { Example }
 import ../rules/flight { Places }
 import ../rules/reshaping
+import ../rules/shelf
 import ../rules/show { Show }
 import ../rules/sphere { Place }
 
 pub data Drag { pointer: Int, gesture: Gesture }
 
 // Only the area `:unsent` outlasts a crash. Earlier versions of the page saved in the plain one.
-live saved_earlier = storage.slot("show", Example.sweep.show())
+live saved_plainly = storage.slot("show", Example.sweep.show())
 live saved =
-  storage.slot("show", @saved_earlier.value, area: :unsent, on.outside_change: forget_history())
+  storage.slot("show", @saved_plainly.value, area: :unsent, on.outside_change: forget_history())
+
+live shelved = storage.slot<List<Show>>("shelf", [], area: :unsent)
+pub live earlier_shows = @shelved.value
 
 var history = undo.History<Show>.new(max_steps: 200)
 
@@ -39,8 +43,15 @@ pub live selected_point: Size = min(@chosen_point, @places.size - 1)
 pub live can_undo = @history.can_undo()
 pub live can_redo = @history.can_redo()
 
+// Undo lasts only until a reload, and only in this tab, so the show that's replaced is shelved too.
+pub fn switch_to(next: Show) {
+  replaced = @saved.value
+  if next != replaced { @shelved.change(it => it = shelf.with_show(it, replaced)) }
+  replace_show(next)
+}
+
 // Changes that come one after another from the same `control` are undone together.
-pub fn replace_show(next: Show, control: Text? = none) {
+fn replace_show(next: Show, control: Text? = none) {
   @drag = none
   if next == @saved.value { return }
   if control is none or control != @busy_control { @history.record(@saved.value) }

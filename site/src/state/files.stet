@@ -17,7 +17,7 @@ pub action open_show(file: File) {
 
   text = if Files.size(file) <= max_bytes { await Files.read_text(file) } else { none }
   if text is some(contents) and json.try_decode<Show>(contents) is some(opened) {
-    editor.replace_show(opened)
+    editor.switch_to(opened)
     toasts.show("Opened {Files.name(file)}.", kind: :success)
   } else {
     toasts.show("{Files.name(file)} isn't a show from this page's Save button.", kind: :error)

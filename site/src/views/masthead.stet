@@ -60,9 +60,27 @@ view ExampleMenu() {
   <menus.Menu class="ghost">
     view label() { "Examples" <Icon name={icons.chevron_down}/> }
     for example in Example.all {
-      <menus.MenuItem aria-label={example.label} on.click={editor.replace_show(example.show())}>
+      <menus.MenuItem aria-label={example.label} on.click={editor.switch_to(example.show())}>
         <span class="example">{example.label}<small class="muted">{example.lesson}</small></span>
       </menus.MenuItem>
     }
+    if not editor.earlier_shows.is_empty() { <EarlierShows/> }
   </menus.Menu>
+}
+
+view EarlierShows() {
+  <menus.Submenu>
+    view label() { "Your earlier shows" }
+    for i, earlier in editor.earlier_shows key i {
+      details = "{earlier.flight.places.size} points, {earlier.flight.seconds} s"
+      <menus.MenuItem
+        aria-label="{earlier.title.words}, {details}"
+        on.click={editor.switch_to(earlier)}
+      >
+        <span class="example shelved">
+          <span>{earlier.title.words}</span><small class="muted">{details}</small>
+        </span>
+      </menus.MenuItem>
+    }
+  </menus.Submenu>
 }

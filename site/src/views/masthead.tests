@@ -1,4 +1,5 @@
 import json
+import random
 import test_tabs { BrowserTab, TabStorageArea, css, open_tab }
 import ../rules/examples { Example }
 import ../rules/samples { climb }
@@ -94,7 +95,17 @@ test "a show is still to be had after a look at an example in another tab" {
 
 // What someone might do between making a show and wanting it back.
 type Visit = rename | pick(Example) | open_file | reload | new_tab
-type Visits = List<Visit> where it.size <= 6
+
+// Opening the page is slow, so the test tries just a few runs of these.
+fn drawn_visits(seed: u64) -> List<Visit> {
+  var chance = random.new(seed)
+  List.filled_by(6, _ => {
+    example = Example.all[chance.below(Example.all.size)]
+    [Visit.rename, Visit.pick(example), Visit.open_file, Visit.reload, Visit.new_tab][chance.below(
+      5
+    )]
+  })
+}
 
 // Does that, and returns the tab that they're then in. `name` is new each time.
 fn visit(take tab: BrowserTab, step: Visit, name: Str) -> BrowserTab {
@@ -119,12 +130,10 @@ fn visit(take tab: BrowserTab, step: Visit, name: Str) -> BrowserTab {
   tab
 }
 
-test "every show of someone's own that's been replaced can be had back, newest first" (
-  steps: Visits,
-) {
+test "every show of someone's own that's been replaced can be had back, newest first" {
   set_time_limit(120s)
   var tab = open_with(climb), replaced = List<Show>()
-  for i, step in steps {
+  for i, step in drawn_visits(u64(each(0..12))) {
     shown = saved_show(tab)
     if step is :pick(_) | :open_file and Example.all.all(it => it.show() != shown) {
       replaced.insert(0, shown)
@@ -139,6 +148,6 @@ test "every show of someone's own that's been replaced can be had back, newest f
   if replaced.is_empty() { return }
   tab.click("Your earlier shows")
   expect tab.texts(css(".shelved > span")) == replaced.map(it => it.title.words)
-  tab.click(css(".shelved", text: replaced[replaced.size - 1].title.words))
+  tab.click(css(".shelved > span", text: replaced[replaced.size - 1].title.words))
   expect saved_show(tab) == replaced[replaced.size - 1]
 }

@@ -1,5 +1,6 @@
 import test_tabs { BrowserTab, css, open_tab }
-import ../rules/samples { climb }
+import ../rules/flight { Flight }
+import ../rules/samples { climb, in_starting_theater }
 import ./driver { hold, numbers_in, open_with, saved_show }
 
 with test_tabs
@@ -103,4 +104,14 @@ test "a change in another tab shows here, and Undo can't erase it" {
   other.press("enter")
   expect tab.value("Elevation") == "45" and tab.is_disabled("Undo")
   expect saved_show(tab).flight.places[0] == Place(10.0, 45.0)
+}
+
+test "a level title that's dragged up to the zenith keeps its rotation" {
+  flight = Flight { places: [Place(40.0, 20.0), Place(0.0, 60.0)], upright: :rim }
+  tab = open_with(in_starting_theater(flight))
+  hold(tab, "#fisheye", (240.0, 312.0), (238.0, 241.0))
+  tab.pointer_up()
+  tab.type("Frame", "359")
+  expect tab.texts(css(".readings dd"))[2] == "-40.0°"
+  expect tab.texts(css(".legend li"))[0] == "0 too fast"
 }

@@ -1,4 +1,6 @@
 import vectors { vec2 }
+import ../rules/theater { Theater }
+import ./lens { following, resting }
 
 // In the fisheye, a degree is 2.4 units, so these are drawn at (96, 240) and (384, 240).
 const across: Places = [Place(-90.0, 30.0), Place(90.0, 30.0)]
@@ -46,4 +48,41 @@ test "any drag leaves a path" (
 ) {
   spots = [(F64(first.0), F64(first.1))] + moves.map(((x, y)) => (F64(x), F64(y)))
   expect dragged(tool, places, spots) is not none or tool == :reshape
+}
+
+// A hand can't be trusted to within this many units of a picture.
+const unsteadiness = 4.0
+
+fn lenses(house: Theater, row: u8, column: u8) -> List<Lens> {
+  (eye, gaze) = (house.eye(house.nearest_seat(Int(row), Int(column))), house.gaze())
+  [Lens.fisheye, resting(eye, gaze), following(eye, gaze, sphere.zenith)]
+}
+
+fn beside(spot: Spot, distance: F64, turn: u8) -> Spot {
+  spot + vec2(F64(turn).cos(), F64(turn).sin()) * distance
+}
+
+fn stroke(tool: Tool, through: Lens, places: Places, from: Spot, to: Spot) -> Places {
+  var gesture = Gesture.begin(tool, through, places, from, 10.0) else panic("it's on a point")
+  gesture.move_to(to)
+  gesture.places
+}
+
+test "what's aimed at the zenith is exactly there, and what's aimed beside it isn't" (
+  house: Theater,
+  seat: (u8, u8),
+  miss: u8,
+  turn: u8,
+) {
+  for through in lenses(house, seat.0, seat.1) {
+    (low, top) = (through.project(across[0].direction()), through.project(sphere.zenith))
+    aimed = beside(top, unsteadiness * F64(miss) / 255.0, turn)
+    expect stroke(:reshape, through, across, low, aimed)[0].elevation == 90.0
+    expect stroke(:draw, through, across, aimed, low)[0].elevation == 90.0
+    expect stroke(:draw, through, across, low, aimed).last()?.elevation == 90.0
+
+    aside = beside(top, 2.0 * unsteadiness, turn)
+    dropped = stroke(:reshape, through, across, low, aside)[0]
+    expect (through.project(dropped.direction()) - aside).length() < 1.0
+  }
 }

@@ -33,6 +33,7 @@ The proofs are about the functions in site/src/rules. They don't follow trigonom
 
 **Starting or ending at the zenith never by itself turns the title.**
 - One that's level with the rim keeps the rotation that it arrives with, or already has the one that it leaves with, at either pacing. If it stays at the zenith for the whole show, its rotation is 0. The azimuth that's typed for a point at the zenith makes no difference.
+- A point that's dragged or drawn to within about 2° of the zenith snaps to it. One that's typed, nudged or slid doesn't, and a level title does turn for a near miss.
 - All of that is only tested, on generated paths that start, end, pause or turn back there.
 
 **The export has exactly one record for each frame.**

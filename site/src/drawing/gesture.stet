@@ -11,6 +11,9 @@ pub table Tool | label: Str | hint: Str {
   draw         | "Draw"     | "Draw a stroke in either view, and it becomes the path."
 }
 
+// In a picture's units. It's about 2° in the fisheye.
+const zenith_pull = 5.0
+
 // A point's `offset` keeps it from jumping to the pointer when it's caught by its edge.
 type Grip =
   | point(index: Size, offset: Spot)
@@ -25,7 +28,7 @@ pub fn Gesture.begin(tool: Tool, lens: Lens, places: Places, spot: Spot, reach: 
   match tool {
     :reshape => hold_point(lens, places, spot, reach) else bend_line(lens, places, spot, reach)
     :slide => Gesture { lens, places, grip: :path(lens.point_at(spot), places) }
-    :draw => Gesture { lens, places, grip: :pen([lens.point_at(spot)]) }
+    :draw => Gesture { lens, places, grip: :pen([aimed_at(lens, spot)]) }
   }
 }
 
@@ -48,13 +51,19 @@ fn bend_line(lens: Lens, places: Places, spot: Spot, reach: F64) -> Gesture? {
 
 pub fn Gesture.move_to(edit self, spot: Spot) {
   match edit @grip {
-    :point(index, offset) => @places[index] = Place.nearest(@lens.point_at(spot + offset))
+    :point(index, offset) => @places[index] = Place.nearest(aimed_at(@lens, spot + offset))
     :path(from, before) => @places = reshaping.slid(before, from, @lens.point_at(spot))
     :pen(stroke) => {
-      stroke.push(@lens.point_at(spot))
+      stroke.push(aimed_at(@lens, spot))
       if reshaping.along_stroke(stroke) is some(drawn) { @places = drawn }
     }
   }
+}
+
+// No hand can hit the zenith exactly, and a level title has to swing round for a near miss.
+fn aimed_at(lens: Lens, spot: Spot) -> Vector {
+  is_near_zenith = (spot - lens.project(sphere.zenith)).length() <= zenith_pull
+  if is_near_zenith { sphere.zenith } else { lens.point_at(spot) }
 }
 
 pub fn Gesture.held_index(self) -> Size? {

@@ -115,3 +115,16 @@ test "a level title that's dragged up to the zenith keeps its rotation" {
   expect tab.texts(css(".readings dd"))[2] == "-40.0°"
   expect tab.texts(css(".legend li"))[0] == "0 too fast"
 }
+
+// It ends where it starts, so the last point is drawn on top of the first.
+const circuit =
+  climb.with_places([Place(0.0, 20.0), Place(90.0, 40.0), Place(180.0, 40.0), Place(0.0, 20.0)])
+
+test "where two points coincide, the one on top is dragged, selected and removed" {
+  tab = open_with(circuit)
+  hold(tab, "#fisheye", start, (150.0, 350.0))
+  tab.pointer_up()
+  expect tab.is_visible("Point 4 of 4") and is_point_near(tab, 3, Place(-39.3, 30.8))
+  tab.press("delete")
+  expect saved_show(tab).flight.places == circuit.flight.places[..3]
+}

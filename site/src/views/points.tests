@@ -128,3 +128,19 @@ test "where two points coincide, the one on top is dragged, selected and removed
   tab.press("delete")
   expect saved_show(tab).flight.places == circuit.flight.places[..3]
 }
+
+// The presses are on either of two handles that overlap, just beside one, and on the line.
+test "whichever point a drag moves is the one that the fields and the keys then act on" {
+  picture = each("#fisheye", "#seat-view")
+  (right, down) = each((0.0, 0.0), (8.0, 0.0), (-11.0, 0.0), (0.0, -40.0))
+  tab = open_with(climb.with_places([Place(0.0, 20.0), Place(0.0, 60.0), Place(2.0, 20.0)]))
+  at = numbers_in(tab, "{picture} [aria-label=\"Point 1\"]", "transform")
+  hold(tab, picture, (at[0] + right, at[1] + down), (at[0] - 90.0, at[1] - 20.0))
+  tab.pointer_up()
+
+  dragged = saved_show(tab).flight.places
+  moved = dragged.find_where(it => it.azimuth < 0.0) else panic("a point has gone left")
+  expect tab.is_visible("Point {moved + 1} of {dragged.size}")
+  tab.press("up")
+  for i, place in saved_show(tab).flight.places { expect (place != dragged[i]) == (i == moved) }
+}

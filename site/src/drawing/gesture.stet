@@ -34,7 +34,9 @@ pub fn Gesture.begin(tool: Tool, lens: Lens, places: Places, spot: Spot, reach: 
 
 fn hold_point(lens: Lens, places: Places, spot: Spot, reach: F64) -> Gesture? {
   offsets = List.filled_by(places.size, i => (i, lens.project(places[i].direction()) - spot))
-  (index, offset) = try offsets.min_by(((_, gap)) => gap.length())
+
+  // Of points that coincide, the last is drawn on top.
+  (index, offset) = try offsets.reversed().min_by(((_, gap)) => gap.length())
   if offset.length() > reach { return none }
   Gesture { lens, places, grip: :point(index, offset) }
 }

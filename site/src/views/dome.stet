@@ -8,7 +8,7 @@ import ../state/analysis
 import ../state/editor
 import ../state/playback
 import ../state/viewer
-import ./points { Handles }
+import ./points { Handles, handle_id }
 
 // How near a press has to be to a point or the line, in screen pixels.
 const mouse_reach = 14.0
@@ -23,6 +23,12 @@ pub view Dome(lens: Lens, label: Str, children: view(), ...svg) {
     if event.button != 0 { return }
     reach = if event.touch { finger_reach } else { mouse_reach }
     editor.begin_drag(event.id, lens, spot_of(event), reach * units_per_pixel(event))
+
+    // The focus selects a point, and the browser would give it to whichever handle is on top.
+    if editor.drag is some(drag) and drag.gesture.held_index() is some(index) {
+      event.prevent_default()
+      Window.focus(handle_id(drag.gesture.lens, index))
+    }
   }
 
   <svg

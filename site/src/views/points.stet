@@ -14,6 +14,7 @@ const nudge_distance = 4.8
 pub view Handles(lens: Lens) {
   for i, place in editor.places key i {
     <g
+      id={handle_id(lens, i)}
       class="handle"
       class.faded={playback.is_playing}
       class.selected={i == editor.selected_point}
@@ -31,6 +32,10 @@ pub view Handles(lens: Lens) {
   }
 }
 
+pub fn handle_id(through: Lens, index: Size) -> HtmlName {
+  if through is :fisheye { "fisheye-point-{index}" } else { "seat-point-{index}" }
+}
+
 // An arrow key moves a point that way in the picture, whichever picture it is.
 fn nudge(through: Lens, index: Size, press: KeyEvent) {
   step = match press.key {
@@ -42,6 +47,9 @@ fn nudge(through: Lens, index: Size, press: KeyEvent) {
   }
 
   press.prevent_default()
+
+  // A point that's being pulled out of the line isn't in the saved path, so its index is another's.
+  if editor.drag is not none { return }
   spot = through.project(editor.places[index].direction()) + step * nudge_distance
   editor.move_point(index, Place.nearest(through.point_at(spot)))
 }

@@ -144,3 +144,12 @@ test "whichever point a drag moves is the one that the fields and the keys then 
   tab.press("up")
   for i, place in saved_show(tab).flight.places { expect (place != dragged[i]) == (i == moved) }
 }
+
+test "an arrow key does nothing to a drag that's under way" {
+  tab = open_with(climb)
+  hold(tab, "#fisheye", (240.0, 350.0), (300.0, 350.0))
+  tab.press("up")
+  tab.pointer_up()
+  expect saved_show(tab).flight.places[2] == climb.flight.places[1]
+  expect is_point_near(tab, 1, Place(28.6, 37.8))
+}

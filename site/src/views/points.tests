@@ -153,3 +153,13 @@ test "an arrow key does nothing to a drag that's under way" {
   expect saved_show(tab).flight.places[2] == climb.flight.places[1]
   expect is_point_near(tab, 1, Place(28.6, 37.8))
 }
+
+test "a typed angle is kept when a finger goes straight on to another point" {
+  tab = open_with(climb)
+  tab.type("Azimuth", "-35")
+  tab.finger_down(css("#fisheye"), 240.0, 216.0)
+  tab.finger_move(css("#fisheye"), 384.0, 240.0)
+  tab.finger_up()
+  expect saved_show(tab).flight.places[0] == Place(-35.0, 20.0)
+  expect is_point_near(tab, 1, Place(90.0, 30.0))
+}

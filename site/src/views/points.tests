@@ -1,5 +1,5 @@
 import test_tabs { BrowserTab, css, open_tab }
-import ../rules/flight { Flight }
+import ../rules/flight { Flight, Places }
 import ../rules/samples { climb, in_starting_theater }
 import ./driver { hold, numbers_in, open_with, saved_show }
 
@@ -162,4 +162,31 @@ test "a typed angle is kept when a finger goes straight on to another point" {
   tab.finger_up()
   expect saved_show(tab).flight.places[0] == Place(-35.0, 20.0)
   expect is_point_near(tab, 1, Place(90.0, 30.0))
+}
+
+// Types an angle and then drags, and returns the path that's left.
+fn typed_then_dragged(field: Str, tool: Str, from: (F64, F64), presses_enter: Bool) -> Places {
+  tab = open_with(climb)
+  tab.click(tool)
+  tab.type(field, "35")
+  if presses_enter { tab.press("enter") }
+  tab.finger_down(css("#fisheye"), from.0, from.1)
+  tab.finger_move(css("#fisheye"), 384.0, 240.0)
+  tab.finger_up()
+  tab.click("Reshape")
+  places = saved_show(tab).flight.places
+  tab.close()
+  places
+}
+
+test "any drag by a finger ends an entry, just as Enter does" {
+  field = each("Azimuth", "Elevation")
+  (tool, from) = each(
+    ("Reshape", (240.0, 216.0)),
+    ("Reshape", (240.0, 240.0)),
+    ("Reshape", start),
+    ("Slide", start),
+    ("Draw", start),
+  )
+  expect typed_then_dragged(field, tool, from, false) == typed_then_dragged(field, tool, from, true)
 }

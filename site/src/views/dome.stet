@@ -1,4 +1,5 @@
 // The dome through a lens. The projection frame and the view from a seat are both this one view.
+import browser
 import vectors { vec2 }
 import ../drawing/lens { Lens, Spot }
 import ../drawing/scenery
@@ -36,6 +37,7 @@ pub view Dome(lens: Lens, label: Str, children: view(), ...svg) {
     viewBox="0 0 {lens.size().x} {lens.size().y}"
     role="group"
     aria-label={label}
+    on.pointerenter={if event.touch { leave_field() }}
     on.pointerdown={press(event)}
     on.pointermove={editor.continue_drag(event.id, spot_of(event))}
     on.pointerup={editor.end_drag(event.id)}
@@ -48,6 +50,12 @@ pub view Dome(lens: Lens, label: Str, children: view(), ...svg) {
     <g clip-path="url(#{rim_id(lens)})"><Title lens={lens}/></g>
     <Handles lens={lens}/>
   </svg>
+}
+
+// A mouse's press ends what's being typed, and a finger's doesn't. A finger enters a picture just
+// before it presses, so leaving the field then saves the entry before the drag begins.
+fn leave_field() {
+  if document.active_element?.as<HTMLInputElement>() is some(field) { field.blur() }
 }
 
 // No light falls below the rim, so the title is cut off there.

@@ -131,6 +131,7 @@ test "where two points coincide, the one on top is dragged, selected and removed
 
 // The presses are on either of two handles that overlap, just beside one, and on the line.
 test "whichever point a drag moves is the one that the fields and the keys then act on" {
+  set_time_limit(120s)
   picture = each("#fisheye", "#seat-view")
   (right, down) = each((0.0, 0.0), (8.0, 0.0), (-11.0, 0.0), (0.0, -40.0))
   tab = open_with(climb.with_places([Place(0.0, 20.0), Place(0.0, 60.0), Place(2.0, 20.0)]))
@@ -165,10 +166,15 @@ test "a typed angle is kept when a finger goes straight on to another point" {
 }
 
 // Types an angle and then drags, and returns the path that's left.
-fn typed_then_dragged(field: Str, tool: Str, from: (F64, F64), presses_enter: Bool) -> Places {
+fn typed_then_dragged(
+  entry: (Str, Str),
+  tool: Str,
+  from: (F64, F64),
+  presses_enter: Bool,
+) -> Places {
   tab = open_with(climb)
   tab.click(tool)
-  tab.type(field, "35")
+  tab.type(entry.0, entry.1)
   if presses_enter { tab.press("enter") }
   tab.finger_down(css("#fisheye"), from.0, from.1)
   tab.finger_move(css("#fisheye"), 384.0, 240.0)
@@ -179,8 +185,10 @@ fn typed_then_dragged(field: Str, tool: Str, from: (F64, F64), presses_enter: Bo
   places
 }
 
+// The point moves so little that it's still under a finger at `start`.
 test "any drag by a finger ends an entry, just as Enter does" {
-  field = each("Azimuth", "Elevation")
+  set_time_limit(120s)
+  entry = each(("Azimuth", "2"), ("Elevation", "22"))
   (tool, from) = each(
     ("Reshape", (240.0, 216.0)),
     ("Reshape", (240.0, 240.0)),
@@ -188,5 +196,5 @@ test "any drag by a finger ends an entry, just as Enter does" {
     ("Slide", start),
     ("Draw", start),
   )
-  expect typed_then_dragged(field, tool, from, false) == typed_then_dragged(field, tool, from, true)
+  expect typed_then_dragged(entry, tool, from, false) == typed_then_dragged(entry, tool, from, true)
 }

@@ -198,3 +198,9 @@ test "any drag by a finger ends an entry, just as Enter does" {
   )
   expect typed_then_dragged(entry, tool, from, false) == typed_then_dragged(entry, tool, from, true)
 }
+
+test "a point in the middle of the path can be typed in without a pointer" {
+  tab = open_with(circuit)
+  tab.press_in(css(`#fisheye [aria-label="Point 2"]`), "enter")
+  expect tab.is_focused("Azimuth") and tab.value("Azimuth") == "90"
+}

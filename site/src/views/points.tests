@@ -204,3 +204,13 @@ test "a point in the middle of the path can be typed in without a pointer" {
   tab.press_in(css(`#fisheye [aria-label="Point 2"]`), "enter")
   expect tab.is_focused("Azimuth") and tab.value("Azimuth") == "90"
 }
+
+test "the keys alone reach each point's fields and buttons, from either picture" {
+  (picture, index, press) = (each("#fisheye", "#seat-view"), each(0..4), each("enter", "space"))
+  tab = open_with(circuit)
+  tab.press_in(css("{picture} [aria-label=\"Point {index + 1}\"]"), press)
+  for control in ["Azimuth", "Elevation", "Add a point", "Remove this point"] {
+    expect tab.is_focused(control) and tab.is_visible("Point {index + 1} of 4")
+    tab.press("tab")
+  }
+}

@@ -11,7 +11,7 @@ It's written in Stet, whose pages are experimental. It has only been tried in Ch
 
 ## Using it
 
-1. **Shape the path** in either picture. Drag a point, drag the line to bend it, slide the whole path, or draw a new one. A point can also be typed in, or nudged with the arrow keys.
+1. **Shape the path** in either picture. Drag a point, drag the line to bend it, slide the whole path, or draw a new one. A point can also be typed in, or nudged with the arrow keys, and Enter on it goes to its fields.
 2. **Pick a seat** on the plan, and press Play. The path turns orange where the title is too fast for that seat, and has a violet band where it's out of range. The table gives each row's worst figures.
 3. **Set** the title, its motion, the theater and the limits of comfort.
 4. **Export** the frames as CSV or JSON. The dialog explains each column.

@@ -52,7 +52,9 @@ pub view Help() {
           <dd>"The frame that's showing troubles that seat."</dd>
         </dl>
         <h2>"Keys"</h2>
-        <p>"The arrows move the point that has the focus, or walk from seat to seat."</p>
+        <p>
+          "The arrows move the point that has the focus, or walk from seat to seat. Enter on a point goes to its fields."
+        </p>
         <shortcuts.Sheet commands={commands}/>
         <footer><button on.click={@is_open = false}>"Close"</button></footer>
       </div>

@@ -24,6 +24,8 @@ pub view Handles(lens: Lens) {
       aria-label="Point {i + 1}"
       on.focus={editor.select_point(i)}
       on.keydown={nudge(lens, i, event)}
+      on.keydown.enter.prevent={go_to_fields()}
+      on.keydown.space.prevent={go_to_fields()}
       on.keyup={editor.finish_adjusting()}
     >
       <circle r="9"/>
@@ -35,6 +37,9 @@ pub view Handles(lens: Lens) {
 pub fn handle_id(through: Lens, index: Size) -> HtmlName {
   if through is :fisheye { "fisheye-point-{index}" } else { "seat-point-{index}" }
 }
+
+// Tabbing to the fields would pass over other handles, and each would select its own point.
+fn go_to_fields() { Window.focus("azimuth") }
 
 // An arrow key moves a point that way in the picture, whichever picture it is.
 fn nudge(through: Lens, index: Size, press: KeyEvent) {
@@ -98,6 +103,7 @@ view SelectedPoint(index: Size, place: Place) {
     <label>
       "Azimuth"
       <input
+        id="azimuth"
         value={place.azimuth}
         on.change={editor.move_point(index, Place { ..place, azimuth: value })}
       />

@@ -1,4 +1,4 @@
-import test_tabs { BrowserTab, css, open_tab }
+import test_tabs { BrowserTab, css, open_tab, role }
 import ../rules/flight { Flight, Places }
 import ../rules/samples { climb, in_starting_theater }
 import ./driver { hold, numbers_in, open_with, saved_show }
@@ -209,7 +209,12 @@ test "the keys alone reach each point's fields and buttons, from either picture"
   (picture, index, press) = (each("#fisheye", "#seat-view"), each(0..4), each("enter", "space"))
   tab = open_with(circuit)
   tab.press_in(css("{picture} [aria-label=\"Point {index + 1}\"]"), press)
-  for control in ["Azimuth", "Elevation", "Add a point", "Remove this point"] {
+  for control in [
+    role(:field, "Azimuth"),
+    role(:field, "Elevation"),
+    role(:button, "Add a point"),
+    role(:button, "Remove this point"),
+  ] {
     expect tab.is_focused(control) and tab.is_visible("Point {index + 1} of 4")
     tab.press("tab")
   }

@@ -1,5 +1,6 @@
 // What's drawn around the title: the dome's grid, its stars, and the rest of the audience.
 import random
+import ../rules/gauge { spans_of }
 import ../rules/sphere { Vector, direction }
 import ../rules/theater { Seat, Theater }
 import ./lens { Lens, Spot }
@@ -41,13 +42,13 @@ pub fn sky(lens: Lens) -> Sky {
 pub fn range_edge(lens: Lens, eye: Vector, gaze: Vector, range: F64) -> Text {
   up = sphere.right.cross(gaze)
   points = List.filled_by(181, i => {
-    // Starting at the bottom keeps the part that's on the dome in one piece.
     around = (F64(i) * 2.0).to_radians()
     outward = sphere.right * around.sin() - up * around.cos()
     sphere.seen_from(eye, sphere.travel(gaze, outward, range))
   })
 
-  shapes.line(lens, points.filter(point => point.z >= 0.0))
+  pieces = spans_of(points.map(point => point.z >= 0.0))
+  pieces.map(piece => shapes.line(lens, points[piece.first..piece.last + 1])).join("")
 }
 
 // `lean` is in degrees clockwise. A wide view bends its uprights toward the edges.

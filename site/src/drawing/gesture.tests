@@ -1,5 +1,5 @@
 import vectors { vec2 }
-import ../rules/theater { Theater }
+import ../rules/theater { Seat, Theater }
 import ./lens { following, resting }
 
 // In the fisheye, a degree is 2.4 units, so these are drawn at (96, 240) and (384, 240).
@@ -85,4 +85,21 @@ test "what's aimed at the zenith is exactly there, and what's aimed beside it is
     dropped = stroke(:reshape, through, across, low, aside)[0]
     expect (through.project(dropped.direction()) - aside).length() < 1.0
   }
+}
+
+// Presses on the line, about once a degree, wherever it's in the picture.
+fn expect_held_all_along(through: Lens, places: Places) {
+  path = Curve.through(places)
+  steps = path.length().ceil().to_int_clamped(1, 1000)
+  for step in 0..=steps {
+    spot = through.project(path.at(F64(step) / F64(steps)))
+    if not (0.0 <= spot.x <= through.size().x and 0.0 <= spot.y <= through.size().y) { continue }
+    expect Gesture.begin(:reshape, through, places, spot, 10.0) is not none
+  }
+}
+
+test "a long line can be caught where it passes close to the seat" {
+  (eye, gaze) = (Theater {}.eye(Seat { row: 0, column: 0 }), Theater {}.gaze())
+  through = following(eye, gaze, sphere.direction(-45.0, 35.0))
+  expect_held_all_along(through, [Place(-80.0, 10.0), Place(80.0, 10.0)])
 }

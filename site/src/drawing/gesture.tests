@@ -103,3 +103,12 @@ test "a long line can be caught where it passes close to the seat" {
   through = following(eye, gaze, sphere.direction(-45.0, 35.0))
   expect_held_all_along(through, [Place(-80.0, 10.0), Place(80.0, 10.0)])
 }
+
+test "a line can be caught wherever it's drawn, from any seat" (
+  ends: (Place, Place),
+  house: Theater,
+  seat: (u8, u8),
+) {
+  set_time_limit(120s)
+  for through in lenses(house, seat.0, seat.1) { expect_held_all_along(through, [ends.0, ends.1]) }
+}

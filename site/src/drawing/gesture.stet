@@ -43,12 +43,22 @@ fn hold_point(lens: Lens, places: Places, spot: Spot, reach: F64) -> Gesture? {
 
 fn bend_line(lens: Lens, places: Places, spot: Spot, reach: F64) -> Gesture? {
   path = Curve.through(places)
-  nearest = try path.samples.min_by(sample => (lens.project(sample.point) - spot).length())
-  offset = lens.project(nearest.point) - spot
+  drawn = path.samples.map(sample => lens.project(sample.point))
+  offsets = List.filled_by(drawn.size - 1, i => {
+    (path.samples[i + 1].leg, nearest_between(drawn[i], drawn[i + 1], spot) - spot)
+  })
+
+  (leg, offset) = try offsets.min_by(((_, gap)) => gap.length())
   if offset.length() > reach { return none }
-  index = nearest.leg + 1
-  longer = try reshaping.with_place(places, index, Place.nearest(nearest.point))
-  Gesture { lens, places: longer, grip: :point(index, offset) }
+  longer = try reshaping.with_place(places, leg + 1, Place.nearest(lens.point_at(spot + offset)))
+  Gesture { lens, places: longer, grip: :point(leg + 1, offset) }
+}
+
+// The nearest that a straight stroke comes to a spot.
+fn nearest_between(from: Spot, to: Spot, spot: Spot) -> Spot {
+  if from == to { return from }
+  along = to - from
+  from + along * (along.dot(spot - from) / along.length_squared()).clamp(0.0, 1.0)
 }
 
 pub fn Gesture.move_to(edit self, spot: Spot) {

@@ -9,6 +9,14 @@ It's written in Stet, whose pages are experimental. It has only been tried in Ch
     stet test           # runs the tests
     stet release        # writes the site to site/dist
 
+## Questions for the owner
+
+1. **Should the turn limit count going round the dome?** It does today, so it can tip a title nearly upside down, far from the zenith, with no warning. "Round the rim" ends up leaning by 61° in 8 seconds, and by 150° in 5, or in 15 with a limit of 10°/s. The limit could count only the roll on the dome, which for that 15-second show is 9°/s. But the exported rotation could then change by more than the limit, and by more than 4° in a frame. This should be settled before a release.
+2. **Should "for an audience facing front" follow the theater?** It's the same in all of them. In a level dome, a title at azimuth 60° and elevation 30° is 27° off the room's level. With the most tilt and recline, it's 28° off for someone who turns their head to it. Following either would change the export of existing shows.
+3. **May "Slow it down for every seat" shorten a show?** It never does. One path near the zenith is fine from 8 to 17 seconds, and at 30 the button says that even 60 is too fast.
+4. **Should the floor have a rake of its own?** It always matches the dome, so tilt changes no seat's speed. A theater with a flatter floor can't be described, and its figures would differ.
+5. **Are titles needed in scripts that join or run from right to left?** Hebrew is drawn backward, and Arabic wouldn't join. The export doesn't depend on the letters.
+
 ## Using it
 
 1. **Shape the path** in either picture. Drag a point, drag the line to bend it, slide the whole path, or draw a new one. A point can also be typed in, or nudged with the arrow keys, and Enter on it goes to its fields.
@@ -23,12 +31,12 @@ The show is kept in the browser, and is the same in every tab. Save and Open mov
 The proofs are about the functions in site/src/rules. They don't follow trigonometry, and say nothing of a call that panics. So the geometry is tested against *the model*, in rules/model.tests: a slow calculation that works out the title's outline, the eyes, the gaze and what's upright for itself, and shares no code with the page's geometry.
 
 **Passing overhead never flips the title.**
-- Proved: from one exported record to the next, the rotation changes by no more than the turn limit allows, and by less than 4° whatever the settings.
+- Proved: from one exported record to the next, the rotation changes by no more than the turn limit allows, and by less than 4° whatever the settings. That's its rotation in the projection frame. A title that races along the rim can roll faster than the limit on the dome.
 - Only tested, by reading both exported files on generated paths: that the direction follows the points without a jump, that the top doesn't flip, and that the angles say the same as the vectors.
 - Only tested, on fixed paths: that a turn is centered on the zenith and has no jolt.
 
 **The title is upright wherever the turn limit lets it be.**
-- Proved: take a frame, and the slowest pace of turning that gets from its upright rotation to every other frame's in time. If that's within the turn limit, the title leans there by no more than half a second's turning at that pace, and not at all if it's the first frame or the last. Nothing is proved of the lean in other frames.
+- Proved: take a frame, and the slowest pace of turning that gets from its upright rotation to every other frame's in time. If that's within the turn limit, the title leans there by no more than half a second's turning at that pace, and not at all if it's the first frame or the last. In other frames nothing limits the lean, and the title can be upside down.
 - Only tested, against the model on generated paths: which rotation is upright, in both senses, and that the lean is really about half as much.
 
 **Starting or ending at the zenith never by itself turns the title.**
@@ -49,11 +57,11 @@ The proofs are about the functions in site/src/rules. They don't follow trigonom
 - Proved: there's a summary for each row. It has the number of that row's seats that are flagged, their greatest speed and angle, a seat that has that speed, and just the frames in which one of them is troubled.
 - Checked on every call: that it's given a report for each seat, in order, and that those have the same number of frames.
 
-**"Slow it down for every seat" gives a duration that's too fast for no seat, if there's one.**
+**"Slow it down for every seat" lengthens the show until it's too fast for no seat, if it can.**
 - Proved: it's the first such duration, from the show's own up to 60 seconds, and there's a refusal only if all of those are too fast for some seat. That goes by the same measured speeds as the flags.
 - Only tested: that the button changes just the duration, and that the plan then has no seat too fast.
 
-Everything else is only tested, including the curve, the two projections, dragging, saving, that the page gives the rules the right show, and all that it draws. The page tests read back the plan, the table and the downloads on 20 generated shows, and the chart, the figures by the playhead and the dome's drawings on fixed ones.
+Everything else is only tested, including the curve, the two projections, dragging, saving, that the page gives the rules the right show, and all that it draws. The page tests read back the plan, the table and the downloads on 20 generated shows, and the chart, the figures by the playhead and the dome's drawings on fixed ones. That the show outlasts a crash of the browser has only been tried by hand.
 
 ## What it assumes
 
@@ -71,7 +79,7 @@ The brief leaves these open, and this is what the page does.
 
 | In site/src | What's there |
 |-|-|
-| rules/ | The sphere, the curve, the title's poses, the theater, the measuring, the flags and the export. The claims are all here, with their lemmas in proofs/. |
+| rules/ | The sphere, the curve, the title's poses, the theater, the measuring, the flags, the export and the earlier shows. The claims are all here, with their lemmas in proofs/. |
 | drawing/ | The two lenses, what's drawn through them, and what a drag does. |
 | state/ | The show and its history, the playhead and the chosen seat. |
 | views/ | The markup, its styles and the page tests. |

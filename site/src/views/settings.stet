@@ -71,7 +71,7 @@ view TitleFields() {
     on.slide={adjust("turn", it => it.flight.turn_rate = value)}
   />
   <small>
-    "The title never rotates faster than this. Where staying upright would flip it, it starts early and turns gradually."
+    "The title never rotates faster than this in the projection frame, so it turns gradually overhead. Going round the dome counts too, so raise this if it leans."
   </small>
 }
 

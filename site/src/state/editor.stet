@@ -17,6 +17,7 @@ pub data Drag { pointer: Int, gesture: Gesture }
 
 // Only the area `:unsent` outlasts a crash. Earlier versions of the page saved in the plain one.
 live saved_plainly = storage.slot("show", Example.sweep.show())
+
 live saved =
   storage.slot("show", @saved_plainly.value, area: :unsent, on.outside_change: forget_history())
 

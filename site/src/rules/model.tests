@@ -60,17 +60,27 @@ pub fn Axes.part(self, across: F64, above: F64) -> Point {
 }
 
 // How far a title is turned clockwise from upright, from -180° to 180°.
-pub fn lean(pose: Pose, upright: Upright) -> F64 {
-  (own, up) = (axes(pose), upward(pose.direction, upright))
-  (-up.dot(own.right)).atan2(up.dot(own.top)).to_degrees()
+pub fn Axes.lean(self, upright: Upright) -> F64 { @turn_from(upward(@center, upright)) }
+
+pub fn lean(pose: Pose, upright: Upright) -> F64 { axes(pose).lean(upright) }
+
+// How far a title has rolled clockwise on the dome since the frame before, from -180° to 180°.
+pub fn Axes.roll_since(self, before: Axes) -> F64 {
+  @turn_from(carried(before.top, before.center, @center))
+}
+
+fn Axes.turn_from(self, up: Point) -> F64 { (-up.dot(@right)).atan2(up.dot(@top)).to_degrees() }
+
+// Where a top points once it's gone from one point to another by the shortest arc, with no twist.
+fn carried(top: Point, from: Point, to: Point) -> Point {
+  top - (from + to) * (top.dot(to) / (1.0 + from.dot(to)))
 }
 
 fn upward(point: Point, upright: Upright) -> Point {
   if upright == :rim { return toward(azimuth(point), elevation(point) + 90.0) }
 
   // The top of someone's head, once they've turned to the point by the shortest way from 20° up.
-  (ahead, head) = (toward(0.0, 20.0), toward(0.0, 110.0))
-  head - (ahead + point) * (head.dot(point) / (1.0 + ahead.dot(point)))
+  carried(toward(0.0, 110.0), toward(0.0, 20.0), point)
 }
 
 pub fn height(lettering: Title) -> F64 {
@@ -133,4 +143,11 @@ test "a title that rises along the front is seen from the back row as trigonomet
   // The eye is 0.68 behind the center and 0.1 below it, so it looks up by 3.406° and then 58.276°.
   seen = figures(design, Seat { row: 2, column: 1 }, frames, 1)
   expect seen.speed.is_near(54.870 * 30.0, 0.05) and seen.offset.is_near(28.276, 0.001)
+}
+
+test "going along the rim is no roll, and going round the zenith is nearly all roll" {
+  (elevation, rolled) = each((0.0, 0.0), (30.0, -0.5), (89.9, -1.0))
+  before = axes(Pose { direction: toward(40.0, elevation), rotation: -40_000 })
+  now = axes(Pose { direction: toward(41.0, elevation), rotation: -41_000 })
+  expect now.roll_since(before).is_near(rolled, 1e-4)
 }

@@ -1,7 +1,7 @@
 import vectors { vec3 }
 import ./examples { Example }
-import ./model { Point, angle, toward }
-import ./samples { climb, drawn_show }
+import ./model { Axes, Point, angle, toward }
+import ./samples { along_the_rim, climb, drawn_show, round_the_rim, round_the_zenith, to_the_side }
 import ./sphere { Place }
 
 test "a CSV file has a header, and then a line for each frame" {
@@ -63,11 +63,17 @@ Line is csv.Csv
 fn Line.direction(self) -> Point { vec3(@x, @y, @z) }
 fn Line.top(self) -> Point { vec3(@up_x, @up_y, @up_z) }
 
+fn Line.axes(self) -> Axes {
+  Axes { center: @direction(), right: @direction().cross(@top()), top: @top() }
+}
+
+fn lines_of(flight: Flight) -> List<Line> { csv.decode<Line>(to_csv(flight), ',') }
+
 // Rounding to the files' decimal places moves a direction by less than this many degrees.
 const rounding = 0.001
 
 fn expect_true_files(flight: Flight) {
-  lines = csv.decode<Line>(to_csv(flight), ',')
+  lines = lines_of(flight)
   expect json.decode<List<Line>>(to_json(flight)) == lines
   for line in lines { expect_columns_agree(line, flight.frame_rate) }
   expect_path_followed(lines, flight)
@@ -127,4 +133,54 @@ test "any path's files follow it, with no flip in the direction or the top" (fli
 test "so do those of a path that often crosses the zenith or meets the rim" (seed: u64) {
   set_time_limit(120s)
   expect_true_files(drawn_show(seed, max_seconds: 12).flight)
+}
+
+fn expect_roll_within_limit(lines: [Line], flight: Flight) {
+  turn_limit = F64(flight.turn_rate) / F64(flight.frame_rate)
+  for i in 1..lines.size {
+    expect lines[i].axes().roll_since(lines[i - 1].axes()).abs() <= turn_limit + rounding
+  }
+}
+
+test "a title stays upright as it goes round the dome, if its roll is within the limit" {
+  (flight, first, last) = each(
+    (round_the_rim(8, 30), 150.0, -150.0),
+    (round_the_rim(5, 30), 150.0, -150.0),
+    (round_the_rim(15, 10), 150.0, -150.0),
+    (round_the_zenith(5, 90), 150.0, -150.0),
+    (round_the_zenith(15, 30), 150.0, -150.0),
+    (to_the_side, 0.0, -86.0),
+  )
+  lines = lines_of(flight)
+  expect lines[0].rotation.is_near(first, 0.05)
+    and lines[lines.size - 1].rotation.is_near(last, 0.05)
+  expect lines.all(line => line.axes().lean(flight.upright).abs() < 1.0)
+  expect_roll_within_limit(lines, flight)
+}
+
+test "a title that would have to roll faster than the limit to stay upright doesn't" {
+  flight =
+    each(round_the_rim(5, 10), round_the_zenith(5, 30), Flight { ..to_the_side, turn_rate: 10 })
+  expect_roll_within_limit(lines_of(flight), flight)
+}
+
+test "racing along the rim is no roll, though the rotation falls by over 6° a frame" {
+  lines = lines_of(along_the_rim)
+  expect lines.size == 48
+  for i, line in lines {
+    expect angle(line.top(), vec3(0.0, 0.0, 1.0)) < 0.05
+    expect line.rotation.is_near(-line.azimuth, 0.05)
+    expect line.rotation.is_near(150.0 - 300.0 * F64(i) / 47.0, 0.05)
+  }
+}
+
+test "going straight overhead turns a level title from 0° to 180°, centered on the zenith" {
+  lines = lines_of(Example.overhead.show().flight)
+  expect [0, 180, 240, 280, 320, 380, 479].map(frame => lines[frame].rotation)
+    == [0.0, 0.483, 50.0, 90.0, 130.0, 179.516, 180.0]
+}
+
+test "rising to the zenith exports just one rotation" {
+  lines = lines_of(Flight { places: [Place(40.0, 20.0), Place(40.0, 90.0)], upright: :rim })
+  expect lines.map(line => line.rotation) == List.filled(360, -40.0)
 }

@@ -1,5 +1,6 @@
 // Shows for the tests to share.
 import random { Rng }
+import ./examples { Example }
 import ./flight { Flight, FrameRate, Pacing, Upright }
 import ./show { Limits, Show }
 import ./sphere { Azimuth, Place }
@@ -46,6 +47,28 @@ pub const hairpin = Show {
   theater: Theater { rows: 3, seats_per_row: 3 },
   limits: Limits { speed: 20 },
 }
+
+pub fn round_the_rim(seconds: flight.Seconds, turn_rate: flight.TurnRate) -> Flight {
+  Flight { ..Example.orbit.show().flight, seconds, turn_rate }
+}
+
+// A level title goes 300° round the zenith, and only 15° from it, so nearly all of that is roll.
+pub fn round_the_zenith(seconds: flight.Seconds, turn_rate: flight.TurnRate) -> Flight {
+  places = List.filled_by(6, i => Place(F64(i) * 60.0 - 150.0, 75.0))
+  Flight { places, seconds, upright: :rim, turn_rate }
+}
+
+// A level title races along the rim itself, which takes no roll at all.
+pub const along_the_rim = Flight {
+  places: [Place(-150.0, 0.0), Place(-50.0, 0.0), Place(50.0, 0.0), Place(150.0, 0.0)],
+  seconds: 2,
+  frame_rate: 24,
+  upright: :rim,
+  turn_rate: 10,
+}
+
+// This one is upright for an audience, and has to roll to stay so.
+pub const to_the_side = Flight { places: [Place(0.0, 0.0), Place(120.0, 0.0)], seconds: 5 }
 
 // A show that's small enough to try every part of every frame from every seat. Its path may go
 // anywhere, or keep within a few degrees of the zenith, where a title turns the most.

@@ -48,6 +48,9 @@ pub fn Flight.frame_count(self) -> Size { @seconds * @frame_rate }
 pub fn Flight.poses(self) -> List<Pose> {
   claim result.size == @seconds * @frame_rate
   claim is_gradual(result.map(pose => pose.rotation), @turn_rate * 1000 / @frame_rate)
+  claim every i in 1..result.size {
+    roll(result[i - 1], result[i]).abs() <= @turn_rate * 1000 / @frame_rate
+  }
 
   // A title that never turned would be gradual too, so it also has to keep up with being upright.
   spec upright = @upright.rotations_along(result.map(pose => pose.direction))
@@ -100,8 +103,22 @@ fn Upright.rotation_at(self, direction: Vector) -> Int? {
   }
 
   unturned = Pose { direction, rotation: 0 }
-  degrees = up.dot(unturned.right()).atan2(up.dot(unturned.up())).to_degrees()
-  some((degrees * F64(units_per_degree)).round().to_int() else panic("an angle is finite"))
+  some(in_units(up.dot(unturned.right()).atan2(up.dot(unturned.up()))))
+}
+
+// How far a title turns on the dome from one frame to the next, apart from being carried along.
+pub spec fn roll(before: Pose, now: Pose) -> Int {
+  now.rotation - before.rotation - drift(before.direction, now.direction)
+}
+
+// How much a title's rotation changes just by being carried along the shortest arc, with no twist.
+// That's the area of the triangle which the arc makes with the zenith.
+fn drift(from: Vector, to: Vector) -> Int {
+  in_units(2.0 * from.cross(to).z.atan2(1.0 + from.z + to.z + from.dot(to)))
+}
+
+fn in_units(radians: F64) -> Int {
+  (radians.to_degrees() * F64(units_per_degree)).round().to_int() else panic("an angle is finite")
 }
 
 pub fn Pose.degrees(self) -> F64 { F64(@rotation) / F64(units_per_degree) }

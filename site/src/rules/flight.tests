@@ -1,3 +1,4 @@
+import random
 import ./model
 import ./records
 import ./samples { drawn_show }
@@ -9,7 +10,24 @@ fn pose_at(place: Place, upright: Upright) -> Pose {
   Flight { places: [place, place], seconds: 2, upright }.poses()[0]
 }
 
-// The title's top may swing by the turn limit, and by what moving over a sphere makes it swing.
+// The claims take the drift as given, so this holds it to the model's way of carrying a title.
+test "a title whose rotation changes by just the drift doesn't roll" (
+  from: Place,
+  to: Place,
+  rotation: i32,
+) {
+  before = Pose { direction: from.direction(), rotation }
+  now = Pose {
+    direction: to.direction(),
+    rotation: Int(rotation) + drift(from.direction(), to.direction()),
+  }
+
+  // Opposite points have no one shortest arc, and no title gets that far in a frame.
+  if angle_between(before.direction, now.direction) > 179.9 { return }
+  expect model.axes(now).roll_since(model.axes(before)).abs() <= 0.000501
+}
+
+// Each frame's drift is rounded to a thousandth of a degree.
 fn expect_no_flip(flight: Flight) {
   poses = flight.poses()
   turn_limit = F64(flight.turn_rate) / F64(flight.frame_rate)
@@ -17,7 +35,7 @@ fn expect_no_flip(flight: Flight) {
   for i in 1..poses.size {
     moved = angle_between(poses[i - 1].direction, poses[i].direction)
     expect moved <= move_limit + 1e-4
-    expect angle_between(poses[i - 1].up(), poses[i].up()) <= turn_limit + 1.5 * moved + 1e-4
+    expect model.axes(poses[i]).roll_since(model.axes(poses[i - 1])).abs() <= turn_limit + 0.000501
   }
 }
 
@@ -57,12 +75,14 @@ test "a title that stays put is upright, anywhere on the dome" (place: Place, up
   expect model.lean(pose_at(place, upright), upright).abs() <= 0.001
 }
 
-// How far a title would have to turn on the way to each frame, to be upright in them all.
+// How far a title would have to roll on the way to each frame, to be upright in them all.
 fn turns_called_for(poses: [Pose], upright: Upright) -> List<F64> {
-  leans = poses.map(pose => model.lean(Pose { ..pose, rotation: 0 }, upright))
+  unturned = poses.map(pose => model.axes(Pose { ..pose, rotation: 0 }))
   var totals: List<F64> = [0.0]
   for i in 1..poses.size {
-    turn = ((leans[i] - leans[i - 1] + 180.0).floor_mod(360.0) - 180.0).abs()
+    (before, now) = (unturned[i - 1], unturned[i])
+    rolled = now.roll_since(before) - now.lean(upright) + before.lean(upright)
+    turn = ((rolled + 180.0).floor_mod(360.0) - 180.0).abs()
     is_unknown =
       upright == :rim and poses[i - 1..i + 1].any(it => model.elevation(it.direction) > 89.999)
     totals.push(totals[i - 1] + if is_unknown { 180.0 } else { turn })
@@ -99,6 +119,20 @@ test "on any path, a title is upright wherever the turn limit lets it be" (fligh
 test "a title is upright on a drawn path, in either sense" (seed: u64, upright: Upright) {
   set_time_limit(120s)
   expect_upright(Flight { ..drawn_show(seed, max_seconds: 12).flight, upright })
+}
+
+// Few of the paths above go round the dome quickly and still call for little roll.
+test "a title is upright as it races round the dome, low down" (seed: u64, upright: Upright) {
+  set_time_limit(120s)
+  var chance = random.new(seed)
+  (stride, highest) = (chance.between(-120, 120), chance.between(0, 10))
+  places = List.filled_by(chance.between(2, 8), i => {
+    Place(F64((i * stride).floor_mod(360) - 180), F64(chance.between(0, highest)))
+  })
+
+  flight = Flight { ..drawn_show(seed, max_seconds: 12).flight, places, upright }
+  expect_upright(flight)
+  expect_no_flip(flight)
 }
 
 // In a minute, no straight path that keeps off the back of the dome comes near the turn limit.

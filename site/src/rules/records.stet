@@ -1,7 +1,7 @@
 // The export: one record for each frame, with the title's direction and rotation.
 import csv
 import json { Json }
-import ./flight { Flight, Pose }
+import ./flight { Flight, Pose, roll }
 import ./sphere
 
 pub type Thousandths = Decimal(3)
@@ -39,8 +39,15 @@ pub fn of(flight: Flight) -> List<Record> {
     (result[i].rotation.units - result[i - 1].rotation.units).abs() < 4000
   }
 
-  // So what's claimed of the poses goes for the export too.
-  claim every i, pose in flight.poses() { describes(result[i], pose) }
+  // Each record is that frame's pose, so what's claimed of the poses goes for the export too.
+  spec shown = flight.poses()
+  claim every i, pose in shown { describes(result[i], pose) }
+  claim every i in 1..result.size {
+    roll(shown[i - 1], shown[i]).abs() * flight.frame_rate <= flight.turn_rate * 1000
+  }
+
+  // Whatever the settings, nobody sees the title snap round by as much as 4° in a frame.
+  claim every i in 1..result.size { roll(shown[i - 1], shown[i]).abs() < 4000 }
 
   poses = flight.poses()
   List.filled_by(poses.size, frame => record(frame, poses[frame], flight.frame_rate))

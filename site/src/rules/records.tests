@@ -115,13 +115,13 @@ fn expect_path_followed(lines: [Line], flight: Flight) {
   }
 }
 
-// The top may swing by the turn limit, and by what moving over a sphere makes it swing.
+// The title rolls on the dome by no more than the turn limit, and its rotation never wraps.
 fn expect_no_flip(lines: [Line], flight: Flight) {
   turn_limit = F64(flight.turn_rate) / F64(flight.frame_rate)
   for i in 1..lines.size {
     (before, now) = (lines[i - 1], lines[i])
-    moved = angle(before.direction(), now.direction())
-    expect angle(before.top(), now.top()) <= turn_limit + 1.5 * moved + rounding
+    expect now.axes().roll_since(before.axes()).abs() <= turn_limit + rounding
+    expect (now.rotation - before.rotation).abs() < 180.0
   }
 }
 
@@ -133,13 +133,6 @@ test "any path's files follow it, with no flip in the direction or the top" (fli
 test "so do those of a path that often crosses the zenith or meets the rim" (seed: u64) {
   set_time_limit(120s)
   expect_true_files(drawn_show(seed, max_seconds: 12).flight)
-}
-
-fn expect_roll_within_limit(lines: [Line], flight: Flight) {
-  turn_limit = F64(flight.turn_rate) / F64(flight.frame_rate)
-  for i in 1..lines.size {
-    expect lines[i].axes().roll_since(lines[i - 1].axes()).abs() <= turn_limit + rounding
-  }
 }
 
 test "a title stays upright as it goes round the dome, if its roll is within the limit" {
@@ -155,13 +148,13 @@ test "a title stays upright as it goes round the dome, if its roll is within the
   expect lines[0].rotation.is_near(first, 0.05)
     and lines[lines.size - 1].rotation.is_near(last, 0.05)
   expect lines.all(line => line.axes().lean(flight.upright).abs() < 1.0)
-  expect_roll_within_limit(lines, flight)
+  expect_no_flip(lines, flight)
 }
 
 test "a title that would have to roll faster than the limit to stay upright doesn't" {
   flight =
     each(round_the_rim(5, 10), round_the_zenith(5, 30), Flight { ..to_the_side, turn_rate: 10 })
-  expect_roll_within_limit(lines_of(flight), flight)
+  expect_no_flip(lines_of(flight), flight)
 }
 
 test "racing along the rim is no roll, though the rotation falls by over 6° a frame" {

@@ -11,11 +11,10 @@ It's written in Stet, whose pages are experimental. It has only been tried in Ch
 
 ## Questions for the owner
 
-1. **Should the turn limit count going round the dome?** It does today, so it can tip a title nearly upside down, far from the zenith, with no warning. "Round the rim" ends up leaning by 61° in 8 seconds, and by 150° in 5, or in 15 with a limit of 10°/s. The limit could count only the roll on the dome, which for that 15-second show is 9°/s. But the exported rotation could then change by more than the limit, and by more than 4° in a frame. This should be settled before a release.
-2. **Should "for an audience facing front" follow the theater?** It's the same in all of them. In a level dome, a title at azimuth 60° and elevation 30° is 27° off the room's level. With the most tilt and recline, it's 28° off for someone who turns their head to it. Following either would change the export of existing shows.
-3. **May "Slow it down for every seat" shorten a show?** It never does. One path near the zenith is fine from 8 to 17 seconds, and at 30 the button says that even 60 is too fast.
-4. **Should the floor have a rake of its own?** It always matches the dome, so tilt changes no seat's speed. A theater with a flatter floor can't be described, and its figures would differ.
-5. **Are titles needed in scripts that join or run from right to left?** Hebrew is drawn backward, and Arabic wouldn't join. The export doesn't depend on the letters.
+1. **Should "for an audience facing front" follow the theater?** It's the same in all of them. In a level dome, a title at azimuth 60° and elevation 30° is 27° off the room's level. With the most tilt and recline, it's 28° off for someone who turns their head to it. Following either would change the export of existing shows.
+2. **May "Slow it down for every seat" shorten a show?** It never does. One path near the zenith is fine from 8 to 17 seconds, and at 30 the button says that even 60 is too fast.
+3. **Should the floor have a rake of its own?** It always matches the dome, so tilt changes no seat's speed. A theater with a flatter floor can't be described, and its figures would differ.
+4. **Are titles needed in scripts that join or run from right to left?** Hebrew is drawn backward, and Arabic wouldn't join. The export doesn't depend on the letters.
 
 ## Using it
 
@@ -28,16 +27,18 @@ The show is kept in the browser, and is the same in every tab. Save and Open mov
 
 ## The rules that it keeps
 
-The proofs are about the functions in site/src/rules. They don't follow trigonometry, and say nothing of a call that panics. So the geometry is tested against *the model*, in rules/model.tests: a slow calculation that works out the title's outline, the eyes, the gaze and what's upright for itself, and shares no code with the page's geometry.
+The proofs are about the functions in site/src/rules. They don't follow trigonometry, and say nothing of a call that panics. So the geometry is tested against *the model*, in rules/model.tests: a slow calculation that works out the title's outline, its roll, the eyes, the gaze and what's upright for itself, and shares no code with the page's geometry.
 
-**Passing overhead never flips the title.**
-- Proved: from one exported record to the next, the rotation changes by no more than the turn limit allows, and by less than 4° whatever the settings. That's its rotation in the projection frame. A title that races along the rim can roll faster than the limit on the dome.
-- Only tested, by reading both exported files on generated paths: that the direction follows the points without a jump, that the top doesn't flip, and that the angles say the same as the vectors.
+**The title never rolls on the dome faster than the turn limit, so passing overhead never flips it.**
+- Carry the title from one frame's direction to the next's along the shortest arc, without twisting it. Its *roll* is the angle from there to how it really lies in the next frame. Going round the dome isn't by itself a roll. It does change the exported rotation, by the *drift*, so that can change faster than the limit, and by more than 4° in a frame.
+- Proved: from one exported record to the next, the roll is no more than the turn limit allows, and is under 4° whatever the settings. That takes the roll to be the change in rotation less the drift.
+- Only tested, against the model: the drift itself, which is right to a thousandth of a degree.
+- Only tested, by reading both exported files on generated paths: that the direction follows the points without a jump, that the tops roll within the limit, that the rotation never wraps, and that the angles say the same as the vectors.
 - Only tested, on fixed paths: that a turn is centered on the zenith and has no jolt.
 
-**The title is upright wherever the turn limit lets it be.**
-- Proved: take a frame, and the slowest pace of turning that gets from its upright rotation to every other frame's in time. If that's within the turn limit, the title leans there by no more than half a second's turning at that pace, and not at all if it's the first frame or the last. In other frames nothing limits the lean, and the title can be upside down.
-- Only tested, against the model on generated paths: which rotation is upright, in both senses, and that the lean is really about half as much.
+**The title is upright wherever the limit on its roll lets it be.**
+- Proved: take a frame, and the slowest pace of rolling that gets from upright there to upright in every other frame in time. If that's within the turn limit, the title leans there by no more than half a second's rolling at that pace, and not at all if it's the first frame or the last. In other frames nothing limits the lean, and the title can be upside down.
+- Only tested, against the model on generated paths: which rotation is upright, in both senses, the roll that it calls for, and that the lean is really about half as much.
 
 **Starting or ending at the zenith never by itself turns the title.**
 - One that's level with the rim keeps the rotation that it arrives with, or already has the one that it leaves with, at either pacing. If it stays at the zenith for the whole show, its rotation is 0. The azimuth that's typed for a point at the zenith makes no difference.

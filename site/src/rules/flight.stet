@@ -11,7 +11,7 @@ pub type Places = List<Place> where 2 <= it.size <= max_places, "must have 2 to 
 pub type Seconds = Int where 2 <= it <= max_seconds
 pub type FrameRate = Int where it == 24 or it == 30 or it == 60
 
-// In degrees a second.
+// The fastest that a title may roll on the dome, in degrees a second.
 pub type TurnRate = Int where 10 <= it <= 90
 
 pub table Pacing | label: Str {
@@ -47,16 +47,16 @@ pub fn Flight.frame_count(self) -> Size { @seconds * @frame_rate }
 // The first frame is at the first place, and the last frame at the last.
 pub fn Flight.poses(self) -> List<Pose> {
   claim result.size == @seconds * @frame_rate
-  claim is_gradual(result.map(pose => pose.rotation), @turn_rate * 1000 / @frame_rate)
   claim every i in 1..result.size {
     roll(result[i - 1], result[i]).abs() <= @turn_rate * 1000 / @frame_rate
   }
 
-  // A title that never turned would be gradual too, so it also has to keep up with being upright.
-  spec upright = @upright.rotations_along(result.map(pose => pose.direction))
+  // A title that never rolled would pass that too, so it also has to keep up with being upright.
+  spec route = result.map(pose => pose.direction)
+  spec carried = drifts_along(route)
   claim keeps_up(
-    result.map(pose => pose.rotation),
-    upright,
+    range_list(0, result.size).map(frame => result[frame].rotation - carried[frame]),
+    @upright.twists_along(route, carried),
     @turn_rate * 1000 / @frame_rate,
     @frame_rate / 2,
   )
@@ -67,8 +67,14 @@ pub fn Flight.poses(self) -> List<Pose> {
     List.filled_by(count, frame => curve.at(@pacing.progress(F64(frame) / F64(count - 1))))
   step = @turn_rate * units_per_degree / @frame_rate
   half_second = @frame_rate / 2
-  rotations = turning.follow(@upright.rotations_along(directions), step, half_second)
-  List.filled_by(count, frame => Pose { direction: directions[frame], rotation: rotations[frame] })
+
+  // A title's twist is its rotation less its drift so far, and so changes by just its roll.
+  drifts = drifts_along(directions)
+  twists = turning.follow(@upright.twists_along(directions, drifts), step, half_second)
+  List.filled_by(count, frame => Pose {
+    direction: directions[frame],
+    rotation: twists[frame] + drifts[frame],
+  })
 }
 
 // How much of the path is covered once a share of the time has passed.
@@ -79,15 +85,19 @@ fn Pacing.progress(self, time: F64) -> F64 {
   }
 }
 
-// The rotations that would keep a title upright, each reached from the last by the short way.
-pub fn Upright.rotations_along(self, directions: [Vector]) -> List<Int> {
+// The twists that would keep a title upright, each reached from the last by the smallest roll.
+fn Upright.twists_along(self, directions: [Vector], drifts: [Int]) -> List<Int> {
+  require drifts.size == directions.size
   claim result.size == directions.size
   claim is_gradual(result, 180_000)
   claim every i, direction in directions {
-    if @rotation_at(direction) is some(rotation) { (result[i] - rotation) % 360_000 == 0 }
+    if @rotation_at(direction) is some(rotation) {
+      (result[i] + drifts[i] - rotation) % 360_000 == 0
+    }
   }
 
-  turning.unwrap(turning.fill_gaps(directions.map(direction => @rotation_at(direction))))
+  rotations = turning.fill_gaps(directions.map(direction => @rotation_at(direction)))
+  turning.unwrap(List.filled_by(rotations.size, i => rotations[i] - drifts[i]))
 }
 
 // The rotation that would make a title upright, if it could turn as fast as it liked. It's none at
@@ -115,6 +125,21 @@ pub spec fn roll(before: Pose, now: Pose) -> Int {
 // That's the area of the triangle which the arc makes with the zenith.
 fn drift(from: Vector, to: Vector) -> Int {
   in_units(2.0 * from.cross(to).z.atan2(1.0 + from.z + to.z + from.dot(to)))
+}
+
+// The drift from the first direction to each one, by way of those between.
+fn drifts_along(directions: [Vector]) -> List<Int> {
+  claim result.size == directions.size
+  claim every i in 0..result.size {
+    result[i] == if i == 0 { 0 } else { result[i - 1] + drift(directions[i - 1], directions[i]) }
+  }
+
+  var drifts = List<Int>()
+  for i, direction in directions {
+    drifts.push(if i == 0 { 0 } else { drifts[i - 1] + drift(directions[i - 1], direction) })
+  }
+
+  drifts
 }
 
 fn in_units(radians: F64) -> Int {

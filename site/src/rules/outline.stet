@@ -8,7 +8,7 @@ import ./sphere { Vector }
 import ./title { Patch }
 
 // The most that samples are apart, as a share of the title's distance from the eye. A search for
-// the worst cases found errors of 0.9% and 0.2° with these, where README.md allows 2% and 0.5°.
+// the worst cases found errors of 1% and 0.2° with these, where README.md allows 2% and 0.5°.
 const speed_spacing = 0.2
 const offset_spacing = 0.35
 

@@ -29,15 +29,6 @@ pub Record is csv.Csv
 pub fn of(flight: Flight) -> List<Record> {
   claim result.size == flight.seconds * flight.frame_rate
   claim every i in 0..result.size { result[i].frame == i }
-  claim every i in 1..result.size {
-    (result[i].rotation.units - result[i - 1].rotation.units).abs() * flight.frame_rate
-      <= flight.turn_rate * 1000
-  }
-
-  // Whatever the settings, nobody sees the title snap round by as much as 4° in a frame.
-  claim every i in 1..result.size {
-    (result[i].rotation.units - result[i - 1].rotation.units).abs() < 4000
-  }
 
   // Each record is that frame's pose, so what's claimed of the poses goes for the export too.
   spec shown = flight.poses()

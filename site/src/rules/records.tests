@@ -24,9 +24,16 @@ test "the opening sweep's export starts, bends and ends where it should" {
   lines = to_csv(Example.sweep.show().flight).lines().map(line => Text(line))
   expect [lines[1], lines[121], lines[240]] == [
     "0,0.000,-44.000,16.000,29.758,-0.667748,0.691474,0.275637,0.008618,-0.363081,0.931718",
-    "120,4.000,-23.247,66.140,5.878,-0.159658,0.371670,0.914533,0.070215,-0.919795,0.386066",
+    "120,4.000,-23.247,66.140,5.898,-0.159658,0.371670,0.914533,0.070559,-0.919751,0.386108",
     "239,7.967,56.000,36.000,-27.704,0.670705,0.452397,0.587785,-0.163997,-0.682397,0.712348",
   ]
+}
+
+test "the opening sweep turns gently from one side to the other" {
+  lines = lines_of(Example.sweep.show().flight)
+  for second, rotation in [29.8, 24.7, 19.9, 13.9, 5.9, -2.6, -10.9, -19.2] {
+    expect lines[second * 30].rotation.is_near(rotation, 0.15)
+  }
 }
 
 test "both files read back as exactly one record for each frame" (flight: Flight) {

@@ -1,7 +1,8 @@
-// The rule that the title never flips: its rotation changes by a limited step in each frame.
+// The rule that the title never flips: it turns by a limited step in each frame.
 //
 // Rotations are whole thousandths of a degree here, so the rule is exact and is proved. They're
-// never wrapped, so a title that turns past 180° goes on to 181°.
+// never wrapped, so a title that turns past 180° goes on to 181°. The flight takes its drift out of
+// them first, so that each step is a roll on the dome.
 part proofs/turning
 
 pub const units_per_degree = 1000

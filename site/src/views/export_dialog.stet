@@ -48,7 +48,7 @@ view Columns() {
     <dd>"Degrees above the dome's rim, however that's tilted."</dd>
     <dt><code>"rotation"</code></dt>
     <dd>
-      "Degrees clockwise, from a title that was upright in the middle of the projection frame and slid straight out to its place. It never jumps or wraps."
+      "Degrees clockwise, from a title that was upright in the middle of the projection frame and slid straight out to its place. It never wraps. Going round the dome changes it even when the title doesn't roll, so it can change faster than the turn limit."
     </dd>
     <dt><code>"x, y, z"</code></dt>
     <dd>

@@ -71,7 +71,7 @@ view TitleFields() {
     on.slide={adjust("turn", it => it.flight.turn_rate = value)}
   />
   <small>
-    "The title never rotates faster than this in the projection frame, so it turns gradually overhead. Going round the dome counts too, so raise this if it leans."
+    "The title never rolls on the dome faster than this, so it turns gradually overhead. Going round the dome isn't by itself a roll. If staying upright takes a faster roll, the title leans."
   </small>
 }
 

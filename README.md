@@ -9,13 +9,6 @@ It's written in Stet, whose pages are experimental. It has only been tried in Ch
     stet test           # runs the tests
     stet release        # writes the site to site/dist
 
-## Questions for the owner
-
-1. **Should "for an audience facing front" follow the theater?** It's the same in all of them. In a level dome, a title at azimuth 60° and elevation 30° is 27° off the room's level. With the most tilt and recline, it's 28° off for someone who turns their head to it. Following either would change the export of existing shows.
-2. **May "Slow it down for every seat" shorten a show?** It never does. One path near the zenith is fine from 8 to 17 seconds, and at 30 the button says that even 60 is too fast.
-3. **Should the floor have a rake of its own?** It always matches the dome, so tilt changes no seat's speed. A theater with a flatter floor can't be described, and its figures would differ.
-4. **Are titles needed in scripts that join or run from right to left?** Hebrew is drawn backward, and Arabic wouldn't join. The export doesn't depend on the letters.
-
 ## Using it
 
 1. **Shape the path** in either picture. Drag a point, drag the line to bend it, slide the whole path, or draw a new one. A point can also be typed in, or nudged with the arrow keys, and Enter on it goes to its fields.
@@ -49,6 +42,10 @@ The proofs are about the functions in site/src/rules. They don't follow trigonom
 - Proved: there are as many records as the seconds times the frame rate, numbered in order from 0. Each has the rotation, direction and top of that frame's pose, and the JSON file reads back as those records.
 - Only tested: the rounding, the time, azimuth and elevation in each record, and that the CSV file reads back as the same records.
 
+**The theater and the limits of comfort never change the exported frames.**
+- One show is played in many domes, so upright for an audience doesn't follow the theater.
+- The export is a function of the path and its motion alone, and isn't given the theater or the limits. That the page's downloads stay the same, byte for byte, is only tested.
+
 **A seat is flagged whenever any part of the title is too fast for it or leaves its viewing range.**
 - A seat's speed is that of the title's fastest part, anywhere within its outline, and its angle is that of the furthest part. Before they're rounded up for showing, a speed is right to within 2%, and an angle of up to 120° to within half a degree. That goes for every width, seat and theater. The plan, the table, the chart, the figures by the playhead, the colors on the path and "Slow it down for every seat" all go by these figures.
 - Proved: every seat is reported on, and it's flagged if, and only if, the speed or the angle that's measured from it is over the limit in some frame. Each of the two reasons is given just when it applies, and a seat's peak is the greatest of its own figures.
@@ -70,11 +67,11 @@ The brief leaves these open, and this is what the page does.
 
 - **Speed is measured from each frame to the next,** for every part of the title, so turning on the spot counts as moving. A part that's below the rim isn't drawn, but is still measured.
 - **The viewing range is a cone** around a seat's resting gaze. Every seat faces the front, and looks above level by its recline. A figure that equals its limit passes, and figures are rounded up. The starting limits, 15°/s and 70°, are a guess and not a standard.
-- **Slowing down never shortens a show,** even if a shorter one would do. Near the zenith, a longer show can be faster, since it has time for a turn that a shorter one cuts off. So a duration beyond the one that's given may flag seats again.
-- **The floor is raked to match the dome,** with every eye 1.2 m below the plane of the rim. So tilt changes where people look, and not how fast the title seems. Nobody's head blocks the view.
+- **"Slow it down for every seat" never shortens a show,** even if a shorter one would do. Near the zenith, a longer show can be faster, since it has time for a turn that a shorter one cuts off. So a duration beyond the one that's given may flag seats again.
+- **The floor has no rake of its own.** It matches the dome, with every eye 1.2 m below the plane of the rim. So tilt changes where people look, and not how fast the title seems. Nobody's head blocks the view.
 - **Upright has two meanings.** For an audience facing front, the title sails overhead without turning. That's upright for someone at the dome's center who turns to it from 20° above the front of the rim, whatever the theater. Level with the rim, it turns round as it passes the zenith. The turn limit comes first, so on a fast path, or one that circles the zenith, the title can lean for a long time.
 - **Rotation is measured in the projection frame,** since a roll from the horizon has no meaning at the zenith. The exported azimuth does jump there, as any azimuth must.
-- **A show** has 2 to 24 points and up to 40 characters, and lasts 2 to 60 whole seconds at 24, 30 or 60 frames a second. Letters are placed one by one from left to right, so scripts that join or run from right to left aren't drawn correctly.
+- **A show** has 2 to 24 points and up to 40 characters, and lasts 2 to 60 whole seconds at 24, 30 or 60 frames a second. Letters are placed one by one from left to right, so scripts that join or run from right to left aren't drawn correctly. They aren't needed.
 
 ## The code
 

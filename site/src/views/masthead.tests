@@ -27,6 +27,27 @@ test "the downloads have a record for each frame of the show as it now is" {
   expect json.decode<List<records.Record>>(downloads[1].text()).size == 72
 }
 
+test "trying a show in another theater, with other limits, never changes its export" {
+  tab = open_with(Example.sweep.show())
+  download_both(tab)
+  tab.click("Theater")
+  tab.type("Dome tilt", "0")
+  tab.type("Seat recline", "50")
+  tab.type("Dome diameter", "30")
+  tab.type("Rows", "3")
+  tab.type("Seats in a row", "15")
+  tab.click("Comfort")
+  tab.type("Speed limit", "5")
+  tab.type("Viewing range", "20")
+  download_both(tab)
+  files = tab.downloads().map(it => it.text())
+  expect files.size == 4 and files[..2] == files[2..]
+}
+
+fn download_both(tab: BrowserTab) {
+  for button in ["Export", "Download CSV", "Download JSON", "Close"] { tab.click(button) }
+}
+
 test "an example replaces the show, and Undo brings that back" {
   example = Example.all[each(0..4)]
   tab = open_with(climb)

@@ -102,7 +102,7 @@ fn Upright.twists_along(self, directions: [Vector], drifts: [Int]) -> List<Int> 
 
 // The rotation that would make a title upright, if it could turn as fast as it liked. It's none at
 // the zenith for a title that's level with the rim, since every rotation is level there.
-fn Upright.rotation_at(self, direction: Vector) -> Int? {
+pub fn Upright.rotation_at(self, direction: Vector) -> Int? {
   if self == :rim and sphere.is_at_zenith(direction) { return none }
   up = match self {
     // An eye carries its sense of up along as it turns. The one direction for which that fails is

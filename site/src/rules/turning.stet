@@ -7,7 +7,7 @@ part proofs/turning
 
 pub const units_per_degree = 1000
 
-const half_turn = 180 * units_per_degree
+pub const half_turn = 180 * units_per_degree
 
 pub spec fn is_gradual(rotations: [Int], step: Int) -> Bool {
   every i in 1..rotations.size { -step <= rotations[i] - rotations[i - 1] <= step }

@@ -12,7 +12,7 @@ It's written in Stet, whose pages are experimental. It has only been tried in Ch
 ## Using it
 
 1. **Shape the path** in either picture. Drag a point, drag the line to bend it, slide the whole path, or draw a new one. A point can also be typed in, or nudged with the arrow keys, and Enter on it goes to its fields.
-2. **Pick a seat** on the plan, and press Play. The path turns orange where the title is too fast for that seat, and has a violet band where it's out of range. The table gives each row's worst figures.
+2. **Pick a seat** on the plan, and press Play. The path turns orange where the title is too fast for that seat, and has a violet band where it's out of range. The table gives each row's worst figures, and a notice says if the title leans.
 3. **Set** the title, its motion, the theater and the limits of comfort.
 4. **Export** the frames as CSV or JSON. The dialog explains each column.
 
@@ -32,6 +32,11 @@ The proofs are about the functions in site/src/rules. They don't follow trigonom
 **The title is upright wherever the limit on its roll lets it be.**
 - Proved: take a frame, and the slowest pace of rolling that gets from upright there to upright in every other frame in time. If that's within the turn limit, the title leans there by no more than half a second's rolling at that pace, and not at all if it's the first frame or the last. In other frames nothing limits the lean, and the title can be upside down.
 - Only tested, against the model on generated paths: which rotation is upright, in both senses, the roll that it calls for, and that the lean is really about half as much.
+
+**The page says so whenever the title leans by more than 15°.**
+- A frame's *lean* is the angle between the title's top and upright, by the chosen meaning, from 0° to 180°. A level title that's exactly at the zenith has none. The notice is under the playhead, whichever kind of setting is open. It flags no seat, and doesn't stop an export.
+- Proved: there's a notice if, and only if, some frame's rotation is more than 15° from the upright one, the short way round. It has the greatest lean, to the nearest degree, and a frame that has that lean.
+- Only tested: which rotation is upright, against the model on generated paths, and on fixed shows, that the page shows the notice with that frame's time.
 
 **Starting or ending at the zenith never by itself turns the title.**
 - One that's level with the rim keeps the rotation that it arrives with, or already has the one that it leaves with, at either pacing. If it stays at the zenith for the whole show, its rotation is 0. The azimuth that's typed for a point at the zenith makes no difference.
@@ -77,7 +82,7 @@ The brief leaves these open, and this is what the page does.
 
 | In site/src | What's there |
 |-|-|
-| rules/ | The sphere, the curve, the title's poses, the theater, the measuring, the flags, the export and the earlier shows. The claims are all here, with their lemmas in proofs/. |
+| rules/ | The sphere, the curve, the title's poses and lean, the theater, the measuring, the flags, the export and the earlier shows. The claims are all here, with their lemmas in proofs/. |
 | drawing/ | The two lenses, what's drawn through them, and what a drag does. |
 | state/ | The show and its history, the playhead and the chosen seat. |
 | views/ | The markup, its styles and the page tests. |

@@ -3,6 +3,7 @@ import widgets/toasts
 import widgets/tooltips
 import ./views/audience { Audience }
 import ./views/help { Help }
+import ./views/lean_notice { LeanNotice }
 import ./views/masthead { Masthead }
 import ./views/points { PathBar }
 import ./views/row_table { RowTable }
@@ -20,6 +21,8 @@ view Page() {
       <PathBar/>
       <Stage/>
       <Transport/>
+      // Above the pictures, this would move them as it came and went during a drag.
+      <LeanNotice/>
       <div class="measurements"><SpeedChart/><RowTable/></div>
     </main>
     <aside><Audience/><Settings/></aside>

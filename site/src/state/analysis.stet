@@ -1,6 +1,7 @@
 // What follows from the show. Nothing here depends on the playhead, so playing costs little.
 import ../rules/comfort { Track }
 import ../rules/curve { Curve }
+import ../rules/lean
 import ../rules/rows
 import ../rules/sphere
 import ./editor
@@ -12,6 +13,7 @@ pub live limits = editor.show.limits
 
 pub live path = Curve.through(@flight.places)
 pub live poses = @flight.poses()
+pub live lean_notice = lean.notice(@poses, @flight.upright)
 pub live letters = @title.letters()
 pub live patches = @title.patches(@poses)
 live track = Track(@patches, @flight.frame_rate)

@@ -12,7 +12,7 @@ It's written in Stet, whose pages are experimental. It has only been tried in Ch
 ## Using it
 
 1. **Shape the path** in either picture. Drag a point, drag the line to bend it, slide the whole path, or draw a new one. A point can also be typed in, or nudged with the arrow keys, and Enter on it goes to its fields.
-2. **Pick a seat** on the plan, and press Play. The path turns orange where the title is too fast for that seat, and has a violet band where it's out of range. The table gives each row's worst figures, and a notice says if the title leans.
+2. **Pick a seat** on the plan, and press Play. The path turns orange where the title is too fast for that seat, and has a violet band where it's out of range. The table gives each row's worst figures, and a notice says if the title leans by more than 15°.
 3. **Set** the title, its motion, the theater and the limits of comfort.
 4. **Export** the frames as CSV or JSON. The dialog explains each column.
 
@@ -23,7 +23,7 @@ The show is kept in the browser, and is the same in every tab. Save and Open mov
 The proofs are about the functions in site/src/rules. They don't follow trigonometry, and say nothing of a call that panics. So the geometry is tested against *the model*, in rules/model.tests: a slow calculation that works out the title's outline, its roll, the eyes, the gaze and what's upright for itself, and shares no code with the page's geometry.
 
 **The title never rolls on the dome faster than the turn limit, so passing overhead never flips it.**
-- Carry the title from one frame's direction to the next's along the shortest arc, without twisting it. Its *roll* is the angle from there to how it really lies in the next frame. Going round the dome isn't by itself a roll. It does change the exported rotation, by the *drift*, so that can change faster than the limit, and by more than 4° in a frame.
+- Carry the title from one frame's direction to the next's along the shortest arc, without twisting it. Its *roll* is the angle from there to how it really lies in the next frame. Going round the dome isn't by itself a roll. It does change the exported rotation, by an amount that's called the *drift*. So the rotation can change faster than the limit, and by more than 4° in a frame.
 - Proved: from one exported record to the next, the roll is no more than the turn limit allows, and is under 4° whatever the settings. That takes the roll to be the change in rotation less the drift.
 - Only tested, against the model: the drift itself, which is right to a thousandth of a degree.
 - Only tested, by reading both exported files on generated paths: that the direction follows the points without a jump, that the tops roll within the limit, that the rotation never wraps, and that the angles say the same as the vectors.
@@ -49,7 +49,7 @@ The proofs are about the functions in site/src/rules. They don't follow trigonom
 
 **The theater and the limits of comfort never change the exported frames.**
 - One show is played in many domes, so upright for an audience doesn't follow the theater.
-- The export is a function of the path and its motion alone, and isn't given the theater or the limits. That the page's downloads stay the same, byte for byte, is only tested.
+- The function that writes the export isn't given the theater or the limits of comfort. That the page's downloads stay the same, byte for byte, is only tested, on one show.
 
 **A seat is flagged whenever any part of the title is too fast for it or leaves its viewing range.**
 - A seat's speed is that of the title's fastest part, anywhere within its outline, and its angle is that of the furthest part. Before they're rounded up for showing, a speed is right to within 2%, and an angle of up to 120° to within half a degree. That goes for every width, seat and theater. The plan, the table, the chart, the figures by the playhead, the colors on the path and "Slow it down for every seat" all go by these figures.
@@ -74,7 +74,7 @@ The brief leaves these open, and this is what the page does.
 - **The viewing range is a cone** around a seat's resting gaze. Every seat faces the front, and looks above level by its recline. A figure that equals its limit passes, and figures are rounded up. The starting limits, 15°/s and 70°, are a guess and not a standard.
 - **"Slow it down for every seat" never shortens a show,** even if a shorter one would do. Near the zenith, a longer show can be faster, since it has time for a turn that a shorter one cuts off. So a duration beyond the one that's given may flag seats again.
 - **The floor has no rake of its own.** It matches the dome, with every eye 1.2 m below the plane of the rim. So tilt changes where people look, and not how fast the title seems. Nobody's head blocks the view.
-- **Upright has two meanings.** For an audience facing front, the title sails overhead without turning. That's upright for someone at the dome's center who turns to it from 20° above the front of the rim, whatever the theater. Level with the rim, it turns round as it passes the zenith. The turn limit comes first, so on a fast path, or one that circles the zenith, the title can lean for a long time.
+- **Upright has two meanings.** For an audience facing front, the title sails overhead without turning. That's upright for someone at the dome's center who turns to it from 20° above the front of the rim, whatever the theater. Level with the rim, it turns round as it passes the zenith. The turn limit comes first, so on a fast path, or one that circles the zenith, the title can lean for a long time. One that has fallen a whole turn behind still makes that turn up.
 - **Rotation is measured in the projection frame,** since a roll from the horizon has no meaning at the zenith. The exported azimuth does jump there, as any azimuth must.
 - **A show** has 2 to 24 points and up to 40 characters, and lasts 2 to 60 whole seconds at 24, 30 or 60 frames a second. Letters are placed one by one from left to right, so scripts that join or run from right to left aren't drawn correctly. They aren't needed.
 

@@ -1,3 +1,5 @@
+import codec
+import sha256
 import vectors { vec3 }
 import ./examples { Example }
 import ./model { Axes, Point, angle, toward }
@@ -183,4 +185,23 @@ test "going straight overhead turns a level title from 0° to 180°, centered on
 test "rising to the zenith exports just one rotation" {
   lines = lines_of(Flight { places: [Place(40.0, 20.0), Place(40.0, 90.0)], upright: :rim })
   expect lines.map(line => line.rotation) == List.filled(360, -40.0)
+}
+
+fn digest(text: Str) -> Text { codec.hex(sha256.sha256(text)[..8]) }
+
+// These digests are of the files that the page wrote before a title could stop.
+test "an example with no holds exports what it always has, byte for byte" {
+  (example, expected) = each(
+    (Example.sweep, "54c14e83a60b9d6f"),
+    (Example.overhead, "95fad2c84c78901a"),
+    (Example.orbit, "654bb3aa5ece96b1"),
+    (Example.rise, "50d44b071799a1e8"),
+  )
+  expect digest(to_csv(example.show().flight)) == expected
+}
+
+test "so do 200 drawn shows" {
+  set_time_limit(120s)
+  files = List.filled_by(200, i => to_csv(drawn_show(u64(i), max_seconds: 12).flight))
+  expect digest(files.join("")) == "7bc138a7e80b8d50"
 }

@@ -2,7 +2,7 @@ import random
 import vectors { vec3 }
 import ./flight { Flight, Places, Pose, Upright }
 import ./model
-import ./samples { climb, drawn_show, hairpin }
+import ./samples { PlainPlace, Sketch, climb, drawn_show, hairpin }
 import ./sphere { Place, angle_between }
 import ./title { Title }
 
@@ -73,9 +73,16 @@ test "a drawn show's figures are true of every seat, in every frame" (seed: u64)
 }
 
 // Nine seats take in the four corners, which are the nearest to the dome.
-test "any show's figures are those of the fastest and furthest parts" (any_show: Show, at: u16) {
+test "any show's figures are those of the fastest and furthest parts" (
+  title: Title,
+  sketch: Sketch,
+  house: Theater,
+  limits: Limits,
+  at: u16,
+) {
   set_time_limit(120s)
-  design = Show { ..any_show, theater: Theater { ..any_show.theater, rows: 3, seats_per_row: 3 } }
+  theater = Theater { ..house, rows: 3, seats_per_row: 3 }
+  design = Show { title, flight: sketch.flight(), theater, limits }
   expect_true_figures(design, 1 + Int(at) % (design.flight.frame_count() - 1))
 }
 
@@ -136,7 +143,7 @@ test "the figures hold for the tiny first step of a slow, eased title" {
   expect_true_figures(Show { ..climb, flight: Flight { places, seconds: 60, pacing: :eased } }, 1)
 }
 
-test "a title that stays put has no speed at all" (place: Place) {
+test "a title that stays put has no speed at all" (place: PlainPlace) {
   still = Show { ..climb, flight: Flight { places: [place, place], seconds: 2 } }
   expect reports_on(still).all(it => it.speed.peak == 0.0)
 }

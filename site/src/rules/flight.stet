@@ -2,6 +2,7 @@
 import json { Json }
 import ./curve { Curve }
 import ./sphere { Place, Vector, carry, front, zenith }
+import ./timetable
 import ./turning { is_gradual, keeps_up, units_per_degree }
 
 pub const max_places = 24
@@ -32,6 +33,8 @@ pub data Flight {
   upright: Upright = :audience,
   turn_rate: TurnRate = 30,
 }
+  where places[0].cue() is none and places[places.size - 1].cue() is none,
+    timetable.misfit(places, seconds) is none, "must leave each move at least a second"
 
 pub Flight is Json
 

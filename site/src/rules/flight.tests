@@ -1,7 +1,7 @@
 import random
 import ./model
 import ./records
-import ./samples { drawn_show }
+import ./samples { PlainPlace, Sketch, drawn_show }
 import ./sphere { Azimuth, angle_between, direction }
 
 const overhead = Flight { places: [Place(0.0, 30.0), Place(180.0, 30.0)], seconds: 20 }
@@ -70,7 +70,10 @@ test "a title that's level with the rim has its top toward the middle of the fra
 expect pose_at(Place(90.0, 0.0), :audience).rotation == -70_000
 expect pose_at(Place(-90.0, 0.0), :audience).rotation == 70_000
 
-test "a title that stays put is upright, anywhere on the dome" (place: Place, upright: Upright) {
+test "a title that stays put is upright, anywhere on the dome" (
+  place: PlainPlace,
+  upright: Upright,
+) {
   if upright == :rim and place.elevation > 89.999 { return }  // Every rotation is level there.
   expect model.lean(pose_at(place, upright), upright).abs() <= 0.001
 }
@@ -111,9 +114,9 @@ fn expect_upright(flight: Flight) {
   }
 }
 
-test "on any path, a title is upright wherever the turn limit lets it be" (flight: Flight) {
+test "on any path, a title is upright wherever the turn limit lets it be" (sketch: Sketch) {
   set_time_limit(120s)
-  expect_upright(flight)
+  expect_upright(sketch.flight())
 }
 
 test "a title is upright on a drawn path, in either sense" (seed: u64, upright: Upright) {
@@ -169,9 +172,9 @@ test "passing through the zenith, or just beside it, never flips the title" {
   expect_no_flip(Flight { places, seconds: 4, upright: each(Upright.audience, Upright.rim) })
 }
 
-test "no path makes the title flip or jump" (flight: Flight) {
+test "no path makes the title flip or jump" (sketch: Sketch) {
   set_time_limit(120s)
-  expect_no_flip(flight)
+  expect_no_flip(sketch.flight())
 }
 
 fn level_rotations(places: Places, pacing: Pacing = :steady, seconds: Seconds = 12) -> List<Int> {
@@ -205,11 +208,11 @@ test "a title that goes straight on from such a frame is halfway round there" {
 }
 
 // Paths that often start, end, pause or turn back at the zenith, whatever azimuth is typed for it.
-type Stop = top(Azimuth) | lower(Place)
-type Stops = List<Stop> where 2 <= it.size <= 5
+type Corner = top(Azimuth) | lower(PlainPlace)
+type Corners = List<Corner> where 2 <= it.size <= 5
 
-fn places_of(stops: Stops) -> Places {
-  stops.map(stop => match stop {
+fn places_of(corners: Corners) -> Places {
+  corners.map(corner => match corner {
     :top(azimuth) => Place(azimuth, 90.0)
     :lower(place) => place
   })
@@ -218,11 +221,11 @@ fn places_of(stops: Stops) -> Places {
 // Away from the zenith, being level means following the azimuth. The zenith itself asks for
 // nothing.
 test "a level title turns no more than its azimuth does away from the zenith" (
-  stops: Stops,
+  corners: Corners,
   pacing: Pacing,
   seconds: Seconds,
 ) {
-  poses = Flight { places: places_of(stops), pacing, seconds, upright: :rim }.poses()
+  poses = Flight { places: places_of(corners), pacing, seconds, upright: :rim }.poses()
   azimuths = poses
     .filter(pose => angle_between(pose.direction, zenith) > 1e-8)
     .map(pose => sphere.azimuth_of(pose.direction))
@@ -241,12 +244,12 @@ test "a level title turns no more than its azimuth does away from the zenith" (
 }
 
 test "a level title that only goes up and down keeps its one rotation" (
-  stops: Stops,
+  corners: Corners,
   degrees: i8,
   pacing: Pacing,
   seconds: Seconds,
 ) {
-  places: Places = places_of(stops).map(it => if it.elevation > 89.9 {
+  places: Places = places_of(corners).map(it => if it.elevation > 89.9 {
     Place(it.azimuth, 90.0)
   } else {
     Place(F64(degrees), it.elevation)
@@ -257,11 +260,11 @@ test "a level title that only goes up and down keeps its one rotation" (
 }
 
 test "the azimuth that's typed for the zenith makes no difference to the export" (
-  stops: Stops,
+  corners: Corners,
   pacing: Pacing,
   upright: Upright,
 ) {
-  typed = Flight { places: places_of(stops), seconds: 2, pacing, upright }
+  typed = Flight { places: places_of(corners), seconds: 2, pacing, upright }
   plain: Places = typed.places.map(it => if it.elevation == 90.0 { Place(0.0, 90.0) } else { it })
   expect records.of(typed) == records.of(Flight { ..typed, places: plain })
 }

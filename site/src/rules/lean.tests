@@ -1,7 +1,9 @@
 import ./examples { Example }
 import ./flight { Flight, Pacing }
 import ./model
-import ./samples { along_the_rim, drawn_show, round_the_rim, round_the_zenith, to_the_side }
+import ./samples {
+  PlainPlace, Sketch, along_the_rim, drawn_show, round_the_rim, round_the_zenith, to_the_side,
+}
 import ./sphere { Place }
 
 fn notice_of(flight: Flight) -> Notice? { notice(flight.poses(), flight.upright) }
@@ -43,7 +45,7 @@ test "there's no notice of a title that the limit lets stay upright" {
 }
 
 test "starting or ending at the zenith gives no notice" (
-  place: Place,
+  place: PlainPlace,
   pacing: Pacing,
   seconds: flight.Seconds,
 ) {
@@ -79,9 +81,9 @@ test "a path that outruns the limit gets a notice" {
   expect_true_notice(flight)
 }
 
-test "on any path, the notice says what the model sees" (flight: Flight) {
+test "on any path, the notice says what the model sees" (sketch: Sketch) {
   set_time_limit(120s)
-  expect_true_notice(flight)
+  expect_true_notice(sketch.flight())
 }
 
 test "so it does on a path that often crosses the zenith or meets the rim" (seed: u64) {

@@ -7,6 +7,7 @@ import vectors { vec3 }
 import ./flight { Pose, Upright }
 import ./samples { climb }
 import ./show { Show }
+import ./sphere { Place }
 import ./theater { Seat, Theater }
 import ./title { Title }
 
@@ -132,6 +133,31 @@ pub fn figures(design: Show, seat: Seat, frames: [List<Point>], frame: Size) -> 
 pub fn Figures.expect_close(self, speed: F64, offset: F64) {
   expect speed.is_near(@speed, 0.02 * @speed + 1e-9)
   expect if @offset <= 120.0 { offset.is_near(@offset, 0.5) } else { offset > 119.5 }
+}
+
+// The path from one fixed time to the next. `ends` has the point at each end of each of its moves,
+// and `rest` is what's left after the holds, and a second for each move. Times are in tenths.
+data Stretch { start: Int, ends: List<Size>, rest: Int }
+
+fn hold(place: Place) -> Int { place.stop?.hold.units else 0 }
+
+fn stretches(places: [Place], seconds: Int) -> List<Stretch> {
+  var found = List<Stretch>(), start = 0, ends: List<Size> = [0]
+  for point in 1..places.size {
+    (place, is_last) = (places[point], point == places.size - 1)
+    if hold(place) > 0 or is_last { ends.push(point) }
+    due = if is_last { seconds * 10 - hold(place) } else { place.stop?.cue?.units else continue }
+    rest = due - start - ends[..ends.size - 1].sum(from => hold(places[from]) + 10)
+    found.push(Stretch { start, ends, rest })
+    start = due
+    ends = [point]
+  }
+
+  found
+}
+
+pub fn fits(places: [Place], seconds: Int) -> Bool {
+  stretches(places, seconds).all(stretch => stretch.rest >= 0)
 }
 
 // The model's own figures are checked against ones that can be worked out by hand.

@@ -3,7 +3,9 @@ import sha256
 import vectors { vec3 }
 import ./examples { Example }
 import ./model { Axes, Point, angle, toward }
-import ./samples { along_the_rim, climb, drawn_show, round_the_rim, round_the_zenith, to_the_side }
+import ./samples {
+  Sketch, along_the_rim, climb, drawn_show, round_the_rim, round_the_zenith, to_the_side,
+}
 import ./sphere { Place }
 
 test "a CSV file has a header, and then a line for each frame" {
@@ -38,8 +40,9 @@ test "the opening sweep turns gently from one side to the other" {
   }
 }
 
-test "both files read back as exactly one record for each frame" (flight: Flight) {
+test "both files read back as exactly one record for each frame" (sketch: Sketch) {
   set_time_limit(120s)
+  flight = sketch.flight()
   records = csv.decode<Record>(to_csv(flight), ',')
   expect records.map(it => it.frame) == List.filled_by(flight.seconds * flight.frame_rate, i => i)
   expect json.decode<List<Record>>(to_json(flight)) == records
@@ -103,12 +106,12 @@ fn expect_columns_agree(line: Line, frame_rate: Int) {
 
 // The title goes from the first place to the last, by way of the others, and never jumps.
 fn expect_path_followed(lines: [Line], flight: Flight) {
-  stops = flight.places.map(place => toward(place.azimuth, place.elevation))
-  expect angle(lines[0].direction(), stops[0]) < rounding
-  expect angle(lines[lines.size - 1].direction(), stops[stops.size - 1]) < rounding
+  points = flight.places.map(place => toward(place.azimuth, place.elevation))
+  expect angle(lines[0].direction(), points[0]) < rounding
+  expect angle(lines[lines.size - 1].direction(), points[points.size - 1]) < rounding
 
   var shortest_way = 0.0
-  for i in 1..stops.size { shortest_way += angle(stops[i - 1], stops[i]) }
+  for i in 1..points.size { shortest_way += angle(points[i - 1], points[i]) }
 
   // A curve swings wide of the shortest way between its places, but never by a third.
   top_pace = if flight.pacing == :eased { 1.5 } else { 1.0 }
@@ -118,8 +121,8 @@ fn expect_path_followed(lines: [Line], flight: Flight) {
   }
 
   var frame = 0
-  for stop in stops {
-    while frame < lines.size and angle(lines[frame].direction(), stop) > stride { frame += 1 }
+  for point in points {
+    while frame < lines.size and angle(lines[frame].direction(), point) > stride { frame += 1 }
     expect frame < lines.size
   }
 }
@@ -134,9 +137,9 @@ fn expect_no_flip(lines: [Line], flight: Flight) {
   }
 }
 
-test "any path's files follow it, with no flip in the direction or the top" (flight: Flight) {
+test "any path's files follow it, with no flip in the direction or the top" (sketch: Sketch) {
   set_time_limit(120s)
-  expect_true_files(flight)
+  expect_true_files(sketch.flight())
 }
 
 test "so do those of a path that often crosses the zenith or meets the rim" (seed: u64) {

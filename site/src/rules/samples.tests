@@ -1,10 +1,11 @@
 // Shows for the tests to share.
 import random { Rng }
 import ./examples { Example }
-import ./flight { Flight, FrameRate, Pacing, Upright }
+import ./flight { Flight, FrameRate, Pacing, Places, Seconds, TurnRate, Upright }
 import ./show { Limits, Show }
-import ./sphere { Azimuth, Place }
+import ./sphere { Azimuth, Elevation, Place }
 import ./theater { Theater }
+import ./timetable { Stop, Time }
 import ./title { Title }
 
 // A title that's 41° by 10° climbs the center line for 80°, ending just past the zenith. The
@@ -48,12 +49,12 @@ pub const hairpin = Show {
   limits: Limits { speed: 20 },
 }
 
-pub fn round_the_rim(seconds: flight.Seconds, turn_rate: flight.TurnRate) -> Flight {
+pub fn round_the_rim(seconds: Seconds, turn_rate: TurnRate) -> Flight {
   Flight { ..Example.orbit.show().flight, seconds, turn_rate }
 }
 
 // A level title goes 300° round the zenith, and only 15° from it, so nearly all of that is roll.
-pub fn round_the_zenith(seconds: flight.Seconds, turn_rate: flight.TurnRate) -> Flight {
+pub fn round_the_zenith(seconds: Seconds, turn_rate: TurnRate) -> Flight {
   places = List.filled_by(6, i => Place(F64(i) * 60.0 - 150.0, 75.0))
   Flight { places, seconds, upright: :rim, turn_rate }
 }
@@ -70,9 +71,45 @@ pub const along_the_rim = Flight {
 // This one is upright for an audience, and has to roll to stay so.
 pub const to_the_side = Flight { places: [Place(0.0, 0.0), Place(120.0, 0.0)], seconds: 5 }
 
+// A stop on the center line.
+pub fn stop_at(elevation: Elevation, hold: Time, cue: Time? = none) -> Place {
+  Place { azimuth: 0.0, elevation, stop: Stop { hold, cue } }
+}
+
+pub fn the_rise(hold: Time = 4.0, cue: Time? = none) -> Places {
+  [Place(0.0, 10.0), stop_at(40.0, hold, cue: cue), Place(0.0, 60.0)]
+}
+
+// This takes 20 seconds.
+pub const three_stops: Places = [
+  Place(0.0, 0.0),
+  stop_at(10.0, 1.0),
+  stop_at(40.0, 2.0, cue: 9.0),
+  stop_at(50.0, 1.5),
+  Place(0.0, 80.0),
+]
+
+pub type PlainPlace = Place where it.stop is none
+
+// Any flight that has no stops. A generated `Flight` is seldom long, since its stops have to fit.
+pub data Sketch {
+  angles: List<(Azimuth, Elevation)> where 2 <= it.size <= flight.max_places,
+  seconds: Seconds,
+  frame_rate: FrameRate,
+  pacing: Pacing,
+  upright: Upright,
+  turn_rate: TurnRate,
+}
+
+pub fn Sketch.flight(self) -> Flight {
+  Sketch { angles, seconds, frame_rate, pacing, upright, turn_rate } = self
+  places: Places = angles.map(((azimuth, elevation)) => Place(azimuth, elevation))
+  Flight { places, seconds, frame_rate, pacing, upright, turn_rate }
+}
+
 // A show that's small enough to try every part of every frame from every seat. Its path may go
 // anywhere, or keep within a few degrees of the zenith, where a title turns the most.
-pub fn drawn_show(seed: u64, max_seconds: flight.Seconds = 3) -> Show {
+pub fn drawn_show(seed: u64, max_seconds: Seconds = 3) -> Show {
   var chance = random.new(seed)
   lowest = [0, 0, 60, 85][chance.below(4)]
   rates: [FrameRate; 3] = [24, 30, 60]

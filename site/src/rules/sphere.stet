@@ -5,6 +5,7 @@
 import json { Json }
 import vectors { vec3 }
 import extra/space
+import ./timetable { Stop, Time }
 
 pub type Vector = vectors.Vec3<F64>
 
@@ -19,11 +20,16 @@ const negligible = 1e-9
 pub type Azimuth = F64 where -180.0 <= it <= 180.0, "Use an azimuth from -180 to 180."
 pub type Elevation = F64 where 0.0 <= it <= 90.0, "Use an elevation from 0 to 90."
 
-// A place on the dome. Azimuth goes from the front to the right, and elevation up from the rim.
-pub data Place { azimuth: Azimuth, elevation: Elevation }
+// A place on the dome. Azimuth goes from the front to the right, and elevation up from the rim. In
+// a path, it may be a stop.
+pub data Place { azimuth: Azimuth, elevation: Elevation, stop: Stop? = none }
 pub Place is Json
 
 pub fn Place.new(azimuth: Azimuth, elevation: Elevation) -> Place { Place { azimuth, elevation } }
+
+pub fn Place.is_stop(self) -> Bool { @stop is not none }
+
+pub fn Place.cue(self) -> Time? { @stop?.cue }
 
 // Rounding would leave a trace of the azimuth at the zenith, where it should make no difference.
 pub fn Place.direction(self) -> Vector {

@@ -43,6 +43,9 @@ fn add_sample(edit samples: List<Sample>, point: Vector, leg: Size) {
 // The length in degrees, as seen from the center of the dome.
 pub fn Curve.length(self) -> F64 { @samples[@samples.size - 1].distance }
 
+// How far along the curve one of the places that it goes through is.
+pub fn Curve.distance_to(self, place: Size) -> F64 { @samples[place * samples_per_leg].distance }
+
 // The point that's a share of the curve's length from its start.
 pub fn Curve.at(self, share: F64) -> Vector {
   distance = @length() * share

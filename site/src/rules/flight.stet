@@ -2,7 +2,7 @@
 import json { Json }
 import ./curve { Curve }
 import ./sphere { Place, Vector, carry, front, zenith }
-import ./timetable
+import ./timetable { Hold }
 import ./turning { is_gradual, keeps_up, units_per_degree }
 
 pub const max_places = 24
@@ -46,6 +46,17 @@ pub data Pose { direction: Vector, rotation: Int }
 const straight_ahead = sphere.direction(0.0, 20.0)
 
 pub fn Flight.frame_count(self) -> Size { @seconds * @frame_rate }
+
+// `curve` is the one through the flight's places. Its legs are measured to a millionth of a degree,
+// so that one between points that coincide has no length at all.
+pub fn Flight.holds(self, curve: Curve) -> List<Hold> {
+  lengths: List<Size> = List.filled_by(@places.size - 1, leg => {
+    degrees = curve.distance_to(leg + 1) - curve.distance_to(leg)
+    (degrees * 1e6).round().to_int() else panic("a length is finite")
+  })
+
+  timetable.holds(@places, lengths, @seconds, @frame_rate)
+}
 
 // The first frame is at the first place, and the last frame at the last.
 pub fn Flight.poses(self) -> List<Pose> {

@@ -137,7 +137,7 @@ pub fn Figures.expect_close(self, speed: F64, offset: F64) {
 
 // The path from one fixed time to the next. `ends` has the point at each end of each of its moves,
 // and `rest` is what's left after the holds, and a second for each move. Times are in tenths.
-data Stretch { start: Int, ends: List<Size>, rest: Int }
+data Stretch { ends: List<Size>, rest: Int }
 
 fn hold(place: Place) -> Int { place.stop?.hold.units else 0 }
 
@@ -148,7 +148,7 @@ fn stretches(places: [Place], seconds: Int) -> List<Stretch> {
     if hold(place) > 0 or is_last { ends.push(point) }
     due = if is_last { seconds * 10 - hold(place) } else { place.stop?.cue?.units else continue }
     rest = due - start - ends[..ends.size - 1].sum(from => hold(places[from]) + 10)
-    found.push(Stretch { start, ends, rest })
+    found.push(Stretch { ends, rest })
     start = due
     ends = [point]
   }
@@ -158,6 +158,27 @@ fn stretches(places: [Place], seconds: Int) -> List<Stretch> {
 
 pub fn fits(places: [Place], seconds: Int) -> Bool {
   stretches(places, seconds).all(stretch => stretch.rest >= 0)
+}
+
+// When the title reaches and leaves a stop or an end of the path, in seconds.
+pub data Visit { point: Size, arrival: F64, departure: F64 }
+
+// `distances` says how far along the path each place is.
+pub fn visits(places: [Place], distances: [F64], seconds: Int) -> List<Visit> {
+  var found = List<Visit>()
+  found.push(Visit { point: 0, arrival: 0.0, departure: F64(hold(places[0])) / 10.0 })
+  for stretch in stretches(places, seconds) {
+    (ends, moves) = (stretch.ends, stretch.ends.size - 1)
+    whole = distances[ends[moves]] - distances[ends[0]]
+    for move in 0..moves {
+      (from, point) = (ends[move], ends[move + 1])
+      share = if whole > 1e-9 { (distances[point] - distances[from]) / whole } else { 1.0 / F64(moves) }
+      arrival = found[found.size - 1].departure + 1.0 + share * F64(stretch.rest) / 10.0
+      found.push(Visit { point, arrival, departure: arrival + F64(hold(places[point])) / 10.0 })
+    }
+  }
+
+  found
 }
 
 // The model's own figures are checked against ones that can be worked out by hand.

@@ -5,7 +5,7 @@ import ./flight { Flight, FrameRate, Pacing, Places, Seconds, TurnRate, Upright 
 import ./show { Limits, Show }
 import ./sphere { Azimuth, Elevation, Place }
 import ./theater { Theater }
-import ./timetable { Stop, Time }
+import ./timetable { Stop, Tenths, Time }
 import ./title { Title }
 
 // A title that's 41° by 10° climbs the center line for 80°, ending just past the zenith. The
@@ -142,4 +142,38 @@ fn drawn_place(edit chance: Rng, lowest: Int) -> Place {
   }
 
   Place(F64(chance.between(-180, 180)), F64(elevation))
+}
+
+// Tries some holds and cues, and keeps those that fit. Many are as far as they can go, which leaves
+// a move just its one second.
+pub fn with_stops(plain: Flight, seed: u64) -> Flight {
+  var chance = random.new(seed), places = copy plain.places
+  for _ in 0..chance.between(1, 2 * places.size) {
+    point = chance.below(places.size)
+    Place { azimuth, elevation, stop } = places[point]
+    hold = stop?.hold else Tenths.units(chance.between(1, 20))
+    is_cued = 0 < point < places.size - 1 and chance.chance(0.4)
+    choices = List.filled_by(plain.seconds * 10, i => {
+      time = Tenths.units(i + 1)
+      if is_cued { Stop { hold, cue: time } } else { Stop { hold: time, cue: stop?.cue } }
+    }).filter(choice => {
+      tried = places[..point] + [Place { azimuth, elevation, stop: choice }] + places[point + 1..]
+      timetable.misfit(tried, plain.seconds) is none
+    })
+
+    if choices.is_empty() { continue }
+    (last, short) = (choices.size - 1, min(choices.size, 30))
+    picks = [0, last, chance.below(choices.size), chance.below(short), chance.below(short)]
+    places[point].stop = choices[picks[chance.below(picks.size)]]
+  }
+
+  Flight { ..plain, places }
+}
+
+// Up to 8 points, of which some coincide, and with stops.
+pub fn drawn_stops(seed: u64) -> Flight {
+  var chance = random.new(seed), places = List<Place>()
+  plain = drawn_show(seed, max_seconds: 20).flight
+  for place in plain.places { places.grow_by(chance.between(1, 2), place) }
+  with_stops(Flight { ..plain, places }, seed)
 }

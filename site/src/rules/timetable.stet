@@ -3,7 +3,7 @@
 // A point that holds is a stop, and stops cut the path into moves. The start, the cues and the end
 // are fixed times. Times here are whole tenths of a second, as they're typed, so the rules are
 // exact.
-import ./flight { Seconds }
+import ./flight { FrameRate, Seconds }
 import ./sphere { Place }
 
 pub type Tenths = Decimal(1)
@@ -33,6 +33,71 @@ pub fn misfit(places: [Place], seconds: Seconds) -> Misfit? {
   }
 
   none
+}
+
+// The title is at `point` in the frames from `arrival` to `departure`, with both included.
+pub data Hold { point: Size, arrival: Size, departure: Size }
+
+// Each stop's hold, in order. `lengths` are those of the legs from point to point, in any one unit.
+pub fn holds(places: [Place], lengths: [Size], seconds: Seconds, rate: FrameRate) -> List<Hold> {
+  var found = List<Hold>()
+  for point, place in places {
+    if not place.is_stop() { continue }
+    arrival = arrival_time(places, lengths, seconds, rate, point)
+    found.push(Hold {
+      point,
+      arrival: nearest_frame(arrival, seconds, rate),
+      departure: nearest_frame(arrival + hold_of(place) * rate, seconds, rate),
+    })
+  }
+
+  found
+}
+
+// `time` is in tenths of a frame. The show's end is its last frame.
+fn nearest_frame(time: Int, seconds: Seconds, rate: FrameRate) -> Size {
+  min((time + 5) / 10, seconds * rate - 1)
+}
+
+// When the title reaches a stop. It's in whole tenths of a frame, which is enough to tell exactly
+// which frame is nearest.
+fn arrival_time(
+  places: [Place],
+  lengths: [Size],
+  seconds: Seconds,
+  rate: FrameRate,
+  point: Size,
+) -> Int {
+  soonest = least_time(places, point) * rate
+  if spare_time(places, seconds, point) is some(spare) { return soonest + spare * rate }
+
+  (from, spare_before) = fixed_before(places, seconds, point)
+  (to, spare_after) = fixed_after(places, seconds, point)
+  (part, whole) = if lengths[from..to].sum() > 0 {
+    (lengths[from..point].sum(), lengths[from..to].sum())
+  } else {
+    earlier = moves_before(places, from)
+    (moves_before(places, point) - earlier, moves_before(places, to) - earlier)
+  }
+
+  soonest + spare_before * rate + (spare_after - spare_before) * rate * part / whole
+}
+
+// These two give the nearest point on that side whose arrival is fixed, with its spare time.
+fn fixed_before(places: [Place], seconds: Seconds, point: Size) -> (Size, Int) {
+  for from in reverse 0..point {
+    if spare_time(places, seconds, from) is some(spare) { return (from, spare) }
+  }
+
+  panic("the start is fixed")
+}
+
+fn fixed_after(places: [Place], seconds: Seconds, point: Size) -> (Size, Int) {
+  for to in point + 1..places.size {
+    if spare_time(places, seconds, to) is some(spare) { return (to, spare) }
+  }
+
+  panic("the end is fixed")
 }
 
 // If a point's arrival is fixed, this is how much time the moves before it have beyond their second

@@ -1,8 +1,9 @@
 import json
 import random
+import ./curve { Curve }
 import ./flight { Flight }
 import ./model
-import ./samples { stop_at, the_rise, three_stops }
+import ./samples { drawn_stops, stop_at, the_rise, three_stops }
 
 test misfit {
   the_rise(cue: 3.0), 12                      => none
@@ -52,4 +53,51 @@ test "one that doesn't fit isn't read, nor is one with a cue at an end or with n
   )
   text = json.encode(Flight { places: the_rise(cue: 3.0) })
   expect text.contains(from) and json.try_decode<Flight>(text.replace(from, to)) is none
+}
+
+fn held_frames(flight: Flight) -> List<(Int, Int)> {
+  flight.holds(Curve.through(flight.places)).map(it => (it.arrival, it.departure))
+}
+
+test held_frames {
+  Flight { places: the_rise() }                         => [(138, 258)]
+  Flight { places: the_rise(), pacing: :eased }         => [(138, 258)]
+  Flight { places: the_rise(), seconds: 15 }            => [(192, 312)]
+  Flight { places: the_rise(cue: 3.0) }                 => [(90, 210)]
+  Flight { places: the_rise(cue: 3.0), seconds: 20 }    => [(90, 210)]
+  Flight { places: the_rise(cue: 3.1), frame_rate: 24 } => [(74, 170)]
+  Flight { places: three_stops, seconds: 20 }           => [(75, 105), (270, 330), (401, 446)]
+}
+
+expect held_frames(Flight { places: [stop_at(10.0, 2.0), stop_at(52.0, 3.0)], seconds: 10 })
+  == [(0, 60), (210, 299)]
+
+test "moves that have no length share the time equally, unless another has some" {
+  (here, stop) = (Place(37.3, 21.9), Stop { hold: 1.0 })
+  still = [here, here, Place { ..here, stop }, Place { ..here, stop }]
+  expect held_frames(Flight { places: still + [here], seconds: 11 }) == [(90, 120), (210, 240)]
+  expect held_frames(Flight { places: still + [Place(0.0, 0.0)], seconds: 11 })
+    == [(30, 60), (90, 120)]
+}
+
+// The title arrives at 4.65 seconds, which is frame 139.5.
+test "a hold that falls halfway between frames keeps its length" {
+  places = [Place(0.0, 10.0), stop_at(40.0, 2.7), Place(0.0, 70.0)]
+  expect held_frames(Flight { places }) == [(140, 221)]
+}
+
+test "each arrival and departure is in the frame that's nearest the model's time" (seed: u64) {
+  set_time_limit(120s)
+  flight = drawn_stops(seed)
+  (places, curve) = (flight.places, Curve.through(flight.places))
+  distances = List.filled_by(places.size, point => curve.distance_to(point))
+  stops = model.visits(places, distances, flight.seconds).filter(it => places[it.point].is_stop())
+  given = flight.holds(curve)
+  expect given.map(it => it.point) == stops.map(it => it.point)
+
+  (rate, last) = (F64(flight.frame_rate), F64(flight.frame_count() - 1))
+  for i, stop in stops {
+    expect F64(given[i].arrival).is_near(stop.arrival * rate, 0.501)
+    expect F64(given[i].departure).is_near(min(stop.departure * rate, last), 0.501)
+  }
 }

@@ -47,8 +47,9 @@ pub fn Curve.length(self) -> F64 { @samples[@samples.size - 1].distance }
 pub fn Curve.distance_to(self, place: Size) -> F64 { @samples[place * samples_per_leg].distance }
 
 // The point that's a share of the curve's length from its start.
-pub fn Curve.at(self, share: F64) -> Vector {
-  distance = @length() * share
+pub fn Curve.at(self, share: F64) -> Vector { @at_distance(@length() * share) }
+
+pub fn Curve.at_distance(self, distance: F64) -> Vector {
   next = @samples.partition_point(it => it.distance < distance).clamp(1, @samples.size - 1)
   (before, after) = (@samples[next - 1], @samples[next])
   gap = after.distance - before.distance

@@ -77,8 +77,8 @@ pub fn Flight.poses(self) -> List<Pose> {
 
   curve = Curve.through(@places)
   count = @frame_count()
-  directions =
-    List.filled_by(count, frame => curve.at(@pacing.progress(F64(frame) / F64(count - 1))))
+  stays = @holds(curve)
+  directions = List.filled_by(count, frame => @direction_in(frame, curve, stays))
   step = @turn_rate * units_per_degree / @frame_rate
   half_second = @frame_rate / 2
 
@@ -91,11 +91,45 @@ pub fn Flight.poses(self) -> List<Pose> {
   })
 }
 
-// How much of the path is covered once a share of the time has passed.
-fn Pacing.progress(self, time: F64) -> F64 {
+// One end of a move: its frame, how far along the curve it is, and whether it's a stop.
+data End { frame: Size, distance: F64, is_stop: Bool }
+
+fn Flight.direction_in(self, frame: Size, curve: Curve, stays: [Hold]) -> Vector {
+  var from = End { frame: 0, distance: 0.0, is_stop: false }
+  var to = End { frame: @frame_count() - 1, distance: curve.length(), is_stop: false }
+  for hold in stays {
+    distance = curve.distance_to(hold.point)
+    if frame < hold.arrival {
+      to = End { frame: hold.arrival, distance, is_stop: true }
+      break
+    }
+
+    if frame <= hold.departure { return @places[hold.point].direction() }
+    from = End { frame: hold.departure, distance, is_stop: true }
+  }
+
+  share = @pacing.progress(frame, from, to, @frame_rate)
+  curve.at_distance(from.distance + (to.distance - from.distance) * share)
+}
+
+// How much of a move has been covered by one of its frames.
+fn Pacing.progress(self, frame: Size, from: End, to: End, frame_rate: FrameRate) -> F64 {
+  (gone, left, whole) = (F64(frame - from.frame), F64(to.frame - frame), F64(to.frame - from.frame))
   match self {
-    :steady => time
-    :eased => time * time * (3.0 - 2.0 * time)
+    :steady => {
+      // While its speed changes evenly, the title covers half of what it would at full speed.
+      ramp = min(F64(frame_rate), whole / 2.0)
+      (rising, falling) =
+        (if from.is_stop { ramp } else { 0.0 }, if to.is_stop { ramp } else { 0.0 })
+      length = whole - (rising + falling) / 2.0
+      if gone < rising { return gone * gone / (2.0 * rising) / length }
+      if left < falling { return 1.0 - left * left / (2.0 * falling) / length }
+      (gone - rising / 2.0) / length
+    }
+    :eased => {
+      time = gone / whole
+      time * time * (3.0 - 2.0 * time)
+    }
   }
 }
 

@@ -1,7 +1,7 @@
 import random
 import ./model
 import ./records
-import ./samples { PlainPlace, Sketch, drawn_show }
+import ./samples { PlainPlace, Sketch, drawn_show, drawn_stops, with_stops }
 import ./sphere { Azimuth, angle_between, direction }
 
 const overhead = Flight { places: [Place(0.0, 30.0), Place(180.0, 30.0)], seconds: 20 }
@@ -28,14 +28,20 @@ test "a title whose rotation changes by just the drift doesn't roll" (
 }
 
 // Each frame's drift is rounded to a thousandth of a degree.
+fn expect_no_fast_roll(poses: [Pose], flight: Flight) {
+  turn_limit = F64(flight.turn_rate) / F64(flight.frame_rate)
+  for i in 1..poses.size {
+    expect model.axes(poses[i]).roll_since(model.axes(poses[i - 1])).abs() <= turn_limit + 0.000501
+  }
+}
+
 fn expect_no_flip(flight: Flight) {
   poses = flight.poses()
-  turn_limit = F64(flight.turn_rate) / F64(flight.frame_rate)
+  expect_no_fast_roll(poses, flight)
   move_limit = 1.5 * Curve.through(flight.places).length() / F64(poses.size - 1)
   for i in 1..poses.size {
     moved = angle_between(poses[i - 1].direction, poses[i].direction)
     expect moved <= move_limit + 1e-4
-    expect model.axes(poses[i]).roll_since(model.axes(poses[i - 1])).abs() <= turn_limit + 0.000501
   }
 }
 
@@ -267,4 +273,84 @@ test "the azimuth that's typed for the zenith makes no difference to the export"
   typed = Flight { places: places_of(corners), seconds: 2, pacing, upright }
   plain: Places = typed.places.map(it => if it.elevation == 90.0 { Place(0.0, 90.0) } else { it })
   expect records.of(typed) == records.of(Flight { ..typed, places: plain })
+}
+
+fn expect_true_move(flight: Flight, poses: [Pose], curve: Curve, from: Size, to: Size) {
+  (start, end) = (curve.distance_to(from), curve.distance_to(to))
+  stops = (flight.places[from].is_stop(), flight.places[to].is_stop())
+  for i, share in model.progress(flight.pacing, poses.size - 1, flight.frame_rate, stops) {
+    wanted = curve.at_distance(start + (end - start) * share)
+    expect model.angle(poses[i].direction, wanted) < 1e-6 * (end - start) + 1e-4
+  }
+
+  // The step to or from a stop is a small part of the move's average, and so is no jump.
+  small = 0.15 * (end - start) / F64(poses.size - 1) + 1e-4
+  last = poses.size - 1
+  if stops.0 {
+    expect model.angle(poses[0].direction, poses[1].direction) < small
+  }
+
+  if stops.1 {
+    expect model.angle(poses[last - 1].direction, poses[last].direction) < small
+  }
+}
+
+fn expect_true_stops(flight: Flight) {
+  (poses, curve) = (flight.poses(), Curve.through(flight.places))
+  var point = 0, frame = 0
+  for hold in flight.holds(curve) {
+    if hold.point > 0 {
+      expect_true_move(flight, poses[frame..hold.arrival + 1], curve, point, hold.point)
+    }
+
+    place = flight.places[hold.point]
+    for pose in poses[hold.arrival..hold.departure + 1] {
+      expect model.angle(pose.direction, model.toward(place.azimuth, place.elevation)) < 1e-12
+    }
+
+    point = hold.point
+    frame = hold.departure
+  }
+
+  last = flight.places.size - 1
+  if point < last { expect_true_move(flight, poses[frame..], curve, point, last) }
+  expect_no_fast_roll(poses, flight)
+}
+
+test "on any path, the title holds still and moves as the model says, with no jump or flip" (
+  sketch: Sketch,
+  seed: u64,
+) {
+  set_time_limit(120s)
+  expect_true_stops(with_stops(sketch.flight(), seed))
+}
+
+test "so it does where points coincide, or are at the zenith or the rim" (seed: u64) {
+  set_time_limit(120s)
+  expect_true_stops(drawn_stops(seed))
+}
+
+test "a title that stops is upright wherever the turn limit lets it be" (seed: u64) {
+  set_time_limit(120s)
+  expect_upright(drawn_stops(seed))
+}
+
+// Staying level takes a roll of 290°, and the limit allows 150° on the way there.
+test "a title that arrives leaning goes on coming upright while it holds" {
+  var places = copy samples.round_the_zenith(5, 30).places
+  places[5].stop = timetable.Stop { hold: 10.0 }
+  leans =
+    Flight { places, seconds: 15, upright: :rim }.poses().map(it => model.lean(it, :rim).abs())
+  expect leans[150] > 45.0 and leans[180].is_near(leans[150] - 30.0, 0.1) and leans[449] < 0.01
+}
+
+test "with no stops, each frame is just where it was before there were any" (sketch: Sketch) {
+  set_time_limit(120s)
+  flight = sketch.flight()
+  curve = Curve.through(flight.places)
+  for frame, pose in flight.poses() {
+    time = F64(frame) / F64(flight.frame_count() - 1)
+    share = if flight.pacing == :eased { time * time * (3.0 - 2.0 * time) } else { time }
+    expect pose.direction == curve.at(share)
+  }
 }

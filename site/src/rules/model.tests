@@ -4,7 +4,7 @@
 // It must never call the program's geometry or use its constants, or one slip would change both.
 import unicode
 import vectors { vec3 }
-import ./flight { Pose, Upright }
+import ./flight { Pacing, Pose, Upright }
 import ./samples { climb }
 import ./show { Show }
 import ./sphere { Place }
@@ -179,6 +179,24 @@ pub fn visits(places: [Place], distances: [F64], seconds: Int) -> List<Visit> {
   }
 
   found
+}
+
+// How much of a move has been covered by each of its frames, from adding up its speed in small
+// steps. `stops` says whether it starts at a stop, and whether it ends at one.
+pub fn progress(pacing: Pacing, frames: Size, rate: Int, stops: (Bool, Bool)) -> List<F64> {
+  seconds = F64(frames) / F64(rate)
+  ramp = if seconds < 2.0 { seconds / 2.0 } else { 1.0 }
+  var totals: List<F64> = [0.0], total = 0.0
+  for step in 0..frames * 50 {
+    time = (F64(step) + 0.5) / 50.0 / F64(rate)
+    var speed = 1.0
+    if stops.0 and time < ramp { speed = time / ramp }
+    if stops.1 and time > seconds - ramp { speed = (seconds - time) / ramp }
+    total += if pacing == :eased { time * (seconds - time) } else { speed }
+    if step % 50 == 49 { totals.push(total) }
+  }
+
+  totals.map(it => it / total)
 }
 
 // The model's own figures are checked against ones that can be worked out by hand.

@@ -4,9 +4,11 @@ import vectors { vec3 }
 import ./examples { Example }
 import ./model { Axes, Point, angle, toward }
 import ./samples {
-  Sketch, along_the_rim, climb, drawn_show, round_the_rim, round_the_zenith, to_the_side,
+  Sketch, along_the_rim, climb, drawn_show, round_the_rim, round_the_zenith, stop_at, the_rise,
+  to_the_side,
 }
 import ./sphere { Place }
+import ./timetable { Stop }
 
 test "a CSV file has a header, and then a line for each frame" {
   lines = to_csv(climb.flight).lines().map(line => Text(line))
@@ -188,6 +190,46 @@ test "going straight overhead turns a level title from 0° to 180°, centered on
 test "rising to the zenith exports just one rotation" {
   lines = lines_of(Flight { places: [Place(40.0, 20.0), Place(40.0, 90.0)], upright: :rim })
   expect lines.map(line => line.rotation) == List.filled(360, -40.0)
+}
+
+fn expect_elevations(lines: [Line], expected: [(Int, F64)]) {
+  for (frame, elevation) in expected { expect lines[frame].elevation.is_near(elevation, 0.001) }
+}
+
+fn frames_at(lines: [Line], elevation: F64) -> List<Int> {
+  lines.filter(line => line.elevation == elevation).map(line => line.frame)
+}
+
+test "a steady rise slows to its stop, holds there, and gathers speed again" {
+  lines = lines_of(Flight { places: the_rise() })
+  expect lines.size == 360 and frames_at(lines, 40.0) == List.filled_by(121, i => 138 + i)
+  expect_elevations(lines, [(60, 24.634), (123, 39.085), (300, 46.279), (359, 60.0)])
+}
+
+test "an eased rise eases each of its moves" {
+  lines = lines_of(Flight { places: the_rise(), pacing: :eased })
+  expect frames_at(lines, 40.0) == List.filled_by(121, i => 138 + i)
+  expect_elevations(lines, [(46, 17.778)])
+}
+
+test "the first point's hold starts the show, and the last point's ends it" {
+  lines = lines_of(Flight { places: [stop_at(10.0, 2.0), stop_at(52.0, 3.0)], seconds: 10 })
+  expect frames_at(lines, 10.0) == List.filled_by(61, i => i)
+  expect frames_at(lines, 52.0) == List.filled_by(90, i => 210 + i)
+  expect_elevations(lines, [(75, 11.3125), (135, 31.0)])
+}
+
+// The title keeps 40°/s for 15 frames, and then slows over the other 15.
+test "in a move of one second, slowing down takes half of it" {
+  expect_elevations(lines_of(Flight { places: the_rise(cue: 1.0) }), [(15, 30.0), (21, 36.4)])
+}
+
+test "the opening sweep hardly turns while it holds" {
+  var places = copy Example.sweep.show().flight.places
+  places[1].stop = Stop { hold: 4.0 }
+  held = lines_of(Flight { places }).filter(it => it.azimuth == -36.0 and it.elevation == 62.0)
+  expect held.map(line => line.frame) == List.filled_by(121, i => 109 + i)
+  expect held.all(line => held.all(other => line.rotation.is_near(other.rotation, 0.5)))
 }
 
 fn digest(text: Str) -> Text { codec.hex(sha256.sha256(text)[..8]) }

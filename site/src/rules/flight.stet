@@ -70,7 +70,7 @@ pub fn Flight.poses(self) -> List<Pose> {
   spec carried = drifts_along(route)
   claim keeps_up(
     range_list(0, result.size).map(frame => result[frame].rotation - carried[frame]),
-    @upright.twists_along(route, carried),
+    @upright.twists_along(route, carried, @holds(Curve.through(@places))),
     @turn_rate * 1000 / @frame_rate,
     @frame_rate / 2,
   )
@@ -84,7 +84,7 @@ pub fn Flight.poses(self) -> List<Pose> {
 
   // A title's twist is its rotation less its drift so far, and so changes by just its roll.
   drifts = drifts_along(directions)
-  twists = turning.follow(@upright.twists_along(directions, drifts), step, half_second)
+  twists = turning.follow(@upright.twists_along(directions, drifts, stays), step, half_second)
   List.filled_by(count, frame => Pose {
     direction: directions[frame],
     rotation: twists[frame] + drifts[frame],
@@ -134,7 +134,7 @@ fn Pacing.progress(self, frame: Size, from: End, to: End, frame_rate: FrameRate)
 }
 
 // The twists that would keep a title upright, each reached from the last by the smallest roll.
-fn Upright.twists_along(self, directions: [Vector], drifts: [Int]) -> List<Int> {
+fn Upright.twists_along(self, directions: [Vector], drifts: [Int], stays: [Hold]) -> List<Int> {
   require drifts.size == directions.size
   claim result.size == directions.size
   claim is_gradual(result, 180_000)
@@ -144,7 +144,9 @@ fn Upright.twists_along(self, directions: [Vector], drifts: [Int]) -> List<Int> 
     }
   }
 
-  rotations = turning.fill_gaps(directions.map(direction => @rotation_at(direction)))
+  // A level title that stops at the zenith has the whole of its stay there to turn in.
+  known = directions.map(direction => @rotation_at(direction))
+  rotations = turning.fill_gaps(turning.split_gaps(known, stays.map(hold => hold.arrival)))
   turning.unwrap(List.filled_by(rotations.size, i => rotations[i] - drifts[i]))
 }
 

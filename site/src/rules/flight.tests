@@ -1,7 +1,9 @@
 import random
 import ./model
 import ./records
-import ./samples { PlainPlace, Sketch, drawn_show, drawn_stops, with_stops }
+import ./samples {
+  PlainPlace, Sketch, drawn_show, drawn_stops, halting_overhead, stop_at, with_stops,
+}
 import ./sphere { Azimuth, angle_between, direction }
 
 const overhead = Flight { places: [Place(0.0, 30.0), Place(180.0, 30.0)], seconds: 20 }
@@ -353,4 +355,43 @@ test "with no stops, each frame is just where it was before there were any" (ske
     share = if flight.pacing == :eased { time * time * (3.0 - 2.0 * time) } else { time }
     expect pose.direction == curve.at(share)
   }
+}
+
+test "a level title that stops at the zenith is halfway round in the middle of its hold" {
+  (flight, arrival, departure) =
+    each((halting_overhead(24, 8.0), 275, 515), (halting_overhead(18, 2.0), 275, 335))
+  expect flight.holds(Curve.through(flight.places)) == [Hold { point: 1, arrival, departure }]
+  rotations = flight.poses().map(pose => pose.rotation)
+  expect rotations[0] == 0 and rotations.last() == 180_000
+  expect rotations[(arrival + departure) / 2] == 90_000
+}
+
+// Each move has 10 seconds, which leaves time for the slowest turn.
+test "that's so whichever way it comes and goes, and if it stops there twice" (
+  degrees: i8,
+  hold: u8,
+  is_back: Bool,
+  stops_twice: Bool,
+  sketch: Sketch,
+) {
+  set_time_limit(120s)
+  (from, tenths) = (F64(degrees), 1 + Int(hold) % 100)
+  to = if is_back { from } else if from > 0.0 { from - 180.0 } else { from + 180.0 }
+  first = stop_at(90.0, timetable.Tenths.units(tenths), cue: 10.0)
+  stops: List<Place> = if stops_twice { [first, stop_at(90.0, 2.0)] } else { [first] }
+  places = [Place(from, 20.0)] + stops + [Place(to, 40.0)]
+  flight = Flight { ..sketch.flight(), places, seconds: 33, upright: :rim }
+  (poses, stays) = (flight.poses(), flight.holds(Curve.through(places)))
+  middle = (stays[0].arrival + stays[stays.size - 1].departure) / 2
+  turn = poses[poses.size - 1].degrees() - poses[0].degrees()
+  expect turn.abs().is_near(if is_back { 0.0 } else { 180.0 }, 0.01)
+
+  step = F64(flight.turn_rate) / F64(flight.frame_rate)
+  expect poses[middle].degrees().is_near(poses[0].degrees() + turn / 2.0, step + 0.01)
+}
+
+test "a level title that holds at the zenith at either end of its path doesn't turn" {
+  (low, top, held) = (Place(40.0, 20.0), Place(0.0, 90.0), stop_at(90.0, 3.0))
+  places: Places = each<List<Place>>([low, held], [held, low], [low, held, top], [top, held, low])
+  expect level_rotations(places, pacing: each(Pacing.all)) == List.filled(360, -40_000)
 }

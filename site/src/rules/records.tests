@@ -4,8 +4,8 @@ import vectors { vec3 }
 import ./examples { Example }
 import ./model { Axes, Point, angle, toward }
 import ./samples {
-  Sketch, along_the_rim, climb, drawn_show, round_the_rim, round_the_zenith, stop_at, the_rise,
-  to_the_side,
+  Sketch, along_the_rim, climb, drawn_show, drawn_stops, round_the_rim, round_the_zenith, stop_at,
+  the_rise, to_the_side,
 }
 import ./sphere { Place }
 import ./timetable { Stop }
@@ -190,6 +190,15 @@ test "going straight overhead turns a level title from 0° to 180°, centered on
 test "rising to the zenith exports just one rotation" {
   lines = lines_of(Flight { places: [Place(40.0, 20.0), Place(40.0, 90.0)], upright: :rim })
   expect lines.map(line => line.rotation) == List.filled(360, -40.0)
+}
+
+test "the files of a title that stops agree with each other, and have no flip" (seed: u64) {
+  set_time_limit(120s)
+  flight = drawn_stops(seed)
+  lines = lines_of(flight)
+  expect json.decode<List<Line>>(to_json(flight)) == lines
+  for line in lines { expect_columns_agree(line, flight.frame_rate) }
+  expect_no_flip(lines, flight)
 }
 
 fn expect_elevations(lines: [Line], expected: [(Int, F64)]) {

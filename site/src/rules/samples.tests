@@ -89,6 +89,12 @@ pub const three_stops: Places = [
   Place(0.0, 80.0),
 ]
 
+// "Straight overhead", with a hold at the zenith.
+pub fn halting_overhead(seconds: Seconds, hold: Time) -> Flight {
+  plain = Example.overhead.show().flight
+  Flight { ..plain, places: [plain.places[0], stop_at(90.0, hold), plain.places[2]], seconds }
+}
+
 pub type PlainPlace = Place where it.stop is none
 
 // Any flight that has no stops. A generated `Flight` is seldom long, since its stops have to fit.

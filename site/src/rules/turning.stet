@@ -3,6 +3,8 @@
 // Rotations are whole thousandths of a degree here, so the rule is exact and is proved. They're
 // never wrapped, so a title that turns past 180° goes on to 181°. The flight takes its drift out of
 // them first, so that each step is a roll on the dome.
+import ./gauge { spans_of }
+
 part proofs/turning
 
 pub const units_per_degree = 1000
@@ -52,6 +54,25 @@ pub fn follow(wanted: [Int], step: Size, reach: Size) -> List<Int> {
   }
 
   ease(softened, step, reach)
+}
+
+// Fills each gap that lies between two angles and has one of `arrivals` in it. Its first half takes
+// the angle before and its second the angle after, so that the turn is centered on it.
+pub fn split_gaps(angles: [Int?], arrivals: [Size]) -> List<Int?> {
+  claim result.size == angles.size
+  claim every i in 0..angles.size { angles[i] is none or angles[i] == result[i] }
+
+  var split: List<Int?> = angles
+  for gap in spans_of(angles.map(angle => angle is none)) {
+    (first, last) = (gap.first, gap.last)
+    if first == 0 or last == angles.size - 1 { continue }
+    if not arrivals.any(frame => first <= frame <= last) { continue }
+    for i in first..last + 1 {
+      split[i] = if 2 * i < first + last { angles[first - 1] } else { angles[last + 1] }
+    }
+  }
+
+  split
 }
 
 // Gives an angle to each frame that has none of its own, without adding any turn. Between two

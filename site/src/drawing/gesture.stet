@@ -63,7 +63,8 @@ fn nearest_between(from: Spot, to: Spot, spot: Spot) -> Spot {
 
 pub fn Gesture.move_to(edit self, spot: Spot) {
   match edit @grip {
-    :point(index, offset) => @places[index] = Place.nearest(aimed_at(@lens, spot + offset))
+    :point(index, offset) =>
+      @places[index] = @places[index].moved_to(aimed_at(@lens, spot + offset))
     :path(from, before) => @places = reshaping.slid(before, from, @lens.point_at(spot))
     :pen(stroke) => {
       stroke.push(aimed_at(@lens, spot))

@@ -1,4 +1,5 @@
 import vectors { vec2 }
+import ../rules/samples { stop_at, the_rise }
 import ../rules/theater { Seat, Theater }
 import ./lens { following, resting }
 
@@ -38,6 +39,20 @@ test "a stroke becomes evenly spaced points, and a slip changes nothing" {
   expect dragged(:draw, across, [(240.0, 432.0), (240.0, 430.0), (240.0, 312.0)])
     == [Place(0.0, 10.0), Place(0.0, 35.0), Place(0.0, 60.0)]
   expect dragged(:draw, across, [(240.0, 432.0), (240.0, 430.0)]) == across
+}
+
+// The rise's points are drawn at y = 432, 360 and 312.
+test "a hold and a cue stay with their point in any drag, until a new path is drawn" {
+  (cued, stop) = (the_rise(cue: 3.0), stop_at(40.0, 4.0, cue: 3.0))
+  expect dragged(:reshape, cued, [(240.0, 360.0), (360.0, 240.0)])
+    == [cued[0], Place { ..stop, azimuth: 90.0 }, cued[2]]
+  expect dragged(:reshape, cued, [(240.0, 396.0), (240.0, 408.0)])
+    == [cued[0], Place(0.0, 20.0), stop, cued[2]]
+  expect dragged(:slide, cued, [(240.0, 360.0), (240.0, 336.0)])
+    == [Place(0.0, 20.0), Place { ..stop, elevation: 50.0 }, Place(0.0, 70.0)]
+  expect dragged(:draw, cued, [(240.0, 432.0), (240.0, 312.0)])
+    == [Place(0.0, 10.0), Place(0.0, 35.0), Place(0.0, 60.0)]
+  expect dragged(:draw, cued, [(240.0, 432.0), (240.0, 430.0)]) == cued
 }
 
 test "any drag leaves a path" (

@@ -2,6 +2,7 @@
 import ./curve { Curve }
 import ./flight { Places, max_places }
 import ./sphere { Place, Vector }
+import ./timetable { Stop }
 
 // Both are in degrees. A stroke that's shorter is taken for a slip of the hand.
 const shortest_stroke = 5.0
@@ -12,9 +13,16 @@ pub fn with_place(places: Places, index: Size, place: Place) -> Places? {
   Places.of(places[..index] + [place] + places[index..])
 }
 
-// Returns none if only the two ends are left.
+// Returns none if only the two ends are left. A stop that becomes an end loses its cue.
 pub fn without_place(places: Places, index: Size) -> Places? {
-  Places.of(places[..index] + places[index + 1..])
+  rest = places[..index] + places[index + 1..]
+  Places.of(List.filled_by(rest.size, i => {
+    if i == 0 or i == rest.size - 1 { without_cue(rest[i]) } else { rest[i] }
+  }))
+}
+
+fn without_cue(place: Place) -> Place {
+  Place { ..place, stop: place.stop.map(stop => Stop { ..stop, cue: none }) }
 }
 
 // Adds a place in the middle of a leg.
@@ -26,7 +34,7 @@ pub fn split_leg(places: Places, leg: Size) -> Places? {
 
 // Slides the whole path over the sphere. It keeps its shape until part of it meets the rim.
 pub fn slid(places: Places, from: Vector, to: Vector) -> Places {
-  places.map(place => Place.nearest(sphere.carry(place.direction(), from, to)))
+  places.map(place => place.moved_to(sphere.carry(place.direction(), from, to)))
 }
 
 // Spaces places evenly along a stroke, however fast or shakily it was drawn.

@@ -91,8 +91,11 @@ pub fn choose_tool(chosen: Tool) { @tool = chosen }
 
 pub fn select_point(index: Size) { @chosen_point = index }
 
+// The point keeps its hold and its cue.
 pub fn move_point(index: Size, place: Place) {
-  adjust("point {index}", it => it.flight.places[index] = place)
+  adjust("point {index}", it => {
+    it.flight.places[index] = Place { ..place, stop: it.flight.places[index].stop }
+  })
 }
 
 // The new point goes after the selected one, or before it if that's the last.

@@ -1,6 +1,6 @@
 import test_tabs { BrowserTab, css, open_tab, role }
 import ../rules/flight { Flight, Places }
-import ../rules/samples { climb, in_starting_theater }
+import ../rules/samples { climb, in_starting_theater, stop_at, the_rise }
 import ./driver { hold, numbers_in, open_with, saved_show }
 
 with test_tabs
@@ -218,4 +218,14 @@ test "the keys alone reach each point's fields and buttons, from either picture"
     expect tab.is_focused(control) and tab.is_visible("Point {index + 1} of 4")
     tab.press("tab")
   }
+}
+
+test "a stop that's typed or nudged keeps its hold and its cue" {
+  tab = open_with(in_starting_theater(Flight { places: the_rise(cue: 3.0) }))
+  tab.press_in(css(`#fisheye [aria-label="Point 2"]`), "up")
+  expect saved_show(tab).flight.places[1] == stop_at(42.0, 4.0, cue: 3.0)
+  tab.type("Elevation", "45")
+  tab.type("Azimuth", "10")
+  tab.press("enter")
+  expect saved_show(tab).flight.places[1] == Place { ..stop_at(45.0, 4.0, cue: 3.0), azimuth: 10.0 }
 }

@@ -80,6 +80,11 @@ pub fn the_rise(hold: Time = 4.0, cue: Time? = none) -> Places {
   [Place(0.0, 10.0), stop_at(40.0, hold, cue: cue), Place(0.0, 60.0)]
 }
 
+pub const cued_rise = Show {
+  title: Title { words: "ANDROMEDA", width: 48 },
+  flight: Flight { places: the_rise(cue: 3.0) },
+}
+
 // This takes 20 seconds.
 pub const three_stops: Places = [
   Place(0.0, 0.0),

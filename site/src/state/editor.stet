@@ -4,14 +4,16 @@
 // and any other change abandons it first.
 import storage
 import extra/undo
+import widgets/toasts
 import ../drawing/gesture { Gesture, Tool }
 import ../drawing/lens { Lens, Spot }
 import ../rules/examples { Example }
-import ../rules/flight { Places }
+import ../rules/flight { Places, Seconds }
 import ../rules/reshaping
 import ../rules/shelf
 import ../rules/show { Show }
 import ../rules/sphere { Place }
+import ../rules/timetable
 
 pub data Drag { pointer: Int, gesture: Gesture }
 
@@ -29,6 +31,9 @@ var history = undo.History<Show>.new(max_steps: 200)
 // The control that made the latest step, while it's still being slid or typed in.
 var busy_control: Text? = none
 var chosen_point: Size = 0
+
+const refusal_time = 8s
+var refusal_showing: Text? = none
 
 pub var drag: Drag? = none
 pub var tool = Tool.reshape
@@ -67,6 +72,34 @@ pub fn adjust(control: Str, change: fn(edit Show)) {
 }
 
 pub fn finish_adjusting() { @busy_control = none }
+
+pub fn set_duration(seconds: Seconds) {
+  if fits(@saved.value.flight.places, seconds) {
+    adjust("duration", it => it.flight.seconds = seconds)
+  }
+}
+
+// If they don't fit, this says why.
+fn fits(timed: Places, seconds: Seconds) -> Bool {
+  misfit = timetable.misfit(timed, seconds) else return true
+  from = if misfit.from == 0 { "the start" } else { "point {misfit.from + 1}'s cue" }
+  to = if misfit.to == timed.size - 1 { "the end" } else { "point {misfit.to + 1}'s cue" }
+  reason =
+    "That would leave a move less than a second. From {from} to {to}, the holds and moves need {misfit.needed} s."
+
+  // A slider that's pulled too far is refused at every move, and one toast is enough.
+  if reason != @refusal_showing { show_refusal(reason) }
+  false
+}
+
+action show_refusal(reason: Text) {
+  restart if running
+
+  @refusal_showing = reason
+  toasts.show(reason, kind: :warning, duration: refusal_time)
+  await sleep(refusal_time)
+  @refusal_showing = none
+}
 
 pub fn step_back() { revisit(shown => @history.undo(edit shown)) }
 

@@ -16,10 +16,17 @@ pub action open_show(file: File) {
   queue if running
 
   text = if Files.size(file) <= max_bytes { await Files.read_text(file) } else { none }
-  if text is some(contents) and json.try_decode<Show>(contents) is some(opened) {
-    editor.switch_to(opened)
-    toasts.show("Opened {Files.name(file)}.", kind: :success)
-  } else {
-    toasts.show("{Files.name(file)} isn't a show from this page's Save button.", kind: :error)
+  opened = json.decode<Show>(text else "") catch error {
+    // Of the rules about a whole flight, only the one that it fits has a message.
+    problem = if error.path == "flight" and error.has_own_message() {
+      "wasn't opened, since its holds and cues leave a move less than a second"
+    } else {
+      "isn't a show from this page's Save button"
+    }
+
+    return toasts.show("{Files.name(file)} {problem}.", kind: :error)
   }
+
+  editor.switch_to(opened)
+  toasts.show("Opened {Files.name(file)}.", kind: :success)
 }

@@ -2,7 +2,7 @@ import json
 import random
 import test_tabs { BrowserTab, TabStorageArea, css, open_tab }
 import ../rules/examples { Example }
-import ../rules/samples { climb }
+import ../rules/samples { climb, cued_rise }
 import ../rules/show { Show }
 import ../rules/title { Title }
 import ./driver { open_with, saved_show }
@@ -60,21 +60,48 @@ test "an example replaces the show, and Undo brings that back" {
 }
 
 test "a saved show opens in another browser" {
-  tab = open_with(climb)
+  design = each(climb, cued_rise)
+  tab = open_with(design)
   tab.click("Save")
   other = open_tab("/", browser: "laptop")
   other.add_file("show.json", "application/json", tab.downloads()[0].body)
   other.type(css("input[type=file]"), "show.json")
-  expect saved_show(other) == climb
+  expect saved_show(other) == design
 }
 
 test "a file that isn't a show, or breaks its limits, is refused" {
-  text = each("", "[1, 2]", json.encode(climb).replace(`"seconds":8`, `"seconds":0`))
+  text = each(
+    "",
+    "[1, 2]",
+    `{"title":{"words":""}}`,
+    json.encode(climb).replace(`"seconds":8`, `"seconds":0`),
+    json.encode(climb).replace(`"elevation":80`, `"elevation":80,"stop":{"hold":1,"cue":7}`),
+  )
   tab = open_with(climb)
   tab.add_file("odd.json", "application/json", text.bytes)
   tab.type(css("input[type=file]"), "odd.json")
   expect tab.has_text(css(".toast"), "odd.json isn't a show")
   expect saved_show(tab) == climb
+}
+
+test "a file whose holds and cues don't fit is refused, with the reason" {
+  tab = open_with(climb)
+  text = json.encode(cued_rise).replace(`"seconds":12`, `"seconds":7`)
+  tab.add_file("short.json", "application/json", text.bytes)
+  tab.type(css("input[type=file]"), "short.json")
+  expect tab.is_visible(
+    "short.json wasn't opened, since its holds and cues leave a move less than a second."
+  )
+  expect saved_show(tab) == climb and tab.is_disabled("Undo")
+}
+
+test "a show that was saved before there were stops opens with none" {
+  text = `{"title":{"words":"ANDROMEDA","width":48},"flight":{"places":[{"azimuth":-44,"elevation":16},{"azimuth":-36,"elevation":62},{"azimuth":56,"elevation":36}],"seconds":8,"frame_rate":30,"pacing":"steady","upright":"audience","turn_rate":30},"theater":{"diameter":18,"tilt":20,"recline":20,"rows":7,"seats_per_row":11},"limits":{"speed":15,"range":70}}`
+  tab = open_with(cued_rise)
+  tab.add_file("old.json", "application/json", text.bytes)
+  tab.type(css("input[type=file]"), "old.json")
+  expect saved_show(tab) == Example.sweep.show()
+  expect not saved_show(tab).flight.places.any(it => it.is_stop())
 }
 
 test "damaged storage gives the first example" {

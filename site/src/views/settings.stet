@@ -84,7 +84,7 @@ view MotionFields() {
     least={2}
     most={max_seconds}
     amount={analysis.flight.seconds}
-    on.slide={adjust("duration", it => it.flight.seconds = value)}
+    on.slide={editor.set_duration(value)}
   />
   <label>
     "Pacing"

@@ -1,6 +1,6 @@
-import test_tabs { css }
+import test_tabs { css, wait }
 import ../rules/flight { Flight }
-import ../rules/samples { climb }
+import ../rules/samples { climb, cued_rise }
 import ../rules/show { Limits, Show }
 import ../rules/theater { Theater }
 import ../rules/title { Title }
@@ -77,4 +77,39 @@ test "the seat and the playhead survive a smaller theater and a shorter show" {
   tab.click("Motion")
   tab.type("Duration", "2")
   expect tab.is_visible("From seat D5") and tab.value("Frame") == "59"
+}
+
+test "a duration that would leave a move less than a second is refused, with the reason" {
+  reason = "That would leave a move less than a second. From point 2's cue to the end, the holds and moves need 5.0 s."
+  tab = open_with(cued_rise)
+  tab.click("Motion")
+  for seconds in ["7", "6", "2"] { tab.type("Duration", seconds) }
+  expect tab.count(css(".toast")) == 1 and tab.is_visible(reason)
+  expect saved_show(tab) == cued_rise and tab.is_disabled("Undo") and tab.value("Duration") == "12"
+
+  wait(1m)
+  expect not tab.is_visible(reason)
+  tab.type("Duration", "7")
+  expect tab.is_visible(reason)
+  tab.type("Duration", "8")
+  expect saved_show(tab).flight == Flight { ..cued_rise.flight, seconds: 8 }
+}
+
+test "each slide of the duration is a step to undo, even one that's pulled too far" {
+  tab = open_with(cued_rise)
+  tab.click("Motion")
+  box = tab.bounding_box("Duration")
+  (width, height) = (box.width, box.height)
+  for shares in [[0.18, 0.15, 0.12, 0.05, 0.0], [0.12, 0.3, 0.5]] {
+    tab.point_at("Duration", shares[0] * width, height / 2.0)
+    tab.pointer_down()
+    for share in shares[1..] { tab.point_at("Duration", share * width, height / 2.0) }
+    tab.pointer_up()
+  }
+
+  expect tab.value("Duration") == "31" and tab.count(css(".toast")) == 1
+  tab.click("Undo")
+  expect 8 <= saved_show(tab).flight.seconds < 12
+  tab.click("Undo")
+  expect saved_show(tab) == cued_rise
 }

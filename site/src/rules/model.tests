@@ -172,7 +172,12 @@ pub fn visits(places: [Place], distances: [F64], seconds: Int) -> List<Visit> {
     whole = distances[ends[moves]] - distances[ends[0]]
     for move in 0..moves {
       (from, point) = (ends[move], ends[move + 1])
-      share = if whole > 1e-9 { (distances[point] - distances[from]) / whole } else { 1.0 / F64(moves) }
+      share = if whole > 1e-9 {
+        (distances[point] - distances[from]) / whole
+      } else {
+        1.0 / F64(moves)
+      }
+
       arrival = found[found.size - 1].departure + 1.0 + share * F64(stretch.rest) / 10.0
       found.push(Visit { point, arrival, departure: arrival + F64(hold(places[point])) / 10.0 })
     }

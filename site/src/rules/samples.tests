@@ -164,13 +164,15 @@ pub fn with_stops(plain: Flight, seed: u64) -> Flight {
     Place { azimuth, elevation, stop } = places[point]
     hold = stop?.hold else Tenths.units(chance.between(1, 20))
     is_cued = 0 < point < places.size - 1 and chance.chance(0.4)
-    choices = List.filled_by(plain.seconds * 10, i => {
-      time = Tenths.units(i + 1)
-      if is_cued { Stop { hold, cue: time } } else { Stop { hold: time, cue: stop?.cue } }
-    }).filter(choice => {
-      tried = places[..point] + [Place { azimuth, elevation, stop: choice }] + places[point + 1..]
-      timetable.misfit(tried, plain.seconds) is none
-    })
+    choices = List
+      .filled_by(plain.seconds * 10, i => {
+        time = Tenths.units(i + 1)
+        if is_cued { Stop { hold, cue: time } } else { Stop { hold: time, cue: stop?.cue } }
+      })
+      .filter(choice => {
+        tried = places[..point] + [Place { azimuth, elevation, stop: choice }] + places[point + 1..]
+        timetable.misfit(tried, plain.seconds) is none
+      })
 
     if choices.is_empty() { continue }
     (last, short) = (choices.size - 1, min(choices.size, 30))

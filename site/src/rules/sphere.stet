@@ -32,7 +32,9 @@ pub fn Place.is_stop(self) -> Bool { @stop is not none }
 pub fn Place.cue(self) -> Time? { @stop?.cue }
 
 // The nearest place to a direction, with this one's hold and cue.
-pub fn Place.moved_to(self, toward: Vector) -> Place { Place { ..Place.nearest(toward), stop: @stop } }
+pub fn Place.moved_to(self, toward: Vector) -> Place {
+  Place { ..Place.nearest(toward), stop: @stop }
+}
 
 // Rounding would leave a trace of the azimuth at the zenith, where it should make no difference.
 pub fn Place.direction(self) -> Vector {

@@ -12,6 +12,7 @@ pub live theater = editor.show.theater
 pub live limits = editor.show.limits
 
 pub live path = Curve.through(@flight.places)
+pub live holds = @flight.holds(@path)
 pub live poses = @flight.poses()
 pub live lean_notice = lean.notice(@poses, @flight.upright)
 pub live letters = @title.letters()

@@ -13,7 +13,7 @@ import ../rules/reshaping
 import ../rules/shelf
 import ../rules/show { Show }
 import ../rules/sphere { Place }
-import ../rules/timetable
+import ../rules/timetable { Stop, Tenths, Time }
 
 pub data Drag { pointer: Int, gesture: Gesture }
 
@@ -32,6 +32,7 @@ var history = undo.History<Show>.new(max_steps: 200)
 var busy_control: Text? = none
 var chosen_point: Size = 0
 
+const out_of_range = "A hold or a cue has to be from 0 seconds to the length of the show."
 const refusal_time = 8s
 var refusal_showing: Text? = none
 
@@ -84,12 +85,15 @@ fn fits(timed: Places, seconds: Seconds) -> Bool {
   misfit = timetable.misfit(timed, seconds) else return true
   from = if misfit.from == 0 { "the start" } else { "point {misfit.from + 1}'s cue" }
   to = if misfit.to == timed.size - 1 { "the end" } else { "point {misfit.to + 1}'s cue" }
-  reason =
+  refuse(
     "That would leave a move less than a second. From {from} to {to}, the holds and moves need {misfit.needed} s."
-
-  // A slider that's pulled too far is refused at every move, and one toast is enough.
-  if reason != @refusal_showing { show_refusal(reason) }
+  )
   false
+}
+
+// A slider that's pulled too far is refused at every move, and one toast is enough.
+fn refuse(reason: Str) {
+  if reason != @refusal_showing { show_refusal(reason) }
 }
 
 action show_refusal(reason: Text) {
@@ -129,6 +133,29 @@ pub fn move_point(index: Size, place: Place) {
   adjust("point {index}", it => {
     it.flight.places[index] = Place { ..place, stop: it.flight.places[index].stop }
   })
+}
+
+// A hold of 0 is no stop, and so takes the cue with it.
+pub fn set_hold(index: Size, typed: Tenths) {
+  hold = Time.of(typed) else return refuse(out_of_range)
+  set_stop(index, if hold == 0.0 { none } else { Stop { hold, cue: @places[index].cue() } })
+}
+
+pub fn set_cue(index: Size, typed: Tenths?) {
+  stop = @places[index].stop else return
+  cue = if typed is some(time) {
+    some(Time.of(time) else return refuse(out_of_range))
+  } else {
+    none
+  }
+
+  set_stop(index, Stop { ..stop, cue })
+}
+
+fn set_stop(index: Size, stop: Stop?) {
+  var next = copy @places
+  next[index].stop = stop
+  if fits(next, @show.flight.seconds) { set_places(next) }
 }
 
 // The new point goes after the selected one, or before it if that's the last.

@@ -7,10 +7,14 @@
 .handle:is(:hover, :focus-visible) circle { stroke: var(--title); stroke-width: 4; }
 
 .path-bar { display: flex; flex-wrap: wrap; align-items: center; gap: 0.5rem 0.75rem; --gap: 0.25rem; }
-.path-bar p { flex: 1 1 14rem; margin: 0; font-size: 0.8rem; }
+.segmented { margin-inline-end: auto; }
+.notes { display: flex; flex: 1 1 100%; flex-wrap: wrap; justify-content: space-between; gap: 0 0.75rem; margin-block: -0.25rem -0.4rem; }
+.notes p { margin: 0; font-size: 0.8rem; }
+#stop-times { flex: 0 1 26rem; min-width: 0; font-variant-numeric: tabular-nums; text-align: end; white-space: nowrap; }
 .selected-point, label { display: flex; flex-wrap: wrap; align-items: center; gap: 0.5rem; }
 label { color: var(--muted-foreground); font-weight: 400; }
 input { width: 4.2rem; font-variant-numeric: tabular-nums; }
+input:read-only { opacity: 0.5; }
 
 /* The pictures shrink with the window, and the handles shouldn't. */
 @media (max-width: 1250px) {
@@ -20,5 +24,9 @@ input { width: 4.2rem; font-variant-numeric: tabular-nums; }
 @media (max-width: 480px) {
   .selected-point, label { gap: 0.3rem; font-size: 0.75rem; }
   label { flex-direction: column; align-items: start; gap: 0; }
-  .selected-point strong { margin-right: 0.5rem; }
+  #stop-times { font-size: 0.75rem; text-align: start; }
+  .path-bar { align-items: end; column-gap: 0.5rem; }
+  .selected-point { display: grid; flex: 1 1 15rem; grid-template-columns: repeat(4, 1fr); }
+  .selected-point strong { grid-column: 1 / -1; }
+  input { width: 100%; min-width: 0; padding-inline: 0.4rem; }
 }

@@ -6,6 +6,8 @@ import ../drawing/lens { Lens }
 import ../drawing/shapes
 import ../rules/flight { max_places }
 import ../rules/sphere { Place }
+import ../rules/timetable { Tenths }
+import ../state/analysis
 import ../state/editor
 import ../state/playback
 
@@ -68,7 +70,6 @@ pub view PathBar() {
         </button>
       }
     </div>
-    <p class="muted">{editor.tool.hint}</p>
     <SelectedPoint
       key={editor.selected_point}
       index={editor.selected_point}
@@ -94,10 +95,29 @@ pub view PathBar() {
         <Icon name={icons.minus}/>
       </button>
     </div>
+    <div class="notes muted"><p>{editor.tool.hint}</p><StopTimes/></div>
   </div>
 }
 
+// This always takes one line, so that choosing a point doesn't move the pictures under the pointer.
+view StopTimes() {
+  fn moment(frame: Size) -> Text {
+    "{(F64(frame) / F64(analysis.flight.frame_rate)).to_fixed(1)} s, frame {frame}"
+  }
+
+  <p id="stop-times">
+    if analysis.holds.first_where(it => it.point == editor.selected_point) is some(hold) {
+      "Arrives at {moment(hold.arrival)}. Leaves at {moment(hold.departure)}."
+    } else {
+      "A hold, in seconds to a tenth, makes this point a stop."
+    }
+  </p>
+}
+
 view SelectedPoint(index: Size, place: Place) {
+  live hold: Tenths = place.stop?.hold else 0.0
+  live cue: Tenths? = place.cue()
+
   <div class="selected-point" on.change={editor.finish_adjusting()}>
     <strong>"Point {index + 1} of {editor.places.size}"</strong>
     <label>
@@ -114,6 +134,21 @@ view SelectedPoint(index: Size, place: Place) {
         inputmode="decimal"
         value={place.elevation}
         on.change={editor.move_point(index, Place { ..place, elevation: value })}
+      />
+    </label>
+    <label>
+      "Hold"
+      <input inputmode="decimal" value={@hold} on.change={editor.set_hold(index, value)}/>
+    </label>
+    // Tab would skip a disabled field, though the hold that it leaves is about to allow a cue.
+    <label>
+      "Cue"
+      <input
+        inputmode="decimal"
+        disabled={index == 0 or index == editor.places.size - 1}
+        readonly={not place.is_stop()}
+        value={@cue}
+        on.change={editor.set_cue(index, value)}
       />
     </label>
   </div>

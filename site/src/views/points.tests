@@ -212,9 +212,12 @@ test "the keys alone reach each point's fields and buttons, from either picture"
   for control in [
     role(:field, "Azimuth"),
     role(:field, "Elevation"),
+    role(:field, "Hold"),
+    role(:field, "Cue"),
     role(:button, "Add a point"),
     role(:button, "Remove this point"),
   ] {
+    if control == role(:field, "Cue") and index is 0 | 3 { continue }  // An end takes no cue.
     expect tab.is_focused(control) and tab.is_visible("Point {index + 1} of 4")
     tab.press("tab")
   }

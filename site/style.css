@@ -11,6 +11,7 @@
   --calm: #4fd1bd;
   --too-fast: #ff7a59;
   --out-of-range: #c39bff;
+  --stop: #5cb8ff;
 }
 
 /* The page is always dark on a screen, as the theater is. */
@@ -51,6 +52,7 @@ dialog:has(.glossary) { width: min(38rem, 100vw - 2rem); }
 
 .calm { color: var(--calm); }
 .too-fast { color: var(--too-fast); }
+.stop { color: var(--stop); }
 .out-of-range { color: var(--out-of-range); }
 
 @media (max-width: 1000px) {

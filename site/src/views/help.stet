@@ -48,6 +48,10 @@ pub view Help() {
           <dd>"Here the title is too fast for the seat that you've picked."</dd>
           <dt class="out-of-range">"Violet band"</dt>
           <dd>"Here part of the title is beyond the dashed edge of that seat's viewing range."</dd>
+          <dt class="stop">"Blue square"</dt>
+          <dd>
+            "A stop. The title stays there for its hold, which is a blue band on the chart. Between the two ends, a stop can have a cue, which is when the title arrives. Each move needs at least a second."
+          </dd>
           <dt>"Dot on a seat"</dt>
           <dd>"The frame that's showing troubles that seat."</dd>
         </dl>

@@ -1,6 +1,7 @@
 .handle { outline: none; cursor: grab; }
 .handle.faded:not(:hover, :focus-visible) { opacity: 0.3; }
 .handle circle { fill: #0a1024; stroke: white; stroke-width: 1.5; }
+.handle rect { fill: var(--stop); stroke: #0a1024; }
 .handle text { fill: white; font-size: 11px; font-weight: 700; text-anchor: middle; }
 .handle.selected circle { fill: white; }
 .handle.selected text { fill: #0a1024; }

@@ -24,12 +24,14 @@ pub view Handles(lens: Lens) {
       role="button"
       tabindex="0"
       aria-label="Point {i + 1}"
+      aria-description={if place.is_stop() { "A stop" } else { none }}
       on.focus={editor.select_point(i)}
       on.keydown={nudge(lens, i, event)}
       on.keydown.enter.prevent={go_to_fields()}
       on.keydown.space.prevent={go_to_fields()}
       on.keyup={editor.finish_adjusting()}
     >
+      if place.is_stop() { <rect x="-12.5" y="-12.5" width="25" height="25" rx="4"/> }
       <circle r="9"/>
       <text y="3.8">"{i + 1}"</text>
     </g>

@@ -23,6 +23,7 @@ pub view SpeedChart() {
         <li class="seat">"Seat {viewer.seat.name()}"</li>
         <li class="center">"Dome center"</li>
         <li class="limit">"Limit {@limit}°/s"</li>
+        if not analysis.holds.is_empty() { <li class="hold">"Hold"</li> }
       </ul>
     </header>
     <figure>
@@ -44,6 +45,14 @@ pub view SpeedChart() {
       >
         <g transform="scale(1 -1)">
           <rect y={@limit} width={@frames} height={@top - @limit}/>
+          for hold in analysis.holds key hold.point {
+            <rect
+              class="hold"
+              x={hold.arrival}
+              width={hold.departure - hold.arrival + 1}
+              height={@top}
+            />
+          }
           <path class="limit" d="M0 {@limit}H{@frames}"/>
           <path class="center" d={plot(analysis.center_speed.values)}/>
           <path class="seat" d={plot(viewer.report.speed.values)}/>

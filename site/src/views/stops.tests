@@ -176,3 +176,11 @@ test "taking hold of a stop doesn't move the picture from under the pointer" {
   expect tab.bounding_box(css("#fisheye")) == before
   expect not tab.overflows_horizontally(css("html"))
 }
+
+test "the stops, and no other points, are marked in both pictures" {
+  tab = open_with(in_starting_theater(Flight { places: three_stops, seconds: 20 }))
+  for picture in ["#fisheye", "#seat-view"] {
+    marks = List.filled_by(5, i => tab.count(css("{picture} [aria-label=\"Point {i + 1}\"] rect")))
+    expect marks == [0, 1, 1, 1, 0]
+  }
+}

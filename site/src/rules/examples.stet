@@ -3,6 +3,7 @@ import ./flight { Flight }
 import ./show { Show }
 import ./sphere { Place }
 import ./theater { Theater }
+import ./timetable { Stop }
 import ./title { Title }
 
 pub table Example | label: Str          | lesson: Str {
@@ -10,6 +11,7 @@ pub table Example | label: Str          | lesson: Str {
   overhead        | "Straight overhead" | "Through the zenith, turning round without a flip"
   orbit           | "Round the rim"     | "A level dome, and a lot of turned heads"
   rise            | "Slow rise"         | "Comfortable from every seat"
+  stop            | "Stop to be read"   | "Flies in on cue, holds still, and flies out"
 }
 
 pub fn Example.show(self) -> Show {
@@ -41,6 +43,17 @@ pub fn Example.show(self) -> Show {
     :rise => Show {
       title: Title { words: "First Light", width: 46 },
       flight: Flight { places: [Place(0.0, 10.0), Place(0.0, 52.0)], seconds: 10, pacing: :eased },
+    }
+    :stop => Show {
+      title: Title { words: "ORION", width: 32 },
+      flight: Flight {
+        places: [
+          Place(-20.0, 12.0),
+          Place { azimuth: 0.0, elevation: 32.0, stop: Stop { hold: 4.0, cue: 5.0 } },
+          Place(12.0, 54.0),
+        ],
+        seconds: 13,
+      },
     }
   }
 }

@@ -49,12 +49,12 @@ fn download_both(tab: BrowserTab) {
 }
 
 test "an example replaces the show, and Undo brings that back" {
-  example = Example.all[each(0..4)]
+  example = each(Example.all)
   tab = open_with(climb)
   tab.click("Examples")
   tab.click(example.label)
   expect saved_show(tab) == example.show()
-  expect tab.is_visible("All 77 seats are fine") == (example == :rise)
+  expect tab.is_visible("All 77 seats are fine") == (example is :rise | :stop)
   tab.click("Undo")
   expect saved_show(tab) == climb
 }

@@ -184,3 +184,12 @@ test "the stops, and no other points, are marked in both pictures" {
     expect marks == [0, 1, 1, 1, 0]
   }
 }
+
+test "an example flies in, holds and flies out, with no seat flagged" {
+  tab = open_with(climb)
+  tab.click("Examples")
+  tab.click("Stop to be read")
+  select(tab, 2)
+  expect tab.is_visible("Point 2 of 3") and tab.is_visible("All 77 seats are fine")
+  expect times(tab) == "Arrives at 5.0 s, frame 150. Leaves at 9.0 s, frame 270."
+}

@@ -31,8 +31,7 @@ pub view Handles(lens: Lens) {
       on.keydown.space.prevent={go_to_fields()}
       on.keyup={editor.finish_adjusting()}
     >
-      if place.is_stop() { <rect x="-12.5" y="-12.5" width="25" height="25" rx="4"/> }
-      <circle r="9"/>
+      if place.is_stop() { <rect x="-9" y="-9" width="18" height="18" rx="2"/> } else { <circle r="9"/> }
       <text y="3.8">"{i + 1}"</text>
     </g>
   }

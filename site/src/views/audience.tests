@@ -1,6 +1,6 @@
 import test_tabs { css, role }
 import ../rules/flight { Flight, Pacing }
-import ../rules/samples { climb, hairpin, in_starting_theater, voyage }
+import ../rules/samples { climb, cued_rise, hairpin, in_starting_theater, the_rise, voyage }
 import ../rules/show { Limits, Show }
 import ../rules/sphere { Place }
 import ../rules/title { Title }
@@ -74,8 +74,25 @@ test "when slowing down can't help, the page says so and changes nothing" {
     Show { ..climb, limits: Limits { speed: 2 } }.with_places([Place(0.0, 0.0), Place(180.0, 0.0)])
   tab = open_with(hopeless)
   tab.click("Slow it down for every seat")
-  expect tab.has_text(css(".toast"), "Even 60 seconds is too fast.")
+  expect tab.is_visible("Even 60 seconds is too fast. Try a shorter path, or a lower turn limit.")
   expect saved_show(tab) == hopeless
+}
+
+test "slowing down keeps a hold, and gives the time to the moves" {
+  design = Show { ..cued_rise, limits: Limits { speed: 9 } }.with_places(the_rise())
+  tab = open_with(design)
+  tab.click("Slow it down for every seat")
+  expect saved_show(tab) == Show { ..design, flight: Flight { ..design.flight, seconds: 15 } }
+  tab.press_in(css(`#fisheye [aria-label="Point 2"]`), "enter")
+  expect tab.is_visible("Arrives at 6.4 s, frame 192. Leaves at 10.4 s, frame 312.")
+}
+
+test "when it can't help a show that has a cue, the page says that a later cue may" {
+  design = Show { ..cued_rise, limits: Limits { speed: 9 } }
+  tab = open_with(design)
+  tab.click("Slow it down for every seat")
+  expect tab.has_text(css(".toast"), "A later cue may help.")
+  expect saved_show(tab) == design and tab.is_disabled("Undo")
 }
 
 test "a seat is flagged for the part of a wide title that passes nearest to it" {

@@ -5,7 +5,7 @@ import ../rules/comfort
 import ../rules/flight { Flight }
 import ../rules/model { Figures }
 import ../rules/records
-import ../rules/samples { drawn_show }
+import ../rules/samples { drawn_show, drawn_stops }
 import ../rules/show { Limits, Show }
 import ../rules/theater { Seat }
 import ./driver { open_with, saved_show }
@@ -140,4 +140,14 @@ test "the downloads are the files that the export's tests read" {
   tab.click("Download JSON")
   expect tab.downloads().map(it => it.text())
     == [records.to_csv(design.flight), records.to_json(design.flight)]
+}
+
+test "so are those of a title that stops" {
+  set_time_limit(120s)
+  seed = each(seeds[..10])
+  design = Show { ..drawn_show(seed), flight: drawn_stops(seed) }
+  tab = open_with(design)
+  tab.click("Export")
+  tab.click("Download CSV")
+  expect tab.downloads()[0].text() == records.to_csv(design.flight)
 }

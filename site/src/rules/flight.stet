@@ -50,6 +50,15 @@ pub fn Flight.frame_count(self) -> Size { @seconds * @frame_rate }
 // `curve` is the one through the flight's places. Its legs are measured to a millionth of a degree,
 // so that one between points that coincide has no length at all.
 pub fn Flight.holds(self, curve: Curve) -> List<Hold> {
+  claim result.map(it => it.point)
+    == range_list(0, @places.size).filter(i => @places[i].stop is not none)
+  claim every hold in result { timetable.keeps_time(hold, @places, @seconds, @frame_rate) }
+  claim every later in 0..result.size {
+    every earlier in 0..later {
+      result[later].arrival - result[earlier].departure >= @frame_rate - 1
+    }
+  }
+
   lengths: List<Size> = List.filled_by(@places.size - 1, leg => {
     degrees = curve.distance_to(leg + 1) - curve.distance_to(leg)
     (degrees * 1e6).round().to_int() else panic("a length is finite")
@@ -65,12 +74,20 @@ pub fn Flight.poses(self) -> List<Pose> {
     roll(result[i - 1], result[i]).abs() <= @turn_rate * 1000 / @frame_rate
   }
 
+  // In every frame of a hold, the title is exactly at its point.
+  spec timed = @holds(Curve.through(@places))
+  claim every hold in timed {
+    every frame in hold.arrival..=hold.departure {
+      identical(result[frame].direction, @places[hold.point].direction())
+    }
+  }
+
   // A title that never rolled would pass that too, so it also has to keep up with being upright.
   spec route = result.map(pose => pose.direction)
   spec carried = drifts_along(route)
   claim keeps_up(
     range_list(0, result.size).map(frame => result[frame].rotation - carried[frame]),
-    @upright.twists_along(route, carried, @holds(Curve.through(@places))),
+    @upright.twists_along(route, carried, timed),
     @turn_rate * 1000 / @frame_rate,
     @frame_rate / 2,
   )
@@ -95,6 +112,18 @@ pub fn Flight.poses(self) -> List<Pose> {
 data End { frame: Size, distance: F64, is_stop: Bool }
 
 fn Flight.direction_in(self, frame: Size, curve: Curve, stays: [Hold]) -> Vector {
+  proved require every later in 0..stays.size {
+    every earlier in 0..later { stays[earlier].departure < stays[later].arrival }
+  }
+
+  proved require every hold in stays { hold.arrival <= hold.departure }
+
+  claim every hold in stays {
+    if hold.arrival <= frame <= hold.departure {
+      identical(result, @places[hold.point].direction())
+    }
+  }
+
   var from = End { frame: 0, distance: 0.0, is_stop: false }
   var to = End { frame: @frame_count() - 1, distance: curve.length(), is_stop: false }
   for hold in stays {

@@ -31,7 +31,11 @@ pub view Handles(lens: Lens) {
       on.keydown.space.prevent={go_to_fields()}
       on.keyup={editor.finish_adjusting()}
     >
-      if place.is_stop() { <rect x="-9" y="-9" width="18" height="18" rx="2"/> } else { <circle r="9"/> }
+      if place.is_stop() {
+        <rect x="-9" y="-9" width="18" height="18" rx="2"/>
+      } else {
+        <circle r="9"/>
+      }
       <text y="3.8">"{i + 1}"</text>
     </g>
   }

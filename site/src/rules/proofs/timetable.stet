@@ -75,11 +75,6 @@ spec fn exact_share(
   time * (1 + stops_in(places[from + 1..point])) / (1 + stops_in(places[from + 1..to]))
 }
 
-proof fn portions_grow(time: Int, less: Int, more: Int, whole: Int) {
-  require time >= 0 and whole > 0 and 0 <= less <= more <= whole
-  claim 0 <= time * less / whole <= time * more / whole <= time
-}
-
 proof fn shares_grow(
   time: Int,
   places: [Place],
@@ -94,13 +89,6 @@ proof fn shares_grow(
     <= exact_share(time, places, lengths, from, a, to)
     <= exact_share(time, places, lengths, from, b, to)
     <= time
-
-  if lengths[from..to].sum() > 0 {
-    portions_grow(time, lengths[from..a].sum(), lengths[from..b].sum(), lengths[from..to].sum())
-  } else {
-    (less, more) = (1 + stops_in(places[from + 1..a]), 1 + stops_in(places[from + 1..b]))
-    portions_grow(time, less, more, 1 + stops_in(places[from + 1..to]))
-  }
 }
 
 // From the start or a stop, there's time for its hold and a second's move before any later arrival.
@@ -189,9 +177,5 @@ proof fn timed_holds_are_apart(
   last = places.size - 1
   arrivals_are_apart(places, lengths, seconds, rate, a.point, b.point)
   arrivals_are_apart(places, lengths, seconds, rate, 0, b.point)
-  if a.point > 0 {
-    arrivals_are_apart(places, lengths, seconds, rate, 0, a.point)
-  }
-
   arrivals_are_apart(places, lengths, seconds, rate, a.point, last)
 }

@@ -12,7 +12,7 @@ It's written in Stet, whose pages are experimental. It has only been tried in Ch
 ## Using it
 
 1. **Shape the path** in either picture. Drag a point, drag the line to bend it, slide the whole path, or draw a new one. A point can also be typed in, or nudged with the arrow keys, and Enter on it goes to its fields.
-2. **Let it stop.** Give the selected point a *hold*, and it's a *stop*, where the title stays for that long. A stop between the two ends can also have a *cue*, which is when the title arrives. Both are in seconds, to a tenth.
+2. **Let it stop.** Give the selected point a *hold*, and it's a *stop*, where the title stays for that long. A stop between the two ends can also have a *cue*, which is when the title arrives. Both are in seconds, to a tenth. Stops are blue squares in the pictures, and holds are blue bands on the chart. The selected stop's arrival and departure are under its fields.
 3. **Pick a seat** on the plan, and press Play. The path turns orange where the title is too fast for that seat, and has a violet band where it's out of range. The table gives each row's worst figures, and a notice says if the title leans by more than 15°.
 4. **Set** the title, its motion, the theater and the limits of comfort.
 5. **Export** the frames as CSV or JSON. The dialog explains each column.
@@ -21,21 +21,28 @@ The show is kept in the browser, and is the same in every tab. Save and Open mov
 
 ## The rules that it keeps
 
-The proofs are about the functions in site/src/rules. They don't follow trigonometry, and say nothing of a call that panics. So the geometry is tested against *the model*, in rules/model.tests: a slow calculation that works out the title's outline, its roll, the eyes, the gaze and what's upright for itself, and shares no code with the page's geometry.
+The proofs are about the functions in site/src/rules. They don't follow trigonometry, and say nothing of a call that panics. So the geometry is tested against *the model*, in rules/model.tests: a slow calculation that works out the title's outline, its roll, the timetable, the eyes, the gaze and what's upright for itself, and shares no code with the page's geometry.
 
 **The title is exactly at a stop in every frame of its hold, and arrives in the frame nearest its cue.**
 - Stops cut the path into *moves*, and don't change its shape. The duration includes the holds. The first point's hold starts the show, and the last point's ends it.
 - The start, the cues and the end are fixed times. Between two of them, after taking out the holds, each move gets one second. The moves share the rest in proportion to their lengths, or equally if none has any. Each arrival and departure then goes to the nearest frame, the show's end being its last frame.
 - "Ease in and out" eases each move. "Steady" keeps one speed within a move, but slows evenly to rest over the last second before a stop, and speeds up evenly over the first second after one. In a move of under two seconds, each of those takes half the move.
-- A level title that stops at the zenith in mid-path has its turn centered on the hold.
+- Proved, for every duration, pacing and frame rate: each stop has a hold, and the title's direction is exactly its point's in the frames of arrival and departure, and all between. It arrives within half a frame of any cue, and stays for its hold to within a frame. A hold at an end starts or ends the show. Rounding takes at most one frame from a move's second.
+- Only tested, against the model on generated shows: how the moves share the time, the pacing, and that the title reaches and leaves a stop without a jump.
+- Only tested: that a level title which stops at the zenith in mid-path has its turn centered on the hold, and that a title which arrives leaning goes on coming upright. The rules below for the roll, upright and the notice apply in a hold as they do anywhere else.
 
 **No move is left less than a second.**
 - A change that would do that is refused with the reason, and so is such a file. That goes by the times as typed, whatever the frame rate.
+- Proved: holds and cues are found not to fit if, and only if, two fixed times are too close for the holds between them and a second for each move.
+- Checked whenever a show is made, changed or read: that it fits, and that only a stop between the ends has a cue.
+- Only tested: the messages, and that a refusal changes nothing and leaves nothing to undo.
 
 **A hold and a cue stay with their point.**
 - That's so when it's dragged, typed, nudged or slid, and when other points come or go. A cue is cleared if its point ceases to be a stop between the two ends. A new point has neither, and drawing a new path clears them all.
+- All of that is only tested, as is that Undo, Save, Open and reloading cover them.
 
 **A show with no holds exports just what it did before there were any.**
+- Only tested: the CSV files of the four older examples and of 200 drawn shows are the same, byte for byte.
 
 **The title never rolls on the dome faster than the turn limit, so passing overhead never flips it.**
 - Carry the title from one frame's direction to the next's along the shortest arc, without twisting it. Its *roll* is the angle from there to how it really lies in the next frame. Going round the dome isn't by itself a roll. It does change the exported rotation, by an amount that's called the *drift*. So the rotation can change faster than the limit, and by more than 4° in a frame.
@@ -90,6 +97,8 @@ The brief leaves these open, and this is what the page does.
 - **"Slow it down for every seat" never shortens a show,** even if a shorter one would do. Near the zenith, a longer show can be faster, since it has time for a turn that a shorter one cuts off. So a duration beyond the one that's given may flag seats again.
 - **The floor has no rake of its own.** It matches the dome, with every eye 1.2 m below the plane of the rim. So tilt changes where people look, and not how fast the title seems. Nobody's head blocks the view.
 - **Upright has two meanings.** For an audience facing front, the title sails overhead without turning. That's upright for someone at the dome's center who turns to it from 20° above the front of the rim, whatever the theater. Level with the rim, it turns round as it passes the zenith. The turn limit comes first, so on a fast path, or one that circles the zenith, the title can lean for a long time. One that has fallen a whole turn behind still makes that turn up: it has been upside down by then, and the notice says so.
+- **A hold fixes where the title is, and not its rotation.** Turns are eased and centered as they are elsewhere, so one can run on into a hold, or begin before it ends. A level title that stops at the zenith twice in a row centers its turn on the whole stay.
+- **A time that's halfway between two frames** goes to the later one. A hold or a cue that's typed more finely than a tenth is refused, and not rounded.
 - **Rotation is measured in the projection frame,** since a roll from the horizon has no meaning at the zenith. The exported azimuth does jump there, as any azimuth must.
 - **A show** has 2 to 24 points and up to 40 characters, and lasts 2 to 60 whole seconds at 24, 30 or 60 frames a second. Letters are placed one by one from left to right, so scripts that join or run from right to left aren't drawn correctly. They aren't needed.
 
@@ -97,7 +106,7 @@ The brief leaves these open, and this is what the page does.
 
 | In site/src | What's there |
 |-|-|
-| rules/ | The sphere, the curve, the title's poses and lean, the theater, the measuring, the flags, the export and the earlier shows. The claims are all here, with their lemmas in proofs/. |
+| rules/ | The sphere, the curve, the timetable, the title's poses and lean, the theater, the measuring, the flags, the export and the earlier shows. The claims are all here, with their lemmas in proofs/. |
 | drawing/ | The two lenses, what's drawn through them, and what a drag does. |
 | state/ | The show and its history, the playhead and the chosen seat. |
 | views/ | The markup, its styles and the page tests. |

@@ -12,9 +12,9 @@ It's written in Stet, whose pages are experimental. It has only been tried in Ch
 ## Using it
 
 1. **Shape the path** in either picture. Drag a point, drag the line to bend it, slide the whole path, or draw a new one. A point can also be typed in, or nudged with the arrow keys, and Enter on it goes to its fields.
-2. **Let it stop.** Give the selected point a *hold*, and it's a *stop*, where the title stays for that long. A stop between the two ends can also have a *cue*, which is when the title arrives. Both are in seconds, to a tenth. Stops are blue squares in the pictures, and holds are blue bands on the chart. The selected stop's arrival and departure are under its fields.
+2. **Let it stop.** Give the selected point a *hold*, and it's a *stop*, where the title stays for that long. A stop between the two ends can also have a *cue*, which is when the title arrives. Both are in seconds, to a tenth. Stops are blue squares in the pictures, and holds are blue bands on the chart. The selected stop's arrival and departure are under its fields. Paused in a hold, the title is drawn over the points, so that it can be read, and they can still be dragged.
 3. **Pick a seat** on the plan, and press Play. The path turns orange where the title is too fast for that seat, and has a violet band where it's out of range. The table gives each row's worst figures, and a notice says if the title leans by more than 15°.
-4. **Set** the title, its motion, the theater and the limits of comfort.
+4. **Set** the title, its motion, the theater and the limits of comfort. Under Width, *Grow or shrink* gives the title an *End width* too, from 10° to 90°. That begins equal to Width, is independent of it from then on, and is forgotten when the switch is turned off.
 5. **Export** the frames as CSV or JSON. The dialog explains each column.
 
 The show is kept in the browser, and is the same in every tab. Save and Open move it as a file. Undo takes back up to 200 changes, until the page is reloaded or another tab changes the show. The last 10 shows that an example or a file has replaced are under Examples, as "Your earlier shows".
@@ -40,6 +40,15 @@ The proofs are about the functions in site/src/rules. They don't follow trigonom
 **A hold and a cue stay with their point.**
 - That's so when it's dragged, typed, nudged or slid, and when other points come or go. A cue is cleared if its point ceases to be a stop between the two ends. A new point has neither, and drawing a new path clears them all.
 - All of that is only tested, as is that Undo, Save, Open and reloading cover them.
+
+**A title that grows or shrinks has exactly its Width in the first frame and its End width in the last, and never goes outside them.**
+- Its width changes by the same amount in every frame, whatever the pacing, and during holds too. It keeps the proportions that it would have at the larger of the two widths.
+- Both exported files end each record with `width`, and the figures by the playhead include it. With the switch off, neither does.
+- A file with an end width out of range isn't opened.
+
+**Growing never changes the title's direction or rotation.**
+
+**With the switch off, a show exports just what it did before a title could grow.**
 
 **A show with no holds exports just what it did before there were any.**
 - Only tested: the CSV files of the four older examples and of 200 drawn shows are the same, byte for byte.
@@ -84,7 +93,7 @@ The proofs are about the functions in site/src/rules. They don't follow trigonom
 
 **"Slow it down for every seat" lengthens the show until it's too fast for no seat, if it can.**
 - Proved: it's the first such duration, from the show's own up to 60 seconds, and there's a refusal only if all of those are too fast for some seat. That goes by the same measured speeds as the flags.
-- Only tested: that the button changes just the duration, so that holds and cues stay, and that the plan then has no seat too fast. If it refuses a show that has a cue, it says that a later cue may help.
+- Only tested: that the button changes just the duration, so that holds and cues stay, and that the plan then has no seat too fast. If it refuses a show that has a cue, it says that moving a cue may help.
 
 Everything else is only tested, including the curve, the two projections, dragging, saving, that the page gives the rules the right show, and all that it draws. The page tests read back the plan, the table and the downloads on 20 generated shows, and the chart, the figures by the playhead and the dome's drawings on fixed ones. That the show outlasts a crash of the browser has only been tried by hand.
 
@@ -92,7 +101,7 @@ Everything else is only tested, including the curve, the two projections, draggi
 
 The brief leaves these open, and this is what the page does.
 
-- **Speed is measured from each frame to the next,** for every part of the title, so turning on the spot counts as moving. A part that's below the rim isn't drawn, but is still measured.
+- **Speed is measured from each frame to the next,** for every part of the title, so turning, growing or shrinking on the spot counts as moving. A part that's below the rim isn't drawn, but is still measured.
 - **The viewing range is a cone** around a seat's resting gaze. Every seat faces the front, and looks above level by its recline. A figure that equals its limit passes, and figures are rounded up. The starting limits, 15°/s and 70°, are a guess and not a standard.
 - **"Slow it down for every seat" never shortens a show,** even if a shorter one would do. Near the zenith, a longer show can be faster, since it has time for a turn that a shorter one cuts off. So a duration beyond the one that's given may flag seats again.
 - **The floor has no rake of its own.** It matches the dome, with every eye 1.2 m below the plane of the rim. So tilt changes where people look, and not how fast the title seems. Nobody's head blocks the view.

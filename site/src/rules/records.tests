@@ -259,3 +259,23 @@ test "so do 200 drawn shows" {
   files = List.filled_by(200, i => to_csv(drawn_show(u64(i), max_seconds: 12).flight))
   expect digest(files.join("")) == "7bc138a7e80b8d50"
 }
+
+// These digests are of the files that the page wrote before a title could grow.
+test "an example exports both files as it did, byte for byte" {
+  (example, expected) = each(
+    (Example.sweep, ["54c14e83a60b9d6f", "fab38610252ab1d5"]),
+    (Example.overhead, ["95fad2c84c78901a", "ccd249c2a1b864de"]),
+    (Example.orbit, ["654bb3aa5ece96b1", "1bb42dd885bfe5b0"]),
+    (Example.rise, ["50d44b071799a1e8", "95c9f9a98f1d14d2"]),
+    (Example.stop, ["69b4272c76971af4", "43ef296988184ea2"]),
+  )
+  flight = example.show().flight
+  expect [digest(to_csv(flight)), digest(to_json(flight))] == expected
+}
+
+test "so do 100 drawn shows with stops" {
+  set_time_limit(120s)
+  flights = List.filled_by(100, i => drawn_stops(u64(i)))
+  expect digest(flights.map(it => to_csv(it)).join("")) == "4a7cdd57b380f769"
+  expect digest(flights.map(it => to_json(it)).join("")) == "f67f90768af50504"
+}

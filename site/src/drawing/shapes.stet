@@ -29,7 +29,7 @@ pub fn outline(lens: Lens, patch: Patch) -> Text {
 
 // A letter is small enough for the lens to be nearly flat across it, so one matrix places it.
 pub fn letter_transform(lens: Lens, patch: Patch, letter: Letter) -> Text {
-  (middle, half) = (letter.middle, patch.half_height)
+  (middle, half) = (letter.middle * patch.half_width, patch.half_height)
   across = (
     lens.project(patch.point(middle + half, 0.0)) - lens.project(patch.point(middle - half, 0.0))
   ) / letter_size

@@ -2,7 +2,7 @@ import random
 import vectors { vec3 }
 import ./flight { Flight, Places, Pose, Upright }
 import ./model
-import ./samples { PlainPlace, Sketch, climb, drawn_show, hairpin }
+import ./samples { PlainPlace, Sketch, climb, drawn_show, hairpin, with_growth }
 import ./sphere { Place, angle_between }
 import ./title { Title }
 
@@ -47,13 +47,14 @@ test "a title on the right is out of range first for those on the left" {
 }
 
 fn expect_true_figures(design: Show, frame: Size) {
-  expect_true_step(design, design.flight.poses()[frame - 1..frame + 1])
+  expect_true_step(design, design.flight.poses(), frame)
 }
 
-// Holds the figures between two poses to the accuracy that README.md gives, by trying every part.
-fn expect_true_step(design: Show, poses: [Pose]) {
-  track = Track(design.title.patches(poses), design.flight.frame_rate)
-  frames = poses.map(pose => model.parts(design.title, pose))
+// Holds one frame's figures to the accuracy that README.md gives, by trying every part.
+fn expect_true_step(design: Show, poses: [Pose], frame: Size) {
+  track = Track(design.title.patches(poses)[frame - 1..frame + 1], design.flight.frame_rate)
+  extents = model.extents(design.title, poses.size)
+  frames = [frame - 1, frame].map(i => model.parts(design.title, poses[i], extents[i]))
   for report in survey(track, design.theater, design.limits) {
     model.figures(design, report.seat, frames, 1)
       .expect_close(report.speed.values[1], report.offset.values[1])
@@ -62,8 +63,16 @@ fn expect_true_step(design: Show, poses: [Pose]) {
 
 test "a drawn show's figures are true of every seat, in every frame" (seed: u64) {
   set_time_limit(120s)
-  design = drawn_show(seed)
-  frames = design.flight.poses().map(pose => model.parts(design.title, pose))
+  expect_true_show(drawn_show(seed))
+}
+
+test "so are those of a title that grows or shrinks" (seed: u64) {
+  set_time_limit(120s)
+  expect_true_show(with_growth(drawn_show(seed, max_seconds: 2), seed))
+}
+
+fn expect_true_show(design: Show) {
+  frames = model.parts_by_frame(design.title, design.flight.poses())
   for report in reports_on(design) {
     for frame in 0..frames.size {
       model.figures(design, report.seat, frames, frame)
@@ -107,6 +116,49 @@ test "the figures hold for a title that passes low, close to the seats" (seed: u
   expect_true_figures(design, chance.between(1, 59))
 }
 
+// The title stays put or barely moves, so that its growth is most of its speed.
+test "the figures hold for a title that grows or shrinks close to the seats" (seed: u64) {
+  set_time_limit(120s)
+  var chance = random.new(seed)
+  start = Place(chance.float() * 300.0 - 150.0, chance.float().powi(2) * 50.0)
+  drift = [0.0, 5.0, 30.0][chance.below(3)]
+  design = Show {
+    title: Title {
+      words: "I".repeat(chance.between(1, 40)),
+      width: chance.between(10, 90),
+      end_width: chance.between(10, 90),
+    },
+    flight: Flight {
+      places: [
+        start,
+        Place(
+          start.azimuth + drift * (chance.float() * 2.0 - 1.0),
+          start.elevation + drift * chance.float(),
+        ),
+      ],
+      seconds: 2,
+      frame_rate: 24,
+      upright: Upright.all[chance.below(2)],
+    },
+    theater: Theater { diameter: chance.between(8, 30), rows: 3, seats_per_row: 3 },
+  }
+
+  expect_true_figures(design, chance.between(1, 47))
+}
+
+// Each edge goes out by half of 80° in 239 frames, and a corner goes up by 16/90 of that as well.
+test "a title that grows or shrinks on the spot is as fast as its corners" {
+  (width, end_width, smallest) = each((10, 90, 1), (90, 10, 239))
+  still = Show {
+    ..climb.with_places([Place(0.0, 40.0), Place(0.0, 40.0)]),
+    title: Title { words: "ABCDE", width, end_width },
+  }
+
+  expect track_of(still)
+    .speed(vec3(0.0, 0.0, 0.0), smallest)
+    .is_near(40.0 * 30.0 / 239.0 * (16.0 / 90.0).hypot(1.0), 0.005)
+}
+
 // The sight lines of one frame and the next are then almost opposite.
 test "the figures hold for a title that leaps right past a seat in one frame" {
   set_time_limit(120s)
@@ -132,10 +184,14 @@ test "the figures hold for the hardest leap that's known" {
     theater: Theater { ..climb.theater, diameter: 30 },
   }
 
-  expect_true_step(design, [
-    Pose { direction: sphere.direction(7.4, 0.0), rotation: -66_700 },
-    Pose { direction: sphere.direction(-106.2, 1.0), rotation: -63_000 },
-  ])
+  expect_true_step(
+    design,
+    [
+      Pose { direction: sphere.direction(7.4, 0.0), rotation: -66_700 },
+      Pose { direction: sphere.direction(-106.2, 1.0), rotation: -63_000 },
+    ],
+    1,
+  )
 }
 
 test "the figures hold for the tiny first step of a slow, eased title" {
@@ -177,7 +233,17 @@ test "slowing down gives the first duration that flags no seat for speed, if the
   seed: u64,
 ) {
   set_time_limit(120s)
-  drawn = drawn_show(seed, max_seconds: 20)
+  expect_first_gentle(drawn_show(seed, max_seconds: 20))
+}
+
+// It has longer to grow in too.
+test "so it does for a title that grows or shrinks" {
+  set_time_limit(120s)
+  seed = u64(each(0..10))
+  expect_first_gentle(with_growth(drawn_show(seed, max_seconds: 20), seed))
+}
+
+fn expect_first_gentle(drawn: Show) {
   design = Show {
     ..drawn,
     flight: Flight { ..drawn.flight, frame_rate: 24 },

@@ -84,10 +84,30 @@ fn upward(point: Point, upright: Upright) -> Point {
   carried(toward(0.0, 110.0), toward(0.0, 20.0), point)
 }
 
-pub fn height(lettering: Title) -> F64 {
+// The height of a title that keeps one width.
+pub fn height(words: Str, width: Int) -> F64 {
   var hundredths = 0
-  for letter in unicode.graphemes(lettering.words) { hundredths += letter_width(letter) }
-  if hundredths == 0 { 16.0 } else { min(100.0 * F64(lettering.width) / F64(hundredths), 16.0) }
+  for letter in unicode.graphemes(words) { hundredths += letter_width(letter) }
+  if hundredths == 0 { 16.0 } else { min(100.0 * F64(width) / F64(hundredths), 16.0) }
+}
+
+pub data Extent { width: F64, height: F64 }
+
+fn largest(lettering: Title) -> Extent {
+  width = max(lettering.width, lettering.end_width else 0)
+  Extent { width: F64(width), height: height(lettering.words, width) }
+}
+
+// The title's size in each frame, from adding the same amount to its width every time.
+pub fn extents(lettering: Title, frames: Size) -> List<Extent> {
+  (full, change) = (largest(lettering), (lettering.end_width else lettering.width) - lettering.width)
+  var found = List<Extent>(), width = F64(lettering.width)
+  for _ in 0..frames {
+    found.push(Extent { width, height: width * full.height / full.width })
+    width += F64(change) / F64(frames - 1)
+  }
+
+  found
 }
 
 // In hundredths of the title's height.
@@ -102,15 +122,22 @@ fn letter_width(letter: Str) -> Int {
   }
 }
 
-// The whole title, at points that are at most half a degree apart.
-pub fn parts(lettering: Title, pose: Pose) -> List<Point> {
-  (own, across) = (axes(pose), spread_over(F64(lettering.width)))
-  spread_over(height(lettering)).flat_map(y => across.map(x => own.part(x, y)))
+// The whole title, at points that are at most half a degree apart. They're the same parts of it at
+// any size.
+pub fn parts(lettering: Title, pose: Pose, extent: Extent) -> List<Point> {
+  (own, full) = (axes(pose), largest(lettering))
+  across = shares_of(full.width)
+  shares_of(full.height).flat_map(y => across.map(x => own.part(x * extent.width, y * extent.height)))
 }
 
-fn spread_over(size: F64) -> List<F64> {
+pub fn parts_by_frame(lettering: Title, poses: [Pose]) -> List<List<Point>> {
+  sizes = extents(lettering, poses.size)
+  List.filled_by(poses.size, frame => parts(lettering, poses[frame], sizes[frame]))
+}
+
+fn shares_of(size: F64) -> List<F64> {
   steps = (size * 2.0).ceil().to_int() else panic("a size is finite")
-  List.filled_by(steps + 1, i => size * (F64(i) / F64(steps) - 0.5))
+  List.filled_by(steps + 1, i => F64(i) / F64(steps) - 0.5)
 }
 
 pub data Figures { speed: F64, offset: F64 }

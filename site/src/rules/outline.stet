@@ -37,29 +37,47 @@ pub fn Outline.new(patch: Patch) -> Outline {
 pub fn Outline.greatest_move(self, before: Outline, eye: Vector) -> F64 {
   distance = min(before.distance_from(eye), @distance_from(eye))
   leap = (@center - before.center).length()
-  @widest_angle(
-    speed_spacing * distance / (1.0 + leap_refinement * leap),
-    part => unit(@to_dome(part) - eye) - unit(before.to_dome(part) - eye),
-  )
+  spacing = speed_spacing * distance / (1.0 + leap_refinement * leap)
+  scale = before.across.radians / @across.radians
+
+  // Most titles keep their size, and needn't pay for finding where each part was.
+  if scale == 1.0 {
+    return @widest_angle(spacing, (across, above) => {
+      part = part_at(across, above)
+      unit(@to_dome(part) - eye) - unit(before.to_dome(part) - eye)
+    })
+  }
+
+  // A title keeps its proportions, so each part was `scale` times as far from the center.
+  @widest_angle(spacing, (across, above) => {
+    was = part_at(across.times(scale), above.times(scale))
+    unit(@to_dome(part_at(across, above)) - eye) - unit(before.to_dome(was) - eye)
+  })
 }
 
 // The furthest that any part is from where someone is looking, in degrees.
 pub fn Outline.greatest_offset(self, eye: Vector, gaze: Vector) -> F64 {
   (own_eye, own_gaze) = (@to_own(eye), @to_own(gaze))
-  @widest_angle(offset_spacing * @distance_from(eye), part => unit(part - own_eye) - own_gaze)
+  @widest_angle(
+    offset_spacing * @distance_from(eye),
+    (across, above) => unit(part_at(across, above) - own_eye) - own_gaze,
+  )
 }
 
-// `chord` is given a part in the title's own axes, and subtracts two unit lines of sight. Unlike
-// their cosine, that keeps a tiny angle from being lost to rounding.
-inline fn Outline.widest_angle(self, spacing: F64, chord: fn(Vector) -> Vector) -> F64 {
-  squared = @across.peak(spacing, (ahead, aside) => {
-    @above.peak(spacing, (level, rise) => {
-      chord(vec3(ahead * level, aside * level, rise)).length_squared()
-    })
+// `chord` is given how far a part is across and above the center, and subtracts two unit lines of
+// sight. Unlike their cosine, that keeps a tiny angle from being lost to rounding.
+inline fn Outline.widest_angle(self, spacing: F64, chord: fn(Angle, Angle) -> Vector) -> F64 {
+  squared = @across.peak(spacing, across => {
+    @above.peak(spacing, above => chord(across, above).length_squared())
   })
 
   // A parabola can rise a little above the longest chord, which is 2.
   2.0 * min(squared.sqrt() / 2.0, 1.0).asin().to_degrees()
+}
+
+// A part, in the title's own axes.
+fn part_at(across: Angle, above: Angle) -> Vector {
+  vec3(across.cos * above.cos, across.sin * above.cos, above.sin)
 }
 
 // How far the nearest part is from an eye.
@@ -82,16 +100,14 @@ fn Reach.new(degrees: F64) -> Reach {
   Reach { radians: degrees.to_radians(), tangent: (degrees.to_radians() / 2.0).tan() }
 }
 
-// The most that `measure` comes to from one end to the other. It's given an angle's cosine and
-// sine, and is never negative.
-inline fn Reach.peak(self, spacing: F64, measure: fn(F64, F64) -> F64) -> F64 {
+// The most that `measure` comes to from one end to the other. It's never negative.
+inline fn Reach.peak(self, spacing: F64, measure: fn(Angle) -> F64) -> F64 {
   // An even number of steps takes in the middle, which is often the peak.
   steps = 2 * ((@radians / spacing).ceil().to_int() else panic("an eye is never on the dome"))
   stride = 2.0 * @tangent / F64(steps)
   var peak = 0.0, first = 0.0, middle = 0.0
   for step in 0..=steps {
-    (cos, sin) = cos_and_sin(stride * F64(step) - @tangent)
-    last = measure(cos, sin)
+    last = measure(Angle(stride * F64(step) - @tangent))
     peak = max(peak, last)
 
     // The parabola through the latest three samples counts if its top is among them.
@@ -106,12 +122,23 @@ inline fn Reach.peak(self, spacing: F64, measure: fn(F64, F64) -> F64) -> F64 {
 
 // The most that `ahead * cos + aside * sin` comes to for any angle that's within reach.
 fn Reach.greatest_dot(self, ahead: F64, aside: F64) -> F64 {
-  (cos, sin) = cos_and_sin(@tangent)
+  Angle { cos, sin } = Angle(@tangent)
   if aside.abs() * cos <= ahead * sin { return (ahead * ahead + aside * aside).sqrt() }
   ahead * cos + aside.abs() * sin
 }
 
-fn cos_and_sin(half_tangent: F64) -> (F64, F64) {
+data Angle { cos: F64, sin: F64 }
+
+fn Angle.new(half_tangent: F64) -> Angle {
   scale = 2.0 / (1.0 + half_tangent * half_tangent)
-  (scale - 1.0, scale * half_tangent)
+  Angle { cos: scale - 1.0, sin: scale * half_tangent }
+}
+
+// Multiplies an angle of up to 45° by a `scale` that's near 1, with no trigonometry. The change is
+// right to about 0.01%.
+fn Angle.times(self, scale: F64) -> Angle {
+  // This is Newton's estimate of an arc. Half the change is small enough to be its own tangent.
+  radians = @sin * (14.0 + @cos) / (9.0 + 6.0 * @cos)
+  change = Angle(radians * (scale - 1.0) / 2.0)
+  Angle { cos: @cos * change.cos - @sin * change.sin, sin: @sin * change.cos + @cos * change.sin }
 }

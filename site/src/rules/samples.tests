@@ -145,6 +145,12 @@ pub fn drawn_show(seed: u64, max_seconds: Seconds = 3) -> Show {
   }
 }
 
+// The same show, but its title grows or shrinks.
+pub fn with_growth(design: Show, seed: u64) -> Show {
+  var chance = random.new(seed)
+  Show { ..design, title: Title { ..design.title, end_width: chance.between(10, 30) } }
+}
+
 fn drawn_place(edit chance: Rng, lowest: Int) -> Place {
   elevation = if chance.chance(0.2) {
     [lowest, 90][chance.below(2)]

@@ -11,11 +11,12 @@ pub const max_letters = 40
 
 pub type Words = Text where it.char_count() <= max_letters, "must be at most 40 characters"
 
-pub data Title { words: Words, width: Width = 40 }
+// With an `end_width`, the title grows or shrinks to that from `width`, over the whole show.
+pub data Title { words: Words, width: Width = 40, end_width: Width? = none }
 pub Title is Json
 
-// `middle` and `width` are in degrees, and `middle` is measured to the right of the title's center.
-pub data Letter { text: Text, middle: F64, width: F64 }
+// `middle` goes from -1 at the title's left edge to 1 at its right, and so suits any width.
+pub data Letter { text: Text, middle: F64 }
 
 // A title of a letter or two would otherwise be as tall as it's wide.
 const max_height = 16.0
@@ -30,16 +31,33 @@ fn advance(letter: Str) -> F64 {
 
 fn Title.total_advance(self) -> F64 { unicode.graphemes(@words).list().sum(advance) }
 
-pub fn Title.height(self) -> F64 {
-  if @words.is_empty() { max_height } else { min(F64(@width) / @total_advance(), max_height) }
+pub fn Title.grows_or_shrinks(self) -> Bool { @end_width is not none }
+
+fn Title.last_width(self) -> Width { @end_width else @width }
+
+fn Title.full_width(self) -> F64 { F64(max(@width, @last_width())) }
+
+// The height at the larger of the two widths, which sets the title's proportions.
+fn Title.full_height(self) -> F64 {
+  if @words.is_empty() { max_height } else { min(@full_width() / @total_advance(), max_height) }
+}
+
+// An exact number of degrees. Rounding each frame's width would make slow growth jerky.
+pub data Fraction { above: Int, below: Int }
+
+pub fn Title.width_in(self, frame: Size, frame_count: Size) -> Fraction {
+  require frame < frame_count, frame_count >= 2
+
+  steps = frame_count - 1
+  Fraction { above: @width * steps + (@last_width() - @width) * frame, below: steps }
 }
 
 pub fn Title.letters(self) -> List<Letter> {
-  scale = F64(@width) / @total_advance()
-  var letters = List<Letter>(), edge = -F64(@width) / 2.0
+  scale = 2.0 / @total_advance()
+  var letters = List<Letter>(), edge = -1.0
   for text in unicode.graphemes(@words) {
     width = advance(text) * scale
-    letters.push(Letter { text, middle: edge + width / 2.0, width })
+    letters.push(Letter { text, middle: edge + width / 2.0 })
     edge += width
   }
 
@@ -49,16 +67,21 @@ pub fn Title.letters(self) -> List<Letter> {
 // The title as it lies on the dome in one frame. Its half sizes are in degrees.
 pub data Patch { center: Vector, right: Vector, up: Vector, half_width: F64, half_height: F64 }
 
+// `poses` has to be the whole show's, since that's what the title grows over.
 pub fn Title.patches(self, poses: [Pose]) -> List<Patch> {
   claim result.size == poses.size
 
-  (half_width, half_height) = (F64(@width) / 2.0, @height() / 2.0)
-  poses.map(pose => Patch {
-    center: pose.direction,
-    right: pose.right(),
-    up: pose.up(),
-    half_width,
-    half_height,
+  (full_width, full_height) = (@full_width(), @full_height())
+  List.filled_by(poses.size, frame => {
+    (pose, exact) = (poses[frame], @width_in(frame, poses.size))
+    width = F64(exact.above) / F64(exact.below)
+    Patch {
+      center: pose.direction,
+      right: pose.right(),
+      up: pose.up(),
+      half_width: width / 2.0,
+      half_height: full_height * (width / full_width) / 2.0,
+    }
   })
 }
 

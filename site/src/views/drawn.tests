@@ -17,7 +17,7 @@ const seeds: List<u64> = List.filled_by(20, i => u64(i))
 
 // The model's worst figures for each seat, a row at a time.
 fn worst_figures(design: Show) -> List<List<Figures>> {
-  frames = design.flight.poses().map(pose => model.parts(design.title, pose))
+  frames = model.parts_by_frame(design.title, design.flight.poses())
   List.filled_by(
     design.theater.rows,
     row => List.filled_by(design.theater.seats_per_row, column => {

@@ -274,7 +274,8 @@ test "the azimuth that's typed for the zenith makes no difference to the export"
 ) {
   typed = Flight { places: places_of(corners), seconds: 2, pacing, upright }
   plain: Places = typed.places.map(it => if it.elevation == 90.0 { Place(0.0, 90.0) } else { it })
-  expect records.of(typed) == records.of(Flight { ..typed, places: plain })
+  expect records.of(typed, samples.one_width)
+    == records.of(Flight { ..typed, places: plain }, samples.one_width)
 }
 
 fn expect_true_move(flight: Flight, poses: [Pose], curve: Curve, from: Size, to: Size) {

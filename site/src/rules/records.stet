@@ -1,14 +1,16 @@
-// The export: one record for each frame, with the title's direction and rotation.
+// The export: one record for each frame, with the title's direction, rotation and any growth.
 import csv
 import json { Json }
 import ./flight { Flight, Pose, roll }
 import ./sphere
+import ./title { Title }
 
 pub type Thousandths = Decimal(3)
 pub type Millionths = Decimal(6)
 
 // `x`, `y` and `z` point from the dome's center to the title's, and `up_x` to `up_z` from there
-// toward the title's top. The angles say the same in degrees.
+// toward the title's top. The angles say the same in degrees. Only a title that grows or shrinks
+// has a `width`.
 pub data Record {
   frame: Int,
   seconds: Thousandths,
@@ -21,12 +23,13 @@ pub data Record {
   up_x: Millionths,
   up_y: Millionths,
   up_z: Millionths,
+  width: Thousandths? = none,
 }
 
 pub Record is Json
 pub Record is csv.Csv
 
-pub fn of(flight: Flight) -> List<Record> {
+pub fn of(flight: Flight, title: Title) -> List<Record> {
   claim result.size == flight.seconds * flight.frame_rate
   claim every i in 0..result.size { result[i].frame == i }
 
@@ -41,7 +44,16 @@ pub fn of(flight: Flight) -> List<Record> {
   claim every i in 1..result.size { roll(shown[i - 1], shown[i]).abs() < 4000 }
 
   poses = flight.poses()
-  List.filled_by(poses.size, frame => record(frame, poses[frame], flight.frame_rate))
+  List.filled_by(poses.size, frame => Record {
+    ..record(frame, poses[frame], flight.frame_rate),
+    width: width_of(title, frame, poses.size),
+  })
+}
+
+fn width_of(title: Title, frame: Size, frame_count: Size) -> Thousandths? {
+  if not title.grows_or_shrinks() { return none }
+  exact = title.width_in(frame, frame_count)
+  some(Thousandths.units((exact.above * 1000 + exact.below / 2) / exact.below))
 }
 
 spec fn describes(row: Record, pose: Pose) -> Bool {
@@ -79,18 +91,20 @@ fn nearest<D: Decimal>(value: F64) -> D {
   D.from_float(value, :half_even) else panic("an angle or a direction is finite")
 }
 
-pub fn to_csv(flight: Flight) -> Text {
+pub fn to_csv(flight: Flight, title: Title) -> Text {
+  columns = csv.column_names<Record>().filter(name => name != "width" or title.grows_or_shrinks())
   var writer = csv.Writer.for_programs(',', line_ending: :lf)
-  writer.write_header<Record>()
-  for row in of(flight) {
+  writer.write_row(columns)
+  writer.use_header(columns)
+  for row in of(flight, title) {
     writer.write_record(row) catch _ { panic("a record has only numbers") }
   }
 
   writer.take_text()
 }
 
-pub fn to_json(flight: Flight) -> Text {
-  claim json.try_decode<List<Record>>(result) == of(flight)
+pub fn to_json(flight: Flight, title: Title) -> Text {
+  claim json.try_decode<List<Record>>(result) == of(flight, title)
 
-  json.encode(of(flight))
+  json.encode(of(flight, title))
 }

@@ -4,14 +4,15 @@ import vectors { vec3 }
 import ./examples { Example }
 import ./model { Axes, Point, angle, toward }
 import ./samples {
-  Sketch, along_the_rim, climb, drawn_show, drawn_stops, round_the_rim, round_the_zenith, stop_at,
-  the_rise, to_the_side,
+  Sketch, along_the_rim, climb, drawn_show, drawn_stops, one_width, plain_rise, round_the_rim,
+  round_the_zenith, stop_at, the_rise, to_the_side,
 }
 import ./sphere { Place }
 import ./timetable { Stop }
+import ./title { Width }
 
 test "a CSV file has a header, and then a line for each frame" {
-  lines = to_csv(climb.flight).lines().map(line => Text(line))
+  lines = to_csv(climb.flight, one_width).lines().map(line => Text(line))
   expect lines.size == 241
   expect lines[0] == "frame,seconds,azimuth,elevation,rotation,x,y,z,up_x,up_y,up_z"
   expect lines[1]
@@ -22,12 +23,12 @@ test "a CSV file has a header, and then a line for each frame" {
 
 test "a title that stands on the right of the rim is turned a quarter to the left" {
   flight = Flight { places: [Place(90.0, 0.0), Place(90.0, 0.0)], upright: :rim }
-  expect to_csv(flight).lines()[1]
+  expect to_csv(flight, one_width).lines()[1]
     == "0,0.000,90.000,0.000,-90.000,1.000000,0.000000,0.000000,0.000000,0.000000,1.000000"
 }
 
 test "the opening sweep's export starts, bends and ends where it should" {
-  lines = to_csv(Example.sweep.show().flight).lines().map(line => Text(line))
+  lines = to_csv(Example.sweep.show().flight, one_width).lines().map(line => Text(line))
   expect [lines[1], lines[121], lines[240]] == [
     "0,0.000,-44.000,16.000,29.758,-0.667748,0.691474,0.275637,0.008618,-0.363081,0.931718",
     "120,4.000,-23.247,66.140,5.898,-0.159658,0.371670,0.914533,0.070559,-0.919751,0.386108",
@@ -45,13 +46,16 @@ test "the opening sweep turns gently from one side to the other" {
 test "both files read back as exactly one record for each frame" (sketch: Sketch) {
   set_time_limit(120s)
   flight = sketch.flight()
-  records = csv.decode<Record>(to_csv(flight), ',')
+  records = csv.decode<Record>(to_csv(flight, one_width), ',', records: csv.RecordOptions {
+    allow_missing: ["width"],
+  })
+
   expect records.map(it => it.frame) == List.filled_by(flight.seconds * flight.frame_rate, i => i)
-  expect json.decode<List<Record>>(to_json(flight)) == records
+  expect json.decode<List<Record>>(to_json(flight, one_width)) == records
 }
 
 test "a title that stays at the zenith isn't rotated" {
-  records = of(Flight { places: [Place(0.0, 90.0), Place(90.0, 90.0)], upright: :rim })
+  records = of(Flight { places: [Place(0.0, 90.0), Place(90.0, 90.0)], upright: :rim }, one_width)
   expect records.size == 360
   expect records.all(it => it.elevation == 90.0 and it.rotation == 0.0)
 }
@@ -81,14 +85,14 @@ fn Line.axes(self) -> Axes {
   Axes { center: @direction(), right: @direction().cross(@top()), top: @top() }
 }
 
-fn lines_of(flight: Flight) -> List<Line> { csv.decode<Line>(to_csv(flight), ',') }
+fn lines_of(flight: Flight) -> List<Line> { csv.decode<Line>(to_csv(flight, one_width), ',') }
 
 // Rounding to the files' decimal places moves a direction by less than this many degrees.
 const rounding = 0.001
 
 fn expect_true_files(flight: Flight) {
   lines = lines_of(flight)
-  expect json.decode<List<Line>>(to_json(flight)) == lines
+  expect json.decode<List<Line>>(to_json(flight, one_width)) == lines
   for line in lines { expect_columns_agree(line, flight.frame_rate) }
   expect_path_followed(lines, flight)
   expect_no_flip(lines, flight)
@@ -196,7 +200,7 @@ test "the files of a title that stops agree with each other, and have no flip" (
   set_time_limit(120s)
   flight = drawn_stops(seed)
   lines = lines_of(flight)
-  expect json.decode<List<Line>>(to_json(flight)) == lines
+  expect json.decode<List<Line>>(to_json(flight, one_width)) == lines
   for line in lines { expect_columns_agree(line, flight.frame_rate) }
   expect_no_flip(lines, flight)
 }
@@ -251,12 +255,12 @@ test "an example with no holds exports what it always has, byte for byte" {
     (Example.orbit, "654bb3aa5ece96b1"),
     (Example.rise, "50d44b071799a1e8"),
   )
-  expect digest(to_csv(example.show().flight)) == expected
+  expect digest(to_csv(example.show().flight, one_width)) == expected
 }
 
 test "so do 200 drawn shows" {
   set_time_limit(120s)
-  files = List.filled_by(200, i => to_csv(drawn_show(u64(i), max_seconds: 12).flight))
+  files = List.filled_by(200, i => to_csv(drawn_show(u64(i), max_seconds: 12).flight, one_width))
   expect digest(files.join("")) == "7bc138a7e80b8d50"
 }
 
@@ -270,12 +274,61 @@ test "an example exports both files as it did, byte for byte" {
     (Example.stop, ["69b4272c76971af4", "43ef296988184ea2"]),
   )
   flight = example.show().flight
-  expect [digest(to_csv(flight)), digest(to_json(flight))] == expected
+  expect [digest(to_csv(flight, one_width)), digest(to_json(flight, one_width))] == expected
 }
 
 test "so do 100 drawn shows with stops" {
   set_time_limit(120s)
   flights = List.filled_by(100, i => drawn_stops(u64(i)))
-  expect digest(flights.map(it => to_csv(it)).join("")) == "4a7cdd57b380f769"
-  expect digest(flights.map(it => to_json(it)).join("")) == "f67f90768af50504"
+  expect digest(flights.map(it => to_csv(it, one_width)).join("")) == "4a7cdd57b380f769"
+  expect digest(flights.map(it => to_json(it, one_width)).join("")) == "f67f90768af50504"
+}
+
+// Reads the last column of the CSV file. The rest of it has to be as it is with one width, and the
+// JSON file has to say the same.
+fn widths_of(flight: Flight, width: Width, end_width: Width) -> List<Text> {
+  growing = Title { ..one_width, width, end_width }
+  (sheet, plain) = (to_csv(flight, growing), to_csv(flight, one_width))
+  cells = sheet.lines().map(line => Text(line.cut_last(',').1 else panic("it has columns")))
+  expect sheet.lines().map(line => line.cut_last(',').0) == plain.lines()
+  expect cells[0] == "width"
+
+  widths = cells[1..]
+  objects = to_json(flight, one_width).split('}').list()
+  ended = List.filled_by(widths.size, i => "{objects[i]},\"width\":{widths[i]}}")
+  expect to_json(flight, growing) == ended.join("") + "]"
+  widths
+}
+
+test "a title that grows ends each record with its width" {
+  widths = widths_of(Flight { places: plain_rise }, 20, 60)
+  expect widths.size == 360
+  expect [0, 90, 180, 359].map(frame => widths[frame]) == ["20.000", "30.028", "40.056", "60.000"]
+}
+
+test "it goes on growing through a hold, and takes no notice of the pacing" {
+  flight = Flight { places: the_rise() }
+  widths = widths_of(flight, 20, 40)
+  expect frames_at(lines_of(flight), 40.0) == List.filled_by(121, i => 138 + i)
+  expect widths[138] == "27.688" and widths[258] == "34.373"
+  expect widths_of(Flight { ..flight, pacing: :eased }, 20, 40) == widths
+}
+
+test "a title can shrink" {
+  widths = widths_of(Flight { places: plain_rise, seconds: 20, frame_rate: 24 }, 50, 15)
+  expect [0, 100, 240, 479].map(frame => widths[frame]) == ["50.000", "42.693", "32.463", "15.000"]
+}
+
+expect widths_of(Flight { places: plain_rise }, 48, 48) == List.filled(360, "48.000")
+
+test "any show's exported widths are the model's, and change no other column" (
+  seed: u64,
+  width: Width,
+  end_width: Width,
+) {
+  set_time_limit(120s)
+  flight = drawn_stops(seed)
+  extents =
+    model.extents(Title { ..one_width, width, end_width }, flight.seconds * flight.frame_rate)
+  expect widths_of(flight, width, end_width) == extents.map(it => it.width.to_fixed(3))
 }

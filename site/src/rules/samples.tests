@@ -17,6 +17,8 @@ pub const climb = Show {
   limits: Limits { speed: 12, range: 60 },
 }
 
+pub const one_width = Title { words: "ANDROMEDA", width: 48 }
+
 // The starting theater, where any angle up to 120° is in range.
 pub fn in_starting_theater(flight: Flight) -> Show {
   Show { title: Title { words: "ANDROMEDA", width: 48 }, flight, limits: Limits { range: 120 } }
@@ -75,6 +77,8 @@ pub const to_the_side = Flight { places: [Place(0.0, 0.0), Place(120.0, 0.0)], s
 pub fn stop_at(elevation: Elevation, hold: Time, cue: Time? = none) -> Place {
   Place { azimuth: 0.0, elevation, stop: Stop { hold, cue } }
 }
+
+pub const plain_rise: Places = [Place(0.0, 10.0), Place(0.0, 40.0), Place(0.0, 60.0)]
 
 pub fn the_rise(hold: Time = 4.0, cue: Time? = none) -> Places {
   [Place(0.0, 10.0), stop_at(40.0, hold, cue: cue), Place(0.0, 60.0)]

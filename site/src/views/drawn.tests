@@ -5,7 +5,7 @@ import ../rules/comfort
 import ../rules/flight { Flight }
 import ../rules/model { Figures }
 import ../rules/records
-import ../rules/samples { drawn_show, drawn_stops }
+import ../rules/samples { drawn_show, drawn_stops, with_growth }
 import ../rules/show { Limits, Show }
 import ../rules/theater { Seat }
 import ./driver { open_with, saved_show }
@@ -103,7 +103,16 @@ fn expect_true_page(tab: BrowserTab, limits: Limits, rows: [List<Figures>]) {
 // The limits are set by one seat's figures, so that some seats are over them and some aren't.
 test "the plan and the table say what the model sees from each seat" {
   set_time_limit(120s)
-  drawn = drawn_show(each(seeds))
+  expect_true_plan(drawn_show(each(seeds)))
+}
+
+test "so they do of a title that grows or shrinks" {
+  set_time_limit(120s)
+  seed = each(seeds[..10])
+  expect_true_plan(with_growth(drawn_show(seed), seed))
+}
+
+fn expect_true_plan(drawn: Show) {
   worst = worst_figures(drawn)
   Figures { speed, offset } = worst[1][1]
   limits = Limits {
@@ -133,13 +142,16 @@ test "slowing down leaves no seat too fast, and changes only the duration" {
 // The export's own tests run as native code, and this shows that a browser writes the same files.
 test "the downloads are the files that the export's tests read" {
   set_time_limit(120s)
-  design = drawn_show(each(seeds))
+  expect_true_downloads(drawn_show(each(seeds)))
+}
+
+fn expect_true_downloads(design: Show) {
   tab = open_with(design)
   tab.click("Export")
   tab.click("Download CSV")
   tab.click("Download JSON")
   expect tab.downloads().map(it => it.text())
-    == [records.to_csv(design.flight), records.to_json(design.flight)]
+    == [records.to_csv(design.flight, design.title), records.to_json(design.flight, design.title)]
 }
 
 test "so are those of a title that stops" {
@@ -149,5 +161,11 @@ test "so are those of a title that stops" {
   tab = open_with(design)
   tab.click("Export")
   tab.click("Download CSV")
-  expect tab.downloads()[0].text() == records.to_csv(design.flight)
+  expect tab.downloads()[0].text() == records.to_csv(design.flight, design.title)
+}
+
+test "and of one that grows or shrinks" {
+  set_time_limit(120s)
+  seed = each(seeds[..5])
+  expect_true_downloads(with_growth(drawn_show(seed), seed))
 }

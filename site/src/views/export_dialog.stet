@@ -20,14 +20,14 @@ pub view ExportDialog(on.close) {
       <footer class="row">
         <button class="ghost" on.click={on.close()}>"Close"</button>
         <button
-          on.click={Files.download(File([records.to_json(analysis.flight)], "title-frames.json"))}
+          on.click={Files.download(File([records.to_json(analysis.flight, analysis.title)], "title-frames.json"))}
         >
           "Download JSON"
         </button>
         <button
           class="primary"
           autofocus
-          on.click={Files.download(File([records.to_csv(analysis.flight)], "title-frames.csv"))}
+          on.click={Files.download(File([records.to_csv(analysis.flight, analysis.title)], "title-frames.csv"))}
         >
           "Download CSV"
         </button>
@@ -56,5 +56,11 @@ view Columns() {
     </dd>
     <dt><code>"up_x, up_y, up_z"</code></dt>
     <dd>"The way that the top of the title points."</dd>
+    if analysis.title.grows_or_shrinks() {
+      <dt><code>"width"</code></dt>
+      <dd>
+        "The title's width in degrees, as seen from the dome's center. It changes by the same amount in every frame, and the title keeps its proportions."
+      </dd>
+    }
   </dl>
 }

@@ -3,14 +3,14 @@ import test_tabs { BrowserTab, css }
 import ../rules/examples { Example }
 import ../rules/flight { Flight, Places }
 import ../rules/records
-import ../rules/samples { climb, cued_rise, in_starting_theater, stop_at, the_rise, three_stops }
+import ../rules/samples {
+  climb, cued_rise, in_starting_theater, plain_rise, stop_at, the_rise, three_stops,
+}
 import ../rules/show { Show }
 import ../rules/sphere { Place }
 import ./driver { hold, open_with, saved_show }
 
 with test_tabs
-
-const plain_rise: Places = [Place(0.0, 10.0), Place(0.0, 40.0), Place(0.0, 60.0)]
 
 fn select(tab: BrowserTab, point: Int) {
   tab.press_in(css("#fisheye [aria-label=\"Point {point}\"]"), "enter")
@@ -35,7 +35,7 @@ test "a hold makes a stop, which shows its times, and which the seats and the ex
   expect times(tab) == "A hold, in seconds to a tenth, makes this point a stop."
   enter(tab, "Hold", "4")
   expect times(tab) == "Arrives at 4.6 s, frame 138. Leaves at 8.6 s, frame 258."
-  expect exported(tab) == records.to_csv(Flight { places: the_rise() })
+  expect exported(tab) == records.to_csv(Flight { places: the_rise() }, cued_rise.title)
 
   tab.type("Frame", "200")
   for seat in ["0-0", "3-5", "6-10"] {
@@ -68,7 +68,7 @@ test "a cue is cleared by blanking it, or by a hold of 0, and each is a step to 
   tab.click("Undo")
   enter(tab, "Hold", "0")
   expect tab.value("Cue") == "" and saved_show(tab).flight.places == plain_rise
-  expect exported(tab) == records.to_csv(Flight { places: plain_rise })
+  expect exported(tab) == records.to_csv(Flight { places: plain_rise }, cued_rise.title)
   tab.click("Undo")
   expect saved_show(tab) == cued_rise
 }

@@ -14,6 +14,11 @@ pub fn saved_show(tab: BrowserTab) -> Show {
   json.try_decode<Show>(tab.stored(:unsent, "show") else "") else panic("a show has been saved")
 }
 
+pub fn exported(tab: BrowserTab) -> Text {
+  for button in ["Export", "Download CSV", "Close"] { tab.click(button) }
+  (tab.downloads().last() else panic("a file was downloaded")).text()
+}
+
 // Presses at one spot of a picture and moves to another, without letting go.
 pub fn hold(tab: BrowserTab, picture: Str, from: (F64, F64), to: (F64, F64)) {
   tab.point_at(css(picture), from.0, from.1)

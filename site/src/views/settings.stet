@@ -54,6 +54,28 @@ view TitleFields() {
     on.slide={adjust("width", it => it.title.width = value)}
   />
   <label>
+    <input
+      type="checkbox"
+      role="switch"
+      checked={analysis.title.grows_or_shrinks()}
+      on.change={adjust(
+        "grow",
+        it => it.title.end_width = if checked { it.title.width } else { none },
+      )}
+    />
+    "Grow or shrink"
+  </label>
+  if analysis.title.end_width is some(end_width) {
+    <Slider
+      label="End width"
+      unit="°"
+      least={10}
+      most={90}
+      amount={end_width}
+      on.slide={adjust("end width", it => it.title.end_width = value)}
+    />
+  }
+  <label>
     "Keep it upright"
     <select
       value={analysis.flight.upright}

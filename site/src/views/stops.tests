@@ -8,7 +8,7 @@ import ../rules/samples {
 }
 import ../rules/show { Show }
 import ../rules/sphere { Place }
-import ./driver { hold, open_with, saved_show }
+import ./driver { exported, hold, open_with, saved_show }
 
 with test_tabs
 
@@ -22,11 +22,6 @@ fn enter(tab: BrowserTab, field: Str, text: Str) {
 }
 
 fn times(tab: BrowserTab) -> Text { tab.texts(css("#stop-times")).join("") }
-
-fn exported(tab: BrowserTab) -> Text {
-  for button in ["Export", "Download CSV", "Close"] { tab.click(button) }
-  (tab.downloads().last() else panic("a file was downloaded")).text()
-}
 
 test "a hold makes a stop, which shows its times, and which the seats and the export follow" {
   tab = open_with(cued_rise.with_places(plain_rise))

@@ -12,4 +12,5 @@ dd { margin: 0; font-weight: 600; font-variant-numeric: tabular-nums; }
 @media (max-width: 480px) {
   .readings { flex: 1; justify-content: space-between; column-gap: 0.4rem; }
   .readings div { min-width: 3rem; }
+  .readings:has(> :nth-child(6)) { display: grid; flex-basis: 100%; grid-template-columns: repeat(3, 1fr); }
 }

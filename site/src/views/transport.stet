@@ -40,6 +40,10 @@ view Readings() {
     <div><dt>"Azimuth"</dt><dd>"{@place.azimuth.to_fixed(1)}°"</dd></div>
     <div><dt>"Elevation"</dt><dd>"{@place.elevation.to_fixed(1)}°"</dd></div>
     <div><dt>"Rotation"</dt><dd>"{sphere.tenths(@pose.degrees()).to_fixed(1)}°"</dd></div>
+    if analysis.title.grows_or_shrinks() {
+      width = 2.0 * analysis.patches[playback.frame].half_width
+      <div><dt>"Width"</dt><dd>"{width.to_fixed(1)}°"</dd></div>
+    }
     <div>
       <dt>"Speed from {viewer.seat.name()}"</dt>
       <dd class.too-fast={viewer.report.speed.is_over(playback.frame)}>

@@ -100,7 +100,8 @@ fn largest(lettering: Title) -> Extent {
 
 // The title's size in each frame, from adding the same amount to its width every time.
 pub fn extents(lettering: Title, frames: Size) -> List<Extent> {
-  (full, change) = (largest(lettering), (lettering.end_width else lettering.width) - lettering.width)
+  (full, change) =
+    (largest(lettering), (lettering.end_width else lettering.width) - lettering.width)
   var found = List<Extent>(), width = F64(lettering.width)
   for _ in 0..frames {
     found.push(Extent { width, height: width * full.height / full.width })
@@ -127,7 +128,8 @@ fn letter_width(letter: Str) -> Int {
 pub fn parts(lettering: Title, pose: Pose, extent: Extent) -> List<Point> {
   (own, full) = (axes(pose), largest(lettering))
   across = shares_of(full.width)
-  shares_of(full.height).flat_map(y => across.map(x => own.part(x * extent.width, y * extent.height)))
+  shares_of(full.height)
+    .flat_map(y => across.map(x => own.part(x * extent.width, y * extent.height)))
 }
 
 pub fn parts_by_frame(lettering: Title, poses: [Pose]) -> List<List<Point>> {

@@ -20,14 +20,18 @@ pub view ExportDialog(on.close) {
       <footer class="row">
         <button class="ghost" on.click={on.close()}>"Close"</button>
         <button
-          on.click={Files.download(File([records.to_json(analysis.flight, analysis.title)], "title-frames.json"))}
+          on.click={Files.download(
+            File([records.to_json(analysis.flight, analysis.title)], "title-frames.json")
+          )}
         >
           "Download JSON"
         </button>
         <button
           class="primary"
           autofocus
-          on.click={Files.download(File([records.to_csv(analysis.flight, analysis.title)], "title-frames.csv"))}
+          on.click={Files.download(
+            File([records.to_csv(analysis.flight, analysis.title)], "title-frames.csv")
+          )}
         >
           "Download CSV"
         </button>

@@ -10,6 +10,9 @@ pub var is_playing = false
 pub live last_frame = analysis.flight.frame_count() - 1
 pub live frame: Size = (@position * F64(@last_frame + 1)).floor().to_int_clamped(0, @last_frame)
 
+pub live is_paused_in_hold =
+  not @is_playing and analysis.holds.any(hold => hold.arrival <= @frame <= hold.departure)
+
 pub fn toggle() { @is_playing = not @is_playing }
 
 pub fn go_to(wanted: Int) {

@@ -24,3 +24,6 @@ path { fill: none; stroke-linecap: round; stroke-linejoin: round; }
   text-anchor: middle;
   text-rendering: geometricPrecision;
 }
+
+/* A dark edge sets a letter off from any handle that's behind it. */
+.handle ~ .title text { stroke: #0a1024; stroke-width: 24; stroke-linejoin: round; paint-order: stroke; }

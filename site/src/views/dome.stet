@@ -47,8 +47,13 @@ pub view Dome(lens: Lens, label: Str, children: view(), ...svg) {
     <Sky lens={lens}/>
     children()
     <Route lens={lens}/>
-    <g clip-path="url(#{rim_id(lens)})"><Title lens={lens}/></g>
+    <g class="title" clip-path="url(#{rim_id(lens)})" aria-hidden="true">
+      <path d={shapes.outline(lens, analysis.patches[playback.frame])}/>
+    </g>
+    // A title that's stopped to be read goes over the handles, and lets a press through to them.
+    if not playback.is_paused_in_hold { <Letters lens={lens}/> }
     <Handles lens={lens}/>
+    if playback.is_paused_in_hold { <Letters lens={lens}/> }
   </svg>
 }
 
@@ -92,11 +97,10 @@ view Route(lens: Lens) {
   <path class="route ticks" d={shapes.dots(lens, @ticks)}/>
 }
 
-view Title(lens: Lens) {
+view Letters(lens: Lens) {
   live patch = analysis.patches[playback.frame]
 
-  <g class="title" aria-hidden="true">
-    <path d={shapes.outline(lens, @patch)}/>
+  <g class="title" clip-path="url(#{rim_id(lens)})" aria-hidden="true">
     for i, letter in analysis.letters key i {
       <text
         font-size={shapes.letter_size}

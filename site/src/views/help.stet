@@ -50,7 +50,7 @@ pub view Help() {
           <dd>"Here part of the title is beyond the dashed edge of that seat's viewing range."</dd>
           <dt class="stop">"Blue square"</dt>
           <dd>
-            "A stop. The title stays there for its hold, which is a blue band on the chart. Between the two ends, a stop can have a cue, which is when the title arrives. Each move needs at least a second."
+            "A stop. The title stays there for its hold, which is a blue band on the chart. Between the two ends, a stop can have a cue, which is when the title arrives. Each move needs at least a second. Paused in a hold, the square is an outline behind the title, and can still be dragged."
           </dd>
           <dt>"Dot on a seat"</dt>
           <dd>"The frame that's showing troubles that seat."</dd>

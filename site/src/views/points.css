@@ -6,6 +6,9 @@
 .handle.selected :is(circle, rect) { fill: white; }
 .handle.selected text { fill: #0a1024; }
 .handle:is(:hover, :focus-visible) :is(circle, rect) { stroke: var(--title); stroke-width: 4; }
+.handle.hollow :is(circle, rect, text) { fill: transparent; stroke-width: 1.5; }
+.handle.hollow.selected :is(circle, rect) { stroke: white; }
+.handle.hollow:is(:hover, :focus-visible) :is(circle, rect) { stroke: var(--stop); stroke-width: 3; }
 
 .path-bar { display: flex; flex-wrap: wrap; align-items: center; gap: 0.5rem 0.75rem; --gap: 0.25rem; }
 .segmented { margin-inline-end: auto; }

@@ -14,11 +14,19 @@ import ../state/playback
 const nudge_distance = 4.8
 
 pub view Handles(lens: Lens) {
+  // Any handle that's there is only outlined, or it would show through the title's letters.
+  live held_at = if playback.is_paused_in_hold {
+    some(analysis.poses[playback.frame].direction)
+  } else {
+    none
+  }
+
   for i, place in editor.places key i {
     <g
       id={handle_id(lens, i)}
       class="handle"
       class.faded={playback.is_playing}
+      class.hollow={place.direction() == @held_at}
       class.selected={i == editor.selected_point}
       transform="translate({shapes.coordinates(lens.project(place.direction()))})"
       role="button"

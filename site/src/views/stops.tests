@@ -8,7 +8,7 @@ import ../rules/samples {
 }
 import ../rules/show { Show }
 import ../rules/sphere { Place }
-import ./driver { exported, hold, open_with, saved_show }
+import ./driver { exported, hold, numbers_in, open_with, saved_show }
 
 with test_tabs
 
@@ -187,4 +187,47 @@ test "an example flies in, holds and flies out, with no seat flagged" {
   select(tab, 2)
   expect tab.is_visible("Point 2 of 3") and tab.is_visible("All 77 seats are fine")
   expect times(tab) == "Arrives at 5.0 s, frame 150. Leaves at 9.0 s, frame 270."
+}
+
+fn expect_on_top(tab: BrowserTab, letters: Str, hollow: List<Text>) {
+  for picture in ["#fisheye", "#seat-view"] {
+    expect tab.texts(css("{picture} .title text")).join("") == "ORION"
+    expect tab.texts(css("{picture} .handle ~ .title text")).join("") == letters
+    expect tab.texts(css("{picture} .hollow")) == hollow
+  }
+}
+
+test "paused in a hold, and only then, the letters are over the handles and the stop is hollow" {
+  tab = open_with(Example.stop.show())
+  for frame in ["149", "271"] {
+    tab.type("Frame", frame)
+    expect_on_top(tab, "", [])
+  }
+
+  for frame in ["150", "270", "200"] {
+    tab.type("Frame", frame)
+    expect_on_top(tab, "ORION", ["2"])
+  }
+
+  tab.click("Play")
+  expect_on_top(tab, "", [])
+}
+
+test "another point in the same place is hollow too" {
+  design = Example.stop.show()
+  tab = open_with(design.with_places(design.flight.places + [Place(0.0, 32.0)]))
+  tab.type("Frame", "200")
+  expect_on_top(tab, "ORION", ["2", "4"])
+}
+
+test "a stop can be dragged from under the title's letters" {
+  picture = each("#fisheye", "#seat-view")
+  tab = open_with(Example.stop.show())
+  tab.type("Frame", "200")
+  at = numbers_in(tab, "{picture} .hollow", "transform")
+  hold(tab, picture, (at[0], at[1]), (at[0] + 40.0, at[1]))
+  tab.pointer_up()
+  places = saved_show(tab).flight.places
+  expect places.size == 3 and places[1].azimuth > 10.0 and holds_of(tab) == [0, 40, 0]
+  expect_on_top(tab, "ORION", ["2"])
 }

@@ -48,7 +48,7 @@ fn slow_down() {
     toasts.show("At {seconds} seconds, the title is too fast for nobody.", kind: :success)
   } else {
     has_cue = editor.places.any(place => place.cue() is not none)
-    advice = if has_cue { "A later cue may help. Or try" } else { "Try" }
+    advice = if has_cue { "Moving a cue may help. Or try" } else { "Try" }
     toasts.show(
       "Even {max_seconds} seconds is too fast. {advice} a shorter path, or a lower turn limit.",
       kind: :warning,

@@ -1,6 +1,8 @@
 import test_tabs { css, role }
-import ../rules/flight { Flight, Pacing }
-import ../rules/samples { climb, cued_rise, hairpin, in_starting_theater, the_rise, voyage }
+import ../rules/flight { Flight, Pacing, Places }
+import ../rules/samples {
+  climb, cued_rise, hairpin, in_starting_theater, stop_at, the_rise, voyage,
+}
 import ../rules/show { Limits, Show }
 import ../rules/sphere { Place }
 import ../rules/title { Title }
@@ -87,11 +89,18 @@ test "slowing down keeps a hold, and gives the time to the moves" {
   expect tab.is_visible("Arrives at 6.4 s, frame 192. Leaves at 10.4 s, frame 312.")
 }
 
-test "when it can't help a show that has a cue, the page says that a later cue may" {
-  design = Show { ..cued_rise, limits: Limits { speed: 9 } }
+test "when it can't help a show that has a cue, the page says that moving a cue may" {
+  fast_after_cue: Places = [
+    Place(0.0, 10.0),
+    stop_at(20.0, 1.0, cue: 5.0),
+    stop_at(80.0, 1.0, cue: 8.0),
+    Place(0.0, 85.0),
+  ]
+  design =
+    each(Show { ..cued_rise, limits: Limits { speed: 9 } }, cued_rise.with_places(fast_after_cue))
   tab = open_with(design)
   tab.click("Slow it down for every seat")
-  expect tab.has_text(css(".toast"), "A later cue may help.")
+  expect tab.has_text(css(".toast"), "Moving a cue may help.")
   expect saved_show(tab) == design and tab.is_disabled("Undo")
 }
 

@@ -43,6 +43,29 @@ pub fn of(flight: Flight, title: Title) -> List<Record> {
   // Whatever the settings, nobody sees the title snap round by as much as 4° in a frame.
   claim every i in 1..result.size { roll(shown[i - 1], shown[i]).abs() < 4000 }
 
+  // Every column but the width follows from the flight alone, so growing can't change it.
+  claim every i, pose in shown {
+    Record { ..result[i], width: none } == record(i, pose, flight.frame_rate)
+  }
+
+  // The width starts and ends exactly as it's set, and never goes outside those two.
+  spec first = title.width * 1000
+  spec last = (title.end_width else title.width) * 1000
+  claim every row in result { (row.width is none) == (title.end_width is none) }
+  claim if result[0].width is some(width) { width.units == first }
+  claim if result[result.size - 1].width is some(width) { width.units == last }
+  claim every row in result {
+    if row.width is some(width) { min(first, last) <= width.units <= max(first, last) }
+  }
+
+  // It changes by the same amount in every frame, and is then rounded to the nearest thousandth.
+  spec steps = result.size - 1
+  claim every i, row in result {
+    if row.width is some(width) {
+      2 * ((width.units - first) * steps - (last - first) * i).abs() <= steps
+    }
+  }
+
   poses = flight.poses()
   List.filled_by(poses.size, frame => Record {
     ..record(frame, poses[frame], flight.frame_rate),
@@ -51,6 +74,14 @@ pub fn of(flight: Flight, title: Title) -> List<Record> {
 }
 
 fn width_of(title: Title, frame: Size, frame_count: Size) -> Thousandths? {
+  spec first = title.width * 1000
+  spec last = (title.end_width else title.width) * 1000
+  claim if result is some(width) {
+    min(first, last) <= width.units <= max(first, last)
+      and (frame != 0 or width.units == first)
+      and (frame != frame_count - 1 or width.units == last)
+  }
+
   if not title.grows_or_shrinks() { return none }
   exact = title.width_in(frame, frame_count)
   some(Thousandths.units((exact.above * 1000 + exact.below / 2) / exact.below))

@@ -48,6 +48,12 @@ pub data Fraction { above: Int, below: Int }
 pub fn Title.width_in(self, frame: Size, frame_count: Size) -> Fraction {
   require frame < frame_count, frame_count >= 2
 
+  // It's Width in the first frame and End width in the last, and on a straight line between them.
+  spec end = @end_width else @width
+  claim result.below == frame_count - 1
+  claim result.above == @width * (frame_count - 1 - frame) + end * frame
+  claim min(@width, end) * result.below <= result.above <= max(@width, end) * result.below
+
   steps = frame_count - 1
   Fraction { above: @width * steps + (@last_width() - @width) * frame, below: steps }
 }
@@ -70,6 +76,13 @@ pub data Patch { center: Vector, right: Vector, up: Vector, half_width: F64, hal
 // `poses` has to be the whole show's, since that's what the title grows over.
 pub fn Title.patches(self, poses: [Pose]) -> List<Patch> {
   claim result.size == poses.size
+
+  // Whatever its size, the title lies just as its pose says.
+  claim every i, pose in poses {
+    identical(result[i].center, pose.direction)
+      and identical(result[i].right, pose.right())
+      and identical(result[i].up, pose.up())
+  }
 
   (full_width, full_height) = (@full_width(), @full_height())
   List.filled_by(poses.size, frame => {

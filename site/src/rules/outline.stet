@@ -37,19 +37,11 @@ pub fn Outline.new(patch: Patch) -> Outline {
 pub fn Outline.greatest_move(self, before: Outline, eye: Vector) -> F64 {
   distance = min(before.distance_from(eye), @distance_from(eye))
   leap = (@center - before.center).length()
-  spacing = speed_spacing * distance / (1.0 + leap_refinement * leap)
+
+  // A title keeps its proportions, so each part was `scale` times as far from the center. Skipping
+  // that for a title of one size was timed, and is slower.
   scale = before.across.radians / @across.radians
-
-  // Most titles keep their size, and needn't pay for finding where each part was.
-  if scale == 1.0 {
-    return @widest_angle(spacing, (across, above) => {
-      part = part_at(across, above)
-      unit(@to_dome(part) - eye) - unit(before.to_dome(part) - eye)
-    })
-  }
-
-  // A title keeps its proportions, so each part was `scale` times as far from the center.
-  @widest_angle(spacing, (across, above) => {
+  @widest_angle(speed_spacing * distance / (1.0 + leap_refinement * leap), (across, above) => {
     was = part_at(across.times(scale), above.times(scale))
     unit(@to_dome(part_at(across, above)) - eye) - unit(before.to_dome(was) - eye)
   })
@@ -134,11 +126,12 @@ fn Angle.new(half_tangent: F64) -> Angle {
   Angle { cos: scale - 1.0, sin: scale * half_tangent }
 }
 
-// Multiplies an angle of up to 45° by a `scale` that's near 1, with no trigonometry. The change is
-// right to about 0.01%.
+// Multiplies an angle of up to 45° by a `scale` that changes it by under 1°. Short series stand in
+// for an arc, a cosine and a sine. The change is right to 0.03%, and a `scale` of 1 makes none.
 fn Angle.times(self, scale: F64) -> Angle {
-  // This is Newton's estimate of an arc. Half the change is small enough to be its own tangent.
-  radians = @sin * (14.0 + @cos) / (9.0 + 6.0 * @cos)
-  change = Angle(radians * (scale - 1.0) / 2.0)
-  Angle { cos: @cos * change.cos - @sin * change.sin, sin: @sin * change.cos + @cos * change.sin }
+  sag = 1.0 - @cos
+  radians = @sin * (1.0 + sag * (1.0 / 3.0 + sag * (2.0 / 15.0 + sag * (2.0 / 35.0))))
+  change = radians * (scale - 1.0)
+  kept = 1.0 - change * change * 0.5
+  Angle { cos: @cos * kept - @sin * change, sin: @sin * kept + @cos * change }
 }

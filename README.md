@@ -12,7 +12,7 @@ It's written in Stet, whose pages are experimental. It has only been tried in Ch
 ## Using it
 
 1. **Shape the path** in either picture. Drag a point, drag the line to bend it, slide the whole path, or draw a new one. A point can also be typed in, or nudged with the arrow keys, and Enter on it goes to its fields.
-2. **Let it stop.** Give the selected point a *hold*, and it's a *stop*, where the title stays for that long. A stop between the two ends can also have a *cue*, which is when the title arrives. Both are in seconds, to a tenth. Stops are blue squares in the pictures, and holds are blue bands on the chart. The selected stop's arrival and departure are under its fields. Paused in a hold, the title is drawn over the points, so that it can be read, and they can still be dragged.
+2. **Let it stop.** Give the selected point a *hold*, and it's a *stop*, where the title stays for that long. A stop between the two ends can also have a *cue*, which is when the title arrives. Both are in seconds, to a tenth. Stops are blue squares in the pictures, and holds are blue bands on the chart. The selected stop's arrival and departure are under its fields. Paused in a hold, the title's letters are drawn over the points, and that stop is only outlined. It can still be dragged.
 3. **Pick a seat** on the plan, and press Play. The path turns orange where the title is too fast for that seat, and has a violet band where it's out of range. The table gives each row's worst figures, and a notice says if the title leans by more than 15°.
 4. **Set** the title, its motion, the theater and the limits of comfort. Under Width, *Grow or shrink* gives the title an *End width* too, from 10° to 90°. That begins equal to Width, is independent of it from then on, and is forgotten when the switch is turned off.
 5. **Export** the frames as CSV or JSON. The dialog explains each column.
@@ -21,7 +21,7 @@ The show is kept in the browser, and is the same in every tab. Save and Open mov
 
 ## The rules that it keeps
 
-The proofs are about the functions in site/src/rules. They don't follow trigonometry, and say nothing of a call that panics. So the geometry is tested against *the model*, in rules/model.tests: a slow calculation that works out the title's outline, its roll, the timetable, the eyes, the gaze and what's upright for itself, and shares no code with the page's geometry.
+The proofs are about the functions in site/src/rules. They don't follow trigonometry, and say nothing of a call that panics. So the geometry is tested against *the model*, in rules/model.tests: a slow calculation that works out the title's size and outline, its roll, the timetable, the eyes, the gaze and what's upright for itself, and shares no code with the page's geometry.
 
 **The title is exactly at a stop in every frame of its hold, and arrives in the frame nearest its cue.**
 - Stops cut the path into *moves*, and don't change its shape. The duration includes the holds. The first point's hold starts the show, and the last point's ends it.
@@ -44,11 +44,15 @@ The proofs are about the functions in site/src/rules. They don't follow trigonom
 **A title that grows or shrinks has exactly its Width in the first frame and its End width in the last, and never goes outside them.**
 - Its width changes by the same amount in every frame, whatever the pacing, and during holds too. It keeps the proportions that it would have at the larger of the two widths.
 - Both exported files end each record with `width`, and the figures by the playhead include it. With the switch off, neither does.
-- A file with an end width out of range isn't opened.
+- Proved, for every duration and frame rate: the exported records have a width if, and only if, the switch is on. It's exactly Width in the first and End width in the last, is never outside them, and is within half a thousandth of a degree of the straight line between them.
+- Only tested: that the pictures and the seats' figures use that width, the proportions, the figure by the playhead, and the CSV file's column.
+- Only tested: the switch and the slider, that Undo, Save, Open and reloading cover them, and that a file with an end width out of range isn't opened.
 
 **Growing never changes the title's direction or rotation.**
+- Proved: every exported column but `width` follows from the path and its motion alone. The outline that's drawn and measured has that frame's direction and top, whatever its size.
 
 **With the switch off, a show exports just what it did before a title could grow.**
+- Only tested: both files of the five examples and of 100 drawn shows with stops are the same, byte for byte.
 
 **A show with no holds exports just what it did before there were any.**
 - Only tested: the CSV files of the four older examples and of 200 drawn shows are the same, byte for byte.
@@ -83,7 +87,7 @@ The proofs are about the functions in site/src/rules. They don't follow trigonom
 - The function that writes the export isn't given the theater or the limits of comfort. That the page's downloads stay the same, byte for byte, is only tested, on one show.
 
 **A seat is flagged whenever any part of the title is too fast for it or leaves its viewing range.**
-- A seat's speed is that of the title's fastest part, anywhere within its outline, and its angle is that of the furthest part. Before they're rounded up for showing, a speed is right to within 2%, and an angle of up to 120° to within half a degree. That goes for every width, seat and theater. The plan, the table, the chart, the figures by the playhead, the colors on the path and "Slow it down for every seat" all go by these figures.
+- A seat's speed is that of the title's fastest part, anywhere within its outline, and its angle is that of the furthest part. Before they're rounded up for showing, a speed is right to within 2%, and an angle of up to 120° to within half a degree. That goes for every width, seat and theater, and for a title that grows or shrinks. The plan, the table, the chart, the figures by the playhead, the colors on the path and "Slow it down for every seat" all go by these figures.
 - Proved: every seat is reported on, and it's flagged if, and only if, the speed or the angle that's measured from it is over the limit in some frame. Each of the two reasons is given just when it applies, and a seat's peak is the greatest of its own figures.
 - Only tested: the measuring itself, with its accuracy, and where the eyes, the gaze and the outline are. The claims take those as given, and the model tries the whole title half a degree at a time. Rounding up is tested too.
 
@@ -101,12 +105,12 @@ Everything else is only tested, including the curve, the two projections, draggi
 
 The brief leaves these open, and this is what the page does.
 
-- **Speed is measured from each frame to the next,** for every part of the title, so turning, growing or shrinking on the spot counts as moving. A part that's below the rim isn't drawn, but is still measured.
+- **Speed is measured from each frame to the next,** for every part of the title, so turning, growing or shrinking on the spot counts as moving, and a title can be too fast even in a hold. A part that's below the rim isn't drawn, but is still measured.
 - **The viewing range is a cone** around a seat's resting gaze. Every seat faces the front, and looks above level by its recline. A figure that equals its limit passes, and figures are rounded up. The starting limits, 15°/s and 70°, are a guess and not a standard.
 - **"Slow it down for every seat" never shortens a show,** even if a shorter one would do. Near the zenith, a longer show can be faster, since it has time for a turn that a shorter one cuts off. So a duration beyond the one that's given may flag seats again.
 - **The floor has no rake of its own.** It matches the dome, with every eye 1.2 m below the plane of the rim. So tilt changes where people look, and not how fast the title seems. Nobody's head blocks the view.
 - **Upright has two meanings.** For an audience facing front, the title sails overhead without turning. That's upright for someone at the dome's center who turns to it from 20° above the front of the rim, whatever the theater. Level with the rim, it turns round as it passes the zenith. The turn limit comes first, so on a fast path, or one that circles the zenith, the title can lean for a long time. One that has fallen a whole turn behind still makes that turn up: it has been upside down by then, and the notice says so.
-- **A hold fixes where the title is, and not its rotation.** Turns are eased and centered as they are elsewhere, so one can run on into a hold, or begin before it ends. A level title that stops at the zenith twice in a row centers its turn on the whole stay.
+- **A hold fixes where the title is, and not its rotation or its width.** Turns are eased and centered as they are elsewhere, so one can run on into a hold, or begin before it ends. A level title that stops at the zenith twice in a row centers its turn on the whole stay.
 - **A time that's halfway between two frames** goes to the later one. A hold or a cue that's typed more finely than a tenth is refused, and not rounded.
 - **Rotation is measured in the projection frame,** since a roll from the horizon has no meaning at the zenith. The exported azimuth does jump there, as any azimuth must.
 - **A show** has 2 to 24 points and up to 40 characters, and lasts 2 to 60 whole seconds at 24, 30 or 60 frames a second. Letters are placed one by one from left to right, so scripts that join or run from right to left aren't drawn correctly. They aren't needed.
@@ -115,7 +119,7 @@ The brief leaves these open, and this is what the page does.
 
 | In site/src | What's there |
 |-|-|
-| rules/ | The sphere, the curve, the timetable, the title's poses and lean, the theater, the measuring, the flags, the export and the earlier shows. The claims are all here, with their lemmas in proofs/. |
+| rules/ | The sphere, the curve, the timetable, the title's poses, size and lean, the theater, the measuring, the flags, the export and the earlier shows. The claims are all here, with their lemmas in proofs/. |
 | drawing/ | The two lenses, what's drawn through them, and what a drag does. |
 | state/ | The show and its history, the playhead and the chosen seat. |
 | views/ | The markup, its styles and the page tests. |

@@ -21,14 +21,17 @@ The show is kept in the browser, and is the same in every tab. Save and Open mov
 
 ## The rules that it keeps
 
-The proofs are about the functions in site/src/rules. They don't follow trigonometry, and say nothing of a call that panics. So the geometry is tested against *the model*, in rules/model.tests: a slow calculation that works out the title's size and outline, its roll, the timetable, the eyes, the gaze and what's upright for itself, and shares no code with the page's geometry.
+The proofs are about the functions in site/src/rules, and say nothing of a call that panics. Three things are only tested, for every rule below:
+- **The geometry.** The proofs don't follow trigonometry. So they take the code's word for where a point, an eye or the title's outline is, which way is upright, and what a seat's speed and angle are. Those are tested against *the model*, in rules/model.tests, which is a slow calculation that shares no code with the page's geometry.
+- **The CSV file.** What's proved of the export is about its records and the JSON file. That the CSV file has the same records is tested.
+- **The page itself:** that it gives the rules the right show, and draws and downloads their answers.
 
 **The title is exactly at a stop in every frame of its hold, and arrives in the frame nearest its cue.**
 - Stops cut the path into *moves*, and don't change its shape. The duration includes the holds. The first point's hold starts the show, and the last point's ends it.
 - The start, the cues and the end are fixed times. Between two of them, after taking out the holds, each move gets one second. The moves share the rest in proportion to their lengths, or equally if none has any. Each arrival and departure then goes to the nearest frame, the show's end being its last frame.
 - "Ease in and out" eases each move. "Steady" keeps one speed within a move, but slows evenly to rest over the last second before a stop, and speeds up evenly over the first second after one. In a move of under two seconds, each of those takes half the move.
-- Proved, for every duration, pacing and frame rate: each stop has a hold, and the title's direction is exactly its point's in the frames of arrival and departure, and all between. It arrives within half a frame of any cue, and stays for its hold to within a frame. A hold at an end starts or ends the show. Rounding takes at most one frame from a move's second.
-- Only tested, against the model on generated shows: how the moves share the time, the pacing, and that the title reaches and leaves a stop without a jump.
+- Proved, for every duration, pacing and frame rate: the title is exactly at each stop from the frame of its arrival to that of its departure. The arrival is within half a frame of any cue, and the stay is as long as the hold, to within a frame. A hold at an end starts or ends the show. Rounding takes at most one frame from a move's second.
+- Only tested, against the model on generated shows: where the title is between stops. That covers how the moves share the time, the pacing, and that it reaches and leaves a stop neither early nor late, and without a jump.
 - Only tested: that a level title which stops at the zenith in mid-path has its turn centered on the hold, and that a title which arrives leaning goes on coming upright. The rules below for the roll, upright and the notice apply in a hold as they do anywhere else.
 
 **No move is left less than a second.**
@@ -45,17 +48,17 @@ The proofs are about the functions in site/src/rules. They don't follow trigonom
 - Its width changes by the same amount in every frame, whatever the pacing, and during holds too. It keeps the proportions that it would have at the larger of the two widths.
 - Both exported files end each record with `width`, and the figures by the playhead include it. With the switch off, neither does.
 - Proved, for every duration and frame rate: the exported records have a width if, and only if, the switch is on. It's exactly Width in the first and End width in the last, is never outside them, and is within half a thousandth of a degree of the straight line between them.
-- Only tested: that the pictures and the seats' figures use that width, the proportions, the figure by the playhead, and the CSV file's column.
+- Only tested: that the pictures and the seats' figures use that width, the proportions, and the figure by the playhead.
 - Only tested: the switch and the slider, that Undo, Save, Open and reloading cover them, and that a file with an end width out of range isn't opened.
 
 **Growing never changes the title's direction or rotation.**
-- Proved: every exported column but `width` follows from the path and its motion alone. The outline that's drawn and measured has that frame's direction and top, whatever its size.
+- Proved: every exported column but `width` follows from the path and its motion alone. The direction and top that are handed on for drawing and measuring don't depend on the size either.
 
 **With the switch off, a show exports just what it did before a title could grow.**
-- Only tested: both files of the five examples and of 100 drawn shows with stops are the same, byte for byte.
+- Only tested: both files of the five examples and of 100 generated shows with stops are the same, byte for byte.
 
 **A show with no holds exports just what it did before there were any.**
-- Only tested: the CSV files of the four older examples and of 200 drawn shows are the same, byte for byte.
+- Only tested: the CSV files of the four older examples and of 200 generated shows are the same, byte for byte.
 
 **The title never rolls on the dome faster than the turn limit, so passing overhead never flips it.**
 - Carry the title from one frame's direction to the next's along the shortest arc, without twisting it. Its *roll* is the angle from there to how it really lies in the next frame. Going round the dome isn't by itself a roll. It does change the exported rotation, by an amount that's called the *drift*. So the rotation can change faster than the limit, and by more than 4° in a frame.
@@ -65,13 +68,17 @@ The proofs are about the functions in site/src/rules. They don't follow trigonom
 - Only tested, on fixed paths: that a turn is centered on the zenith and has no jolt.
 
 **The title is upright wherever the limit on its roll lets it be.**
-- Proved: take a frame, and the slowest pace of rolling that gets from upright there to upright in every other frame in time. If that's within the turn limit, the title leans there by no more than half a second's rolling at that pace, and not at all if it's the first frame or the last. In other frames nothing limits the lean, and the title can be upside down.
-- Only tested, against the model on generated paths: which rotation is upright, in both senses, the roll that it calls for, and that the lean is really about half as much.
+- A frame's *lean* is the angle between the title's top and upright, by the chosen meaning, from 0° to 180°. A level title that's exactly at the zenith has none.
+- Proved: if staying upright never takes a faster roll than the limit, the title starts and ends upright. In between, it leans by no more than half a second's worth of the fastest roll that's needed.
+- Proved: if some turn is too fast, a frame that's far enough from it leans by no more than half a second's roll at the limit, and not at all if it's the first or the last. Far enough means that the limit leaves time for all the turning between that frame and any other, whole turns included.
+- Nothing limits the lean in the other frames, which can be the whole show. The title can be upside down there, even in a hold long before the fast turn.
+- Only tested, against the model on generated paths: which rotation is upright, in both senses, the roll that it calls for, and that the lean is really about half of what the proof allows.
+- Nothing proves which way round a level title turns as it crosses the zenith. One that goes just past it and straight back makes a needless whole turn (bug 1 in REVIEWS.md).
 
 **The page says so whenever the title leans by more than 15°.**
-- A frame's *lean* is the angle between the title's top and upright, by the chosen meaning, from 0° to 180°. A level title that's exactly at the zenith has none. The notice is under the playhead, whichever kind of setting is open. It flags no seat, and doesn't stop an export.
-- Proved: there's a notice if, and only if, some frame's rotation is more than 15° from the upright one, the short way round. It has the greatest lean, to the nearest degree, and a frame that has that lean.
-- Only tested: which rotation is upright, against the model on generated paths, and on fixed shows, that the page shows the notice with that frame's time.
+- The notice is under the playhead, whichever kind of setting is open. It flags no seat, and doesn't stop an export.
+- Proved: there's a notice if, and only if, some frame leans by more than 15°. It gives the greatest lean, to the nearest degree, and one frame that has it.
+- Only tested, on fixed shows: that the page shows the notice, with that frame's time.
 
 **Starting or ending at the zenith never by itself turns the title.**
 - One that's level with the rim keeps the rotation that it arrives with, or already has the one that it leaves with, at either pacing. If it stays at the zenith for the whole show, its rotation is 0. The azimuth that's typed for a point at the zenith makes no difference.
@@ -79,8 +86,8 @@ The proofs are about the functions in site/src/rules. They don't follow trigonom
 - All of that is only tested, on generated paths that start, end, pause or turn back there.
 
 **The export has exactly one record for each frame.**
-- Proved: there are as many records as the seconds times the frame rate, numbered in order from 0. Each has the rotation, direction and top of that frame's pose, and the JSON file reads back as those records.
-- Only tested: the rounding, the time, azimuth and elevation in each record, and that the CSV file reads back as the same records.
+- Proved: there are as many records as the seconds times the frame rate, numbered in order from 0. Each has the title's rotation, direction and top in that frame, and the JSON file reads back as those records.
+- Only tested: the rounding, and each record's time, azimuth and elevation.
 
 **The theater and the limits of comfort never change the exported frames.**
 - One show is played in many domes, so upright for an audience doesn't follow the theater.
@@ -89,17 +96,18 @@ The proofs are about the functions in site/src/rules. They don't follow trigonom
 **A seat is flagged whenever any part of the title is too fast for it or leaves its viewing range.**
 - A seat's speed is that of the title's fastest part, anywhere within its outline, and its angle is that of the furthest part. Before they're rounded up for showing, a speed is right to within 2%, and an angle of up to 120° to within half a degree. That goes for every width, seat and theater, and for a title that grows or shrinks. The plan, the table, the chart, the figures by the playhead, the colors on the path and "Slow it down for every seat" all go by these figures.
 - Proved: every seat is reported on, and it's flagged if, and only if, the speed or the angle that's measured from it is over the limit in some frame. Each of the two reasons is given just when it applies, and a seat's peak is the greatest of its own figures.
-- Only tested: the measuring itself, with its accuracy, and where the eyes, the gaze and the outline are. The claims take those as given, and the model tries the whole title half a degree at a time. Rounding up is tested too.
+- Only tested: the measuring itself, its accuracy, and the rounding up. The model tries the whole title, half a degree at a time.
 
 **Each row of the table sums up its own seats.**
-- Proved: there's a summary for each row. It has the number of that row's seats that are flagged, their greatest speed and angle, a seat that has that speed, and just the frames in which one of them is troubled.
+- Proved: there's a summary for each row. It counts the row's flagged seats, gives the greatest speed and angle of any seat in the row, and names a seat that has that speed. It marks just the frames in which the title is too fast or out of range for one of the row's seats.
 - Checked on every call: that it's given a report for each seat, in order, and that those have the same number of frames.
 
 **"Slow it down for every seat" lengthens the show until it's too fast for no seat, if it can.**
-- Proved: it's the first such duration, from the show's own up to 60 seconds, and there's a refusal only if all of those are too fast for some seat. That goes by the same measured speeds as the flags.
-- Only tested: that the button changes just the duration, so that holds and cues stay, and that the plan then has no seat too fast. If it refuses a show that has a cue, it says that moving a cue may help.
+- Proved: of the durations from the show's own up to 60 seconds, it picks the first that it measures as too fast for no seat. It refuses only if there's none.
+- Only tested: that it measures the same title and motion as the flags do, so that the plan then has no seat too fast.
+- Only tested: that the button changes just the duration, so that holds and cues stay. If it refuses a show that has a cue, it says that moving a cue may help.
 
-Everything else is only tested, including the curve, the two projections, dragging, saving, that the page gives the rules the right show, and all that it draws. The page tests read back the plan, the table and the downloads on 20 generated shows, and the chart, the figures by the playhead and the dome's drawings on fixed ones. That the show outlasts a crash of the browser has only been tried by hand.
+Everything else is only tested, including the curve, the two projections, dragging and saving. The page tests read back the plan, the table and the downloads on 20 generated shows, and the chart, the figures by the playhead and the dome's drawings on fixed ones. That the show outlasts a crash of the browser has only been tried by hand.
 
 ## What it assumes
 
@@ -109,7 +117,7 @@ The brief leaves these open, and this is what the page does.
 - **The viewing range is a cone** around a seat's resting gaze. Every seat faces the front, and looks above level by its recline. A figure that equals its limit passes, and figures are rounded up. The starting limits, 15°/s and 70°, are a guess and not a standard.
 - **"Slow it down for every seat" never shortens a show,** even if a shorter one would do. Near the zenith, a longer show can be faster, since it has time for a turn that a shorter one cuts off. So a duration beyond the one that's given may flag seats again.
 - **The floor has no rake of its own.** It matches the dome, with every eye 1.2 m below the plane of the rim. So tilt changes where people look, and not how fast the title seems. Nobody's head blocks the view.
-- **Upright has two meanings.** For an audience facing front, the title sails overhead without turning. That's upright for someone at the dome's center who turns to it from 20° above the front of the rim, whatever the theater. Level with the rim, it turns round as it passes the zenith. The turn limit comes first, so on a fast path, or one that circles the zenith, the title can lean for a long time. One that has fallen a whole turn behind still makes that turn up: it has been upside down by then, and the notice says so.
+- **Upright has two meanings.** For an audience facing front, the title sails overhead without turning. That's upright for someone at the dome's center who turns to it from 20° above the front of the rim, whatever the theater. Level with the rim, it turns round as it passes the zenith. The turn limit comes first, so on a fast path, or one that circles the zenith, the title can lean for a long time. It doesn't skip whole turns, so it can spin for a long time before a fast turn as well as after it. The notice gives just one time, that of the greatest lean.
 - **A hold fixes where the title is, and not its rotation or its width.** Turns are eased and centered as they are elsewhere, so one can run on into a hold, or begin before it ends. A level title that stops at the zenith twice in a row centers its turn on the whole stay.
 - **A time that's halfway between two frames** goes to the later one. A hold or a cue that's typed more finely than a tenth is refused, and not rounded.
 - **Rotation is measured in the projection frame,** since a roll from the horizon has no meaning at the zenith. The exported azimuth does jump there, as any azimuth must.

@@ -2,6 +2,7 @@
 import json
 import test_tabs { BrowserTab, css, open_tab }
 import ../rules/show { Show }
+import ../rules/sphere { Place }
 
 pub fn open_with(design: Show) -> BrowserTab {
   tab = open_tab("/")
@@ -12,6 +13,10 @@ pub fn open_with(design: Show) -> BrowserTab {
 
 pub fn saved_show(tab: BrowserTab) -> Show {
   json.try_decode<Show>(tab.stored(:unsent, "show") else "") else panic("a show has been saved")
+}
+
+pub fn is_point_near(tab: BrowserTab, index: Size, place: Place) -> Bool {
+  sphere.angle_between(saved_show(tab).flight.places[index].direction(), place.direction()) < 1.0
 }
 
 pub fn exported(tab: BrowserTab) -> Text {

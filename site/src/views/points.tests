@@ -1,17 +1,13 @@
 import test_tabs { BrowserTab, css, open_tab, role }
 import ../rules/flight { Flight, Places }
 import ../rules/samples { climb, in_starting_theater, stop_at, the_rise }
-import ./driver { hold, numbers_in, open_with, saved_show }
+import ./driver { hold, is_point_near, numbers_in, open_with, saved_show }
 
 with test_tabs
 
 // Where the climb's first point is drawn in the fisheye, at 2.4 units to a degree.
 const start = (240.0, 408.0)
 const first_handle = `#fisheye [aria-label="Point 1"]`
-
-fn is_point_near(tab: BrowserTab, index: Size, place: Place) -> Bool {
-  sphere.angle_between(saved_show(tab).flight.places[index].direction(), place.direction()) < 1.0
-}
 
 test "a drag in the fisheye is one step to undo, and outlasts a reload" {
   tab = open_with(climb)

@@ -1,6 +1,10 @@
 // The pictures stay still from a press to its release.
+import json
+import random { Rng }
 import test_tabs { BoundingBox, BrowserTab, css }
 import ../rules/examples { Example }
+import ../rules/samples
+import ../rules/show { Show }
 import ../rules/sphere { Place }
 import ./driver { hold, is_point_near, open_with }
 
@@ -33,4 +37,62 @@ test "clicking a point whose number is longer leaves it where it is" {
   expect tab.is_visible("Point 10 of 10") and pictures(tab) == before
   tab.pointer_up()
   expect is_point_near(tab, 9, Place(150.0, 25.0)) and pictures(tab) == before
+}
+
+// These differ in all that the page makes room for: the notice, stops, the width and the points.
+fn shows() -> List<Show> {
+  (overhead, stop) = (Example.overhead.show(), Example.stop.show())
+  [
+    overhead,
+    samples.with_growth(stop, 1),
+    overhead.with_places(List.filled_by(24, i => Place(F64(i) * 15.0 - 180.0, 70.0))),
+    samples.climb,
+  ]
+}
+
+fn disturb(tab: BrowserTab, picture: Str, edit chance: Rng) {
+  keys = ["escape", "delete", "ctrl+z", "shift+tab", "tab", "enter", "end"]
+  match chance.below(4) {
+    0 => tab.press(keys[chance.below(keys.size)])
+    1 => tab.store(:unsent, "show", json.encode(shows()[chance.below(4)]))
+    else => tab.point_at(css(picture), F64(chance.between(0, 480)), F64(chance.between(0, 480)))
+  }
+}
+
+test "nothing that happens during a press moves the pictures, in any window, however it's scrolled" {
+  set_time_limit(120s)
+  var chance = random.new(u64(each(0..8)))
+  tab = open_with(shows()[chance.below(4)])
+  for _ in 0..3 {
+    tab.resize(chance.between(360, 2000), chance.between(500, 1100))
+    tab.click(["Reshape", "Slide", "Draw"][chance.below(3)])
+    picture = ["#fisheye", "#seat-view"][chance.below(2)]
+    tab.scroll_by(css(picture), 0.0, [0.0, 60.0, 5000.0][chance.below(3)])
+    tab.point_at(css(picture), 240.0, 240.0)
+    before = pictures(tab)
+    tab.pointer_down()
+    for _ in 0..6 {
+      disturb(tab, picture, edit chance)
+      expect pictures(tab) == before
+    }
+
+    tab.pointer_up()
+  }
+}
+
+test "nor does the entry that a press ends, though it takes the lean notice away" {
+  is_finger = each(false, true)
+  tab = open_with(Example.overhead.show())
+  tab.resize(1440, 900)
+  tab.press_in(css(`#fisheye [aria-label="Point 3"]`), "enter")
+  tab.type("Azimuth", "0")
+  scroll_to_bottom(tab)
+  before = pictures(tab)
+  if is_finger {
+    tab.finger_down(css("#fisheye"), 240.0, 408.0)
+  } else {
+    hold(tab, "#fisheye", (240.0, 408.0), (240.0, 408.0))
+  }
+
+  expect tab.count(css("#lean")) == 0 and pictures(tab) == before
 }

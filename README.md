@@ -40,6 +40,10 @@ The proofs are about the functions in site/src/rules, and say nothing of a call 
 - Checked whenever a show is made, changed or read: that it fits, and that only a stop between the ends has a cue.
 - Only tested: the messages, and that a refusal changes nothing and leaves nothing to undo.
 
+**Both pictures stay still from a press to its release, so a point lands where it's aimed.**
+- They're fixed in the window for that long, whatever else changes. Nor does the page scroll back when it gets shorter, as it does when the lean notice goes. It leaves that room blank until it's scrolled out of sight.
+- Only tested, in generated windows and scroll positions, with moves, keys and another tab's changes in mid-press.
+
 **A hold and a cue stay with their point.**
 - That's so when it's dragged, typed, nudged or slid, and when other points come or go. A cue is cleared if its point ceases to be a stop between the two ends. A new point has neither, and drawing a new path clears them all.
 - All of that is only tested, as is that Undo, Save, Open and reloading cover them.

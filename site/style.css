@@ -12,6 +12,7 @@
   --too-fast: #ff7a59;
   --out-of-range: #c39bff;
   --stop: #5cb8ff;
+  scrollbar-gutter: stable;
 }
 
 /* The page is always dark on a screen, as the theater is. */
@@ -33,7 +34,6 @@
   align-content: start;
   gap: var(--gutter);
   max-width: 120rem;
-  min-height: 100dvh;
   margin-inline: auto;
   padding: var(--gutter) 1rem;
 }

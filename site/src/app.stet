@@ -1,6 +1,7 @@
 import site
 import widgets/toasts
 import widgets/tooltips
+import ./state/layout
 import ./views/audience { Audience }
 import ./views/help { Help }
 import ./views/lean_notice { LeanNotice }
@@ -15,7 +16,7 @@ import ./views/transport { Transport }
 const config = site.Config { wasm: ["site/src/rules/comfort"] }
 
 view Page() {
-  <div class="app dark" on.keydown={help.run_shortcut(event)}>
+  <div class="app dark" style.min-height="max(100dvh, {layout.least_height}px)" on.keydown={help.run_shortcut(event)}>
     <Masthead/>
     <main>
       <PathBar/>

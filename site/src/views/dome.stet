@@ -7,6 +7,7 @@ import ../drawing/shapes
 import ../rules/gauge { Gauge }
 import ../state/analysis
 import ../state/editor
+import ../state/layout
 import ../state/playback
 import ../state/viewer
 import ./points { Handles, handle_id }
@@ -22,6 +23,7 @@ pub view Dome(lens: Lens, label: Str, children: view(), ...svg) {
 
   fn press(event: PointerEvent) {
     if event.button != 0 { return }
+    layout.press(event.id)
     reach = if event.touch { finger_reach } else { mouse_reach }
     editor.begin_drag(event.id, lens, spot_of(event), reach * units_per_pixel(event))
 
@@ -37,7 +39,10 @@ pub view Dome(lens: Lens, label: Str, children: view(), ...svg) {
     viewBox="0 0 {lens.size().x} {lens.size().y}"
     role="group"
     aria-label={label}
-    on.pointerenter={if event.touch { leave_field() }}
+    on.pointerenter={
+      layout.keep_what_is_scrolled_to()
+      if event.touch { leave_field() }
+    }
     on.pointerdown={press(event)}
     on.pointermove={editor.continue_drag(event.id, spot_of(event))}
     on.pointerup={editor.end_drag(event.id)}

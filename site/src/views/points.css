@@ -16,6 +16,8 @@
 .notes p { margin: 0; font-size: 0.8rem; }
 #stop-times { flex: 1 1 26rem; min-width: 0; font-variant-numeric: tabular-nums; text-align: end; white-space: nowrap; }
 .selected-point, label { display: flex; flex-wrap: wrap; align-items: center; gap: 0.5rem; }
+/* It has room for any number, or choosing a point could wrap the bar and move the pictures. */
+.selected-point strong { width: 7em; text-align: end; white-space: nowrap; }
 label { color: var(--muted-foreground); font-weight: 400; }
 input { width: 4.2rem; font-variant-numeric: tabular-nums; }
 input:read-only { opacity: 0.5; }
@@ -35,6 +37,6 @@ input:read-only { opacity: 0.5; }
   #stop-times { font-size: 0.75rem; }
   .path-bar { align-items: end; column-gap: 0.5rem; }
   .selected-point { display: grid; flex: 1 1 15rem; grid-template-columns: repeat(4, 1fr); }
-  .selected-point strong { grid-column: 1 / -1; }
+  .selected-point strong { grid-column: 1 / -1; text-align: start; }
   input { width: 100%; min-width: 0; padding-inline: 0.4rem; }
 }

@@ -1,4 +1,5 @@
 .stage { display: grid; grid-template-columns: 2fr 3fr; gap: var(--gutter); }
+.pinned { position: fixed; z-index: 1; }
 .compass { fill: #8593bd; font-size: 11px; letter-spacing: 0.16em; text-anchor: middle; }
 .person { fill: url(#skylight); }
 

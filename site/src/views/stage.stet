@@ -2,11 +2,23 @@
 import ../drawing/scenery
 import ../drawing/shapes
 import ../state/analysis
+import ../state/layout
 import ../state/viewer
 import ./dome { Dome }
 
+// While the pictures are pinned, the element round them keeps their room in the page.
 pub view Stage() {
-  <div class="stage">
+  <div style.height={if layout.pin is some(pin) { "{pin.height}px" } else { "auto" }}><Pictures/></div>
+}
+
+view Pictures() {
+  <div
+    class="stage"
+    class.pinned={layout.pin is not none}
+    style.left="{layout.pin?.x else 0.0}px"
+    style.top="{layout.pin?.y else 0.0}px"
+    style.width={if layout.pin is some(pin) { "{pin.width}px" } else { "auto" }}
+  >
     <section class="panel">
       <header><h2>"Projection frame"</h2><small>"Fisheye"</small></header>
       <Dome id="fisheye" lens={:fisheye} label="The path in the projection frame"><Compass/></Dome>

@@ -19,6 +19,9 @@ test "the lean notice can go during a drag at the bottom of the page" {
   tab = open_with(Example.overhead.show())
   tab.resize(width, height)
   scroll_to_bottom(tab)
+
+  // The test's pointer scrolls the whole picture into view as it arrives.
+  tab.point_at(css("#fisheye"), 240.0, 120.0)
   before = pictures(tab)
   expect tab.count(css("#lean")) == 1
   hold(tab, "#fisheye", (240.0, 120.0), (240.0, 336.0))
@@ -95,4 +98,17 @@ test "nor does the entry that a press ends, though it takes the lean notice away
   }
 
   expect tab.count(css("#lean")) == 0 and pictures(tab) == before
+}
+
+test "the pictures scroll with the page again after the release, even one behind a dialog" {
+  tab = open_with(samples.climb)
+  tab.resize(1440, 600)
+  hold(tab, "#fisheye", (240.0, 408.0), (300.0, 408.0))
+  has_dialog = each(false, true)
+  if has_dialog { tab.press("?") }
+  tab.pointer_up()
+  if has_dialog { tab.click("Close") }
+  before = pictures(tab)[0].y
+  tab.scroll_by(css("#fisheye"), 0.0, 40.0)
+  expect pictures(tab)[0].y == before - 40.0
 }

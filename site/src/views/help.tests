@@ -62,3 +62,70 @@ test "Delete in the middle of a slide abandons it, and only removes the point" {
   tab.click("Undo")
   expect saved_show(tab) == Example.sweep.show() and tab.is_disabled("Undo")
 }
+
+// A point has just been added and a change undone, so Undo and Redo could each remove one.
+test "no shortcut that's pressed in any text field changes the path or the playhead" {
+  set_time_limit(120s)
+  tab = open_with(Example.stop.show())
+  for button in ["Add a point", "Remove this point", "Undo"] { tab.click(button) }
+  tab.focus(css("#fisheye [aria-label=\"Point {each(1..=4)}\"]"))
+  (design, frame) = (saved_show(tab), tab.value("Frame"))
+  for field in ["Azimuth", "Elevation", "Hold", "Cue", "Words"] {
+    if tab.is_disabled(field) { continue }
+    for command in commands {
+      tab.press_in(field, command.keys.replace("mod", "ctrl"))
+      expect saved_show(tab).flight == design.flight and tab.value("Frame") == frame
+      expect tab.is_focused(field) and tab.is_visible("Play")
+      tab.press("tab")
+    }
+  }
+}
+
+fn change_point(tab: BrowserTab, change: (Str, Str)) {
+  match change {
+    ("", key) => tab.press(key)
+    (button, "") => tab.press_in(button, "enter")
+    (field, text) => {
+      tab.type(field, text)
+      tab.press("enter")
+    }
+  }
+}
+
+// The stop, which is point 2, is drawn at (240, 379), and the line passes (248, 353).
+test "a change to the points in the middle of any drag keeps nothing of that drag" {
+  set_time_limit(120s)
+  (tool, from) = each(
+    ("Reshape", (240.0, 379.0)),
+    ("Reshape", (248.0, 353.0)),
+    ("Slide", (240.0, 200.0)),
+    ("Draw", (240.0, 200.0)),
+  )
+
+  // A point that's being pulled out of the line goes with the drag, and leaves nothing to change.
+  is_pulled_out = from.0 == 248.0
+  tab = open_with(Example.stop.show())
+  for change in [
+    ("", "delete"),
+    ("Add a point", ""),
+    ("Azimuth", "5"),
+    ("Elevation", "35"),
+    ("Hold", "2"),
+    ("Cue", "4"),
+  ] {
+    if change.0 == "Cue" and (is_pulled_out or tool == "Draw") { continue }  // It's read-only.
+    tab.click(tool)
+    tab.focus(css(`#fisheye [aria-label="Point 2"]`))
+    if not is_pulled_out { change_point(tab, change) }
+    expected = saved_show(tab)
+    if not is_pulled_out { tab.click("Undo") }
+
+    tab.focus(css(`#fisheye [aria-label="Point 2"]`))
+    hold(tab, "#fisheye", from, (140.0, 260.0))
+    change_point(tab, change)
+    tab.pointer_up()
+    expect saved_show(tab) == expected
+    if not is_pulled_out { tab.click("Undo") }
+    expect saved_show(tab) == Example.stop.show() and tab.is_disabled("Undo")
+  }
+}

@@ -12,7 +12,7 @@ import ../rules/flight { Places, Seconds }
 import ../rules/reshaping
 import ../rules/shelf
 import ../rules/show { Show }
-import ../rules/sphere { Place }
+import ../rules/sphere { Azimuth, Elevation, Place }
 import ../rules/timetable { Stop, Tenths, Time }
 
 pub data Drag { pointer: Int, gesture: Gesture }
@@ -135,13 +135,34 @@ pub fn move_point(index: Size, place: Place) {
   })
 }
 
+// Abandons any drag, so that `places` are the saved ones, and returns which of them is selected.
+// That's none if the selected point was being pulled out of the line, and so has gone with the drag.
+fn point_to_change() -> Size? {
+  is_held = @drag?.gesture.held_index() is not none
+  is_pulled_out = is_held and @places.size > @saved.value.flight.places.size
+  cancel_drag()
+  if is_pulled_out { none } else { @selected_point }
+}
+
+pub fn set_azimuth(azimuth: Azimuth) {
+  index = point_to_change() else return
+  move_point(index, Place { ..@places[index], azimuth })
+}
+
+pub fn set_elevation(elevation: Elevation) {
+  index = point_to_change() else return
+  move_point(index, Place { ..@places[index], elevation })
+}
+
 // A hold of 0 is no stop, and so takes the cue with it.
-pub fn set_hold(index: Size, typed: Tenths) {
+pub fn set_hold(typed: Tenths) {
+  index = point_to_change() else return
   hold = Time.of(typed) else return refuse(out_of_range)
   set_stop(index, if hold == 0.0 { none } else { Stop { hold, cue: @places[index].cue() } })
 }
 
-pub fn set_cue(index: Size, typed: Tenths?) {
+pub fn set_cue(typed: Tenths?) {
+  index = point_to_change() else return
   stop = @places[index].stop else return
   cue = if typed is some(time) {
     some(Time.of(time) else return refuse(out_of_range))
@@ -160,14 +181,16 @@ fn set_stop(index: Size, stop: Stop?) {
 
 // The new point goes after the selected one, or before it if that's the last.
 pub fn add_point() {
-  leg = min(@selected_point, @places.size - 2)
+  index = point_to_change() else return
+  leg = min(index, @places.size - 2)
   longer = reshaping.split_leg(@places, leg) else return
   set_places(longer)
   @chosen_point = leg + 1
 }
 
 pub fn remove_point() {
-  set_places(reshaping.without_place(@places, @selected_point) else return)
+  index = point_to_change() else return
+  set_places(reshaping.without_place(@places, index) else return)
 }
 
 fn set_places(next: Places) { replace_show(@saved.value.with_places(next)) }

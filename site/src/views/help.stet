@@ -1,4 +1,5 @@
 // The keyboard's shortcuts, and the dialog that lists them and explains the pictures.
+import page
 import widgets/dialog
 import widgets/shortcuts { Command }
 import ../state/editor
@@ -23,6 +24,8 @@ var is_open = false
 pub fn open() { @is_open = true }
 
 pub fn run_shortcut(press: KeyEvent) {
+  // The listener doesn't count Cue as a text field while it's read-only or disabled.
+  if page.exists(".cue:focus-within") and not @listener.is_free_in_field(press) { return }
   shortcut = @listener.press(press, commands) else return
   match shortcut {
     :play => playback.toggle()

@@ -51,6 +51,16 @@ test "nor does it just after the hold has been taken away" {
   expect saved_show(tab).flight.places == [Place(-20.0, 12.0), Place(0.0, 32.0), Place(12.0, 54.0)]
 }
 
+test "nor does it after a click on the Cue of an end, which is disabled" {
+  tab = open_with(Example.sweep.show())
+  label = tab.bounding_box(css(".cue"))
+  tab.point_at(css(".cue"), label.width - 20.0, label.height / 2.0)
+  tab.pointer_down()
+  tab.pointer_up()
+  tab.press("delete")
+  expect saved_show(tab) == Example.sweep.show()
+}
+
 test "Delete in the middle of a slide abandons it, and only removes the point" {
   tab = open_with(Example.sweep.show())
   select(tab, 2)

@@ -130,6 +130,7 @@ view StopTimes() {
 view SelectedPoint(index: Size, place: Place) {
   live hold: Tenths = place.stop?.hold else 0.0
   live cue: Tenths? = place.cue()
+  live is_end = index == 0 or index == editor.places.size - 1
 
   <div class="selected-point" on.change={editor.finish_adjusting()}>
     <strong>"Point {index + 1} of {editor.places.size}"</strong>
@@ -138,7 +139,7 @@ view SelectedPoint(index: Size, place: Place) {
       <input
         id="azimuth"
         value={place.azimuth}
-        on.change={editor.move_point(index, Place { ..place, azimuth: value })}
+        on.change={editor.set_azimuth(value)}
       />
     </label>
     <label>
@@ -146,22 +147,23 @@ view SelectedPoint(index: Size, place: Place) {
       <input
         inputmode="decimal"
         value={place.elevation}
-        on.change={editor.move_point(index, Place { ..place, elevation: value })}
+        on.change={editor.set_elevation(value)}
       />
     </label>
     <label>
       "Hold"
-      <input inputmode="decimal" value={@hold} on.change={editor.set_hold(index, value)}/>
+      <input inputmode="decimal" value={@hold} on.change={editor.set_hold(value)}/>
     </label>
     // Tab would skip a disabled field, though the hold that it leaves is about to allow a cue.
-    <label>
+    // When it is disabled, a click on it gives the label the focus, which keeps the shortcuts off.
+    <label class="cue" tabindex={if @is_end { -1 } else { none }}>
       "Cue"
       <input
         inputmode="decimal"
-        disabled={index == 0 or index == editor.places.size - 1}
+        disabled={@is_end}
         readonly={not place.is_stop()}
         value={@cue}
-        on.change={editor.set_cue(index, value)}
+        on.change={editor.set_cue(value)}
       />
     </label>
   </div>

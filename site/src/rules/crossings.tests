@@ -1,9 +1,14 @@
 // A level title that crosses the zenith, and comes back.
+import codec
+import random { Rng }
+import sha256
 import ./comfort { Track }
 import ./examples { Example }
-import ./flight { Flight, Places, Seconds }
-import ./samples { stop_at }
+import ./flight { Flight, Places, Seconds, Upright }
+import ./records
+import ./samples { drawn_show, one_width, stop_at, with_stops }
 import ./sphere { Place }
+import ./timetable { Stop }
 
 const low = Place(0.0, 20.0)
 const top = Place(0.0, 90.0)
@@ -39,4 +44,107 @@ test "it ends as it began on another line too" {
 test "with time to turn, it turns round and then turns back" {
   turned = rotations([low, Place(180.0, 60.0), low], 40)
   expect turned[0] == 0 and turned[600].abs() == 180_000 and turned[1199] == 0
+}
+
+// A place on the great circle through the zenith and `azimuth`, on one side of it or the other.
+fn on_line(azimuth: F64, is_beyond: Bool, elevation: F64) -> Place {
+  around = azimuth + if is_beyond { 180.0 } else { 0.0 }
+  Place(sphere.tenths((around + 180.0).floor_mod(360.0) - 180.0), elevation)
+}
+
+fn drawn_azimuth(edit chance: Rng) -> F64 { F64(chance.between(-1800, 1800)) / 10.0 }
+
+// The holds at its ends leave time for any turn. The stops between make the way back unlike the way
+// out, and can make either of them very fast.
+fn unhurried(places: Places, seed: u64) -> Flight {
+  var timed = copy places
+  timed[0].stop = Stop { hold: 20.0 }
+  timed[places.size - 1].stop = Stop { hold: 20.0 }
+  plain = Flight { ..drawn_show(seed).flight, places, seconds: 10, turn_rate: 90 }
+  for i, place in with_stops(plain, seed).places[1..places.size - 1] {
+    timed[i + 1].stop = place.stop.map(it => Stop { ..it, cue: it.cue.map(cue => cue + 20.0) })
+  }
+
+  Flight { ..plain, places: timed, seconds: 50 }
+}
+
+// The line can be straight or curved, and go through the zenith, just beside it or round it.
+test "a title that goes out and back along any line ends with the rotation that it began with" (
+  seed: u64,
+  upright: Upright,
+) {
+  set_time_limit(120s)
+  var chance = random.new(seed)
+  azimuth = drawn_azimuth(edit chance)
+  var out: List<Place> = [Place(azimuth, F64(chance.between(0, 89)))]
+  for _ in 0..chance.between(1, 5) {
+    elevation = [90.0, 89.9, 89.0, F64(chance.between(0, 89))][min(chance.below(6), 3)]
+    bend = [0.0, 0.0, 0.1, -3.0, drawn_azimuth(edit chance)][chance.below(5)]
+    out.push(on_line(azimuth + bend, chance.chance(0.5), elevation))
+  }
+
+  poses = Flight { ..unhurried(out + out.reversed()[1..], seed), upright }.poses()
+  expect poses[poses.size - 1].rotation == poses[0].rotation
+}
+
+test "going to and fro over the zenith, however often and however far, takes just one half turn" (
+  seed: u64,
+) {
+  set_time_limit(120s)
+  var chance = random.new(seed)
+  azimuth = drawn_azimuth(edit chance)
+  var places = List<Place>()
+  for _ in 0..chance.between(3, 6) {
+    if chance.chance(0.3) and not places.is_empty() { places.push(top) }
+    places.push(on_line(azimuth, chance.chance(0.5), F64(chance.between(0, 88))))
+  }
+
+  turned = Flight { ..unhurried(places, seed), upright: :rim }.poses().map(pose => pose.rotation)
+  expect turned.all(it => (it - turned[0]).abs() <= 180_000)
+  if places[places.size - 1].azimuth == places[0].azimuth { expect turned.last() == turned[0] }
+}
+
+// A hand wanders by a few degrees, so the way back isn't quite the way out.
+test "a path that's drawn through the zenith and back undoes its turn" (seed: u64) {
+  set_time_limit(120s)
+  var chance = random.new(seed)
+  azimuth = drawn_azimuth(edit chance)
+  places = [30, 60, 90, 120, 150, 120, 90, 60, 30].map(along => {
+    on_line(azimuth + F64(chance.between(-5, 5)), along > 90, F64(min(along, 180 - along)))
+  })
+
+  poses = Flight { ..unhurried(places, seed), upright: :rim }.poses()
+  expect (poses[poses.size - 1].rotation - poses[0].rotation).abs() <= 10_000
+}
+
+test "a title still takes the short way at a corner, and a whole turn for a lap" {
+  pinwheel: Places = [low, top, Place(90.0, 20.0), Place(180.0, 20.0), top, Place(-90.0, 20.0)]
+  expect rotations(pinwheel, 60).last() == -270_000
+  expect rotations([Place(1.0, 20.0), Place(180.0, 88.0), Place(-1.0, 20.0)], 60).last() == -359_000
+}
+
+// The digest is of the files that the page wrote before a title could undo its turn.
+test "200 drawn shows that cross the zenith once, or just miss it, export what they always have" {
+  set_time_limit(120s)
+  files = List.filled_by(200, i => {
+    var chance = random.new(u64(i))
+    (azimuth, bend) = (drawn_azimuth(edit chance), [0.0, 0.0, 0.1, -2.0, 30.0][chance.below(5)])
+    (from, to) = (Place(azimuth, 20.0), on_line(azimuth + bend, true, F64(chance.between(0, 89))))
+    aside = on_line(azimuth + 90.0, false, 89.9)
+    routes: List<Places> = [
+      [from, to],
+      [from, top, to],
+      [top, from, top, to, top],
+      [from, aside, to],
+    ]
+    plain = Flight {
+      ..drawn_show(u64(i), max_seconds: 6).flight,
+      places: routes[i % 4],
+      upright: :rim,
+    }
+
+    records.to_csv(if chance.chance(0.5) { with_stops(plain, u64(i)) } else { plain }, one_width)
+  })
+
+  expect codec.hex(sha256.sha256(files.join(""))[..8]) == "350850ff72a2b0f6"
 }

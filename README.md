@@ -77,7 +77,14 @@ The proofs are about the functions in site/src/rules, and say nothing of a call 
 - Proved: if some turn is too fast, a frame that's far enough from it leans by no more than half a second's roll at the limit, and not at all if it's the first or the last. Far enough means that the limit leaves time for all the turning between that frame and any other, whole turns included.
 - Nothing limits the lean in the other frames, which can be the whole show. The title can be upside down there, even in a hold long before the fast turn.
 - Only tested, against the model on generated paths: which rotation is upright, in both senses, the roll that it calls for, and that the lean is really about half of what the proof allows.
-- Nothing proves which way round a level title turns as it crosses the zenith. One that goes just past it and straight back makes a needless whole turn (bug 1 in REVIEWS.md).
+
+**A title that goes out and comes back along the same line, with time to turn, ends with the rotation that it began with.**
+- A path *crosses* the zenith if it goes through it, to within a thousandth of a degree, and the points on either side make a bend of at most 40° there. Either way round would then do for a level title, and **at each crossing it turns the opposite way from the crossing before.**
+- The first crossing takes the shorter way. If the two are equal, it goes clockwise, or by way of a rotation of 0 if a frame falls exactly on the zenith outside a hold. A sharper corner or a near miss isn't a crossing, and takes the shorter way, so a lap round the zenith is a whole turn.
+- Frames can cut across to the other side of a near miss, on the way out but not on the way back. So if a path's points are the same backward, any whole turn that's left over is taken out at its sharpest turn.
+- A title that starts at the zenith has the rotation that it leaves with, so on a curved line its two ends can differ a little.
+- Proved: all of this only ever changes upright by whole turns, and changes nothing if staying upright never takes a faster roll than the limit.
+- Only tested, on generated paths that are straight, curved or unsteady: finding the crossings, the way round that's taken, and the rotation at the end. So is that 200 shows which cross once or never export the same CSV files as before this rule.
 
 **The page says so whenever the title leans by more than 15°.**
 - The notice is under the playhead, whichever kind of setting is open. It flags no seat, and doesn't stop an export.

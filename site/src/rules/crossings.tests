@@ -1,4 +1,4 @@
-// A level title that crosses the zenith, and comes back.
+// Which way round a level title turns as it crosses the zenith.
 import codec
 import random { Rng }
 import sha256

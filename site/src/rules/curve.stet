@@ -1,10 +1,16 @@
 // A smooth curve through places on the dome, which can be followed at an even speed.
 //
 // Each leg is a cubic Bézier curve that's built from great-circle arcs in place of straight lines.
-// Nothing here uses azimuth or elevation, so the zenith is a point like any other.
-import ./sphere { Place, Vector, angle_between, heading, onto_dome, slerp, travel }
+// Its shape owes nothing to azimuth or elevation, so the zenith is a point like any other.
+import ./sphere { Place, Vector, angle_between, heading, onto_dome, slerp, travel, zenith }
 
 const samples_per_leg = 64
+
+// In degrees. The export can't tell a place that's this near the zenith from one that's on it.
+pub const hairs_breadth = 0.001
+
+// At a sharper corner, both legs keep to its inside, and so that's plainly the short way round.
+const most_bend_in_crossing = 40.0
 
 // `leg` counts from 0, and `distance` is in degrees from the start of the curve.
 pub data Sample { point: Vector, leg: Size, distance: F64 }
@@ -55,6 +61,27 @@ pub fn Curve.at_distance(self, distance: F64) -> Vector {
   gap = after.distance - before.distance
   if gap <= 0.0 { return after.point }
   slerp(before.point, after.point, (distance - before.distance) / gap)
+}
+
+// How far along the curve it crosses the zenith, each time that it does. That's where it goes
+// through the zenith and carries on, from a place on one side to a place on the other.
+pub fn Curve.crossings(self) -> List<F64> {
+  var found = List<F64>()
+  off_zenith = List.filled_by(@samples.size, i => i)
+    .filter(i => angle_between(@samples[i].point, zenith) > hairs_breadth)
+  for i in 1..off_zenith.size {
+    (before, after) = (off_zenith[i - 1], off_zenith[i])
+    distance = @samples[before].distance + angle_between(@samples[before].point, zenith)
+    if distance > @samples[after].distance { continue }
+    if angle_between(@at_distance(distance), zenith) > hairs_breadth { continue }
+
+    from = @samples[before / samples_per_leg * samples_per_leg].point
+    to = @samples[after.ceil_div(samples_per_leg) * samples_per_leg].point
+    bend = angle_between(-heading(zenith, from), heading(zenith, to))
+    if bend <= most_bend_in_crossing { found.push(distance) }
+  }
+
+  found
 }
 
 // A leg's two ends, with the handles that steer it between them.

@@ -1,9 +1,10 @@
 // How the title moves: the designer's choices, and the pose that they give it in each frame.
 import json { Json }
-import ./curve { Curve }
+import ./curve { Curve, hairs_breadth }
+import ./gauge { Span }
 import ./sphere { Place, Vector, carry, front, zenith }
 import ./timetable { Hold }
-import ./turning { is_gradual, keeps_up, units_per_degree }
+import ./turning { differ_by_whole_turns, is_gradual, keeps_up, units_per_degree }
 
 pub const max_places = 24
 pub const max_seconds = 60
@@ -87,7 +88,7 @@ pub fn Flight.poses(self) -> List<Pose> {
   spec carried = drifts_along(route)
   claim keeps_up(
     range_list(0, result.size).map(frame => result[frame].rotation - carried[frame]),
-    @upright.twists_along(route, carried, timed),
+    @wanted_twists(Curve.through(@places), timed, route, carried),
     @turn_rate * 1000 / @frame_rate,
     @frame_rate / 2,
   )
@@ -101,7 +102,7 @@ pub fn Flight.poses(self) -> List<Pose> {
 
   // A title's twist is its rotation less its drift so far, and so changes by just its roll.
   drifts = drifts_along(directions)
-  twists = turning.follow(@upright.twists_along(directions, drifts, stays), step, half_second)
+  twists = turning.follow(@wanted_twists(curve, stays, directions, drifts), step, half_second)
   List.filled_by(count, frame => Pose {
     direction: directions[frame],
     rotation: twists[frame] + drifts[frame],
@@ -124,6 +125,15 @@ fn Flight.direction_in(self, frame: Size, curve: Curve, stays: [Hold]) -> Vector
     }
   }
 
+  if stays.first_where(it => it.arrival <= frame <= it.departure) is some(hold) {
+    return @places[hold.point].direction()
+  }
+
+  curve.at_distance(@distance_in(frame, curve, stays))
+}
+
+// How far along the curve the title is.
+fn Flight.distance_in(self, frame: Size, curve: Curve, stays: [Hold]) -> F64 {
   var from = End { frame: 0, distance: 0.0, is_stop: false }
   var to = End { frame: @frame_count() - 1, distance: curve.length(), is_stop: false }
   for hold in stays {
@@ -133,12 +143,12 @@ fn Flight.direction_in(self, frame: Size, curve: Curve, stays: [Hold]) -> Vector
       break
     }
 
-    if frame <= hold.departure { return @places[hold.point].direction() }
+    if frame <= hold.departure { return distance }
     from = End { frame: hold.departure, distance, is_stop: true }
   }
 
   share = @pacing.progress(frame, from, to, @frame_rate)
-  curve.at_distance(from.distance + (to.distance - from.distance) * share)
+  from.distance + (to.distance - from.distance) * share
 }
 
 // How much of a move has been covered by one of its frames.
@@ -159,6 +169,52 @@ fn Pacing.progress(self, frame: Size, from: End, to: End, frame_rate: FrameRate)
       time = gone / whole
       time * time * (3.0 - 2.0 * time)
     }
+  }
+}
+
+// The twists that would keep a title upright, with no needless whole turn as it crosses the zenith.
+fn Flight.wanted_twists(
+  self,
+  curve: Curve,
+  stays: [Hold],
+  directions: [Vector],
+  drifts: [Int],
+) -> List<Int> {
+  require drifts.size == directions.size
+
+  // They're upright wherever the smallest rolls are, and are just those if the limit allows them.
+  spec smallest = @upright.twists_along(directions, drifts, stays)
+  claim differ_by_whole_turns(result, smallest)
+  claim if is_gradual(smallest, @turn_rate * 1000 / @frame_rate) { result == smallest }
+
+  twists = @upright.twists_along(directions, drifts, stays)
+  step = @turn_rate * units_per_degree / @frame_rate
+  is_gentle = every i in 1..twists.size { (twists[i] - twists[i - 1]).abs() <= step }
+  if is_gentle or @upright == :audience { return twists }
+
+  undone = turning.alternate(twists, @crossings(curve, stays))
+  if not @retraces_itself() { return undone }
+
+  // Where the path only just misses the zenith, the frames can cut across to the other side of it,
+  // and do so on the way out but not on the way back.
+  turning.end_near(undone, undone[0] - drifts[drifts.size - 1])
+}
+
+// For each crossing of the zenith, the last frame that's clear of it before, and the first after.
+fn Flight.crossings(self, curve: Curve, stays: [Hold]) -> List<Span> {
+  clearance = 10.0 * hairs_breadth
+  distances = List.filled_by(@frame_count(), frame => @distance_in(frame, curve, stays))
+  curve.crossings().map(distance => Span {
+    first: distances.find_last_where(it => it < distance - clearance) else 0,
+    last: distances.find_where(it => it > distance + clearance) else (distances.size - 1),
+  })
+}
+
+// Whether the path goes out and comes back through the same places.
+fn Flight.retraces_itself(self) -> Bool {
+  points = @places.map(place => place.direction())
+  every i, point in points {
+    sphere.angle_between(point, points[points.size - 1 - i]) < hairs_breadth
   }
 }
 

@@ -237,9 +237,13 @@ test "a level title turns no more than its azimuth does away from the zenith" (
   azimuths = poses
     .filter(pose => angle_between(pose.direction, zenith) > 1e-8)
     .map(pose => sphere.azimuth_of(pose.direction))
-  var called_for = 0.0, turned = 0.0
+  var called_for = 0.0, turned = 0.0, has_crossed = false
   for i in 1..azimuths.size {
-    called_for += ((azimuths[i] - azimuths[i - 1] + 180.0).floor_mod(360.0) - 180.0).abs()
+    turn = ((azimuths[i] - azimuths[i - 1] + 180.0).floor_mod(360.0) - 180.0).abs()
+
+    // To undo one crossing, the next may have to go the longer way round.
+    called_for += if has_crossed and turn >= 140.0 { 360.0 - turn } else { turn }
+    if turn >= 140.0 { has_crossed = true }
   }
 
   for i in 1..poses.size {

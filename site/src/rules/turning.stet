@@ -3,7 +3,7 @@
 // Rotations are whole thousandths of a degree here, so the rule is exact and is proved. They're
 // never wrapped, so a title that turns past 180° goes on to 181°. The flight takes its drift out of
 // them first, so that each step is a roll on the dome.
-import ./gauge { spans_of }
+import ./gauge { Span, spans_of }
 
 part proofs/turning
 
@@ -116,6 +116,55 @@ pub fn unwrap(angles: [Int]) -> List<Int> {
   }
 
   unwrapped
+}
+
+pub spec fn differ_by_whole_turns(rotations: [Int], others: [Int]) -> Bool {
+  rotations.size == others.size
+    and every i in 0..others.size { (rotations[i] - others[i]) % 360_000 == 0 }
+}
+
+// Each of `crossings` has the frames round a half turn that could go either way. This leaves the
+// first as it is, and sends each of the others the opposite way from the one before.
+pub fn alternate(rotations: [Int], crossings: [Span]) -> List<Int> {
+  claim differ_by_whole_turns(result, rotations)
+  claim if crossings.size <= 1 { result == rotations }
+
+  var turned: List<Int> = rotations, last_way = 0
+  for crossing in crossings {
+    turn = turned[crossing.last] - turned[crossing.first]
+
+    // A title can be over the zenith and back between two frames.
+    if turn.abs() < half_turn / 2 { continue }
+    way = if turn > 0 { 1 } else { -1 }
+    if way == last_way { turned = less_one_turn(turned, crossing, way) }
+    last_way = if way == last_way { -way } else { way }
+  }
+
+  turned
+}
+
+// Takes out whole turns until the last rotation is as near as it can be to `goal`.
+pub fn end_near(rotations: [Int], goal: Int) -> List<Int> {
+  require rotations.size >= 2
+  claim differ_by_whole_turns(result, rotations)
+  claim (result[result.size - 1] - goal).abs() <= 180_000
+
+  last = rotations.size - 1
+  var turned: List<Int> = rotations
+  while (turned[last] - goal).abs() > half_turn {
+    turned = less_one_turn(turned, Span { first: 0, last }, if turned[last] > goal { 1 } else { -1 })
+  }
+
+  turned
+}
+
+// The sharpest turn `way` among some frames goes the other way round. Clockwise is 1.
+fn less_one_turn(rotations: [Int], frames: Span, way: Int) -> List<Int> {
+  claim differ_by_whole_turns(result, rotations)
+
+  sharpest = List.filled_by(frames.last - frames.first, i => frames.first + 1 + i)
+    .max_by(i => way * (rotations[i] - rotations[i - 1])) else panic("a turn takes two frames")
+  List.filled_by(rotations.size, i => rotations[i] - if i < sharpest { 0 } else { way * 2 * half_turn })
 }
 
 // Spreads out each turn that's faster than `step` in a frame, and leaves gentle ones as they are.

@@ -16,7 +16,11 @@ import ./views/transport { Transport }
 const config = site.Config { wasm: ["site/src/rules/comfort"] }
 
 view Page() {
-  <div class="app dark" style.min-height="max(100dvh, {layout.least_height}px)" on.keydown={help.run_shortcut(event)}>
+  <div
+    class="app dark"
+    style.min-height="max(100dvh, {layout.least_height}px)"
+    on.keydown={help.run_shortcut(event)}
+  >
     <Masthead/>
     <main>
       <PathBar/>

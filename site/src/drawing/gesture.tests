@@ -102,6 +102,35 @@ test "what's aimed at the zenith is exactly there, and what's aimed beside it is
   }
 }
 
+// Draws straight from corner to corner in the fisheye, with a move for each of `moves` on the way.
+fn drawn(corners: [Place], moves: Size) -> Places {
+  spots = corners.map(place => Lens.fisheye.project(place.direction()))
+  along = List.filled_by((spots.size - 1) * moves, i => {
+    (from, to) = (spots[i / moves], spots[i / moves + 1])
+    from + (to - from) * (F64(i % moves + 1) / F64(moves))
+  })
+
+  dragged(:draw, across, ([spots[0]] + along).map(it => (it.x, it.y))) else panic("it's a stroke")
+}
+
+test "a stroke through the zenith, round a corner there, or there and back has a point on it" {
+  (from, to) = each(
+    (Place(0.0, 36.0), Place(180.0, 35.0)),
+    (Place(0.0, 36.0), Place(90.0, 34.0)),
+    (Place(0.0, 20.0), Place(0.0, 20.0)),
+  )
+  places = drawn([from, Place(0.0, 90.0), to], each(1, 40))
+  expect places.filter(it => it.elevation > 88.0) == [Place(0.0, 90.0)]
+  expect places[0] == from and places.last() == to
+}
+
+test "a stroke that keeps away from the zenith has its other corners smoothed away" {
+  expect drawn([Place(-60.0, 20.0), Place(0.0, 60.0), Place(20.0, 20.0)], 40) == [
+    Place(-60.0, 20.0), Place(-46.4, 42.4), Place(-15.0, 58.2), Place(12.3, 44.4),
+    Place(20.0, 20.0),
+  ]
+}
+
 // Presses on the line, about once a degree, wherever it's in the picture.
 fn expect_held_all_along(through: Lens, places: Places) {
   path = Curve.through(places)

@@ -67,7 +67,8 @@ pub fn Curve.at_distance(self, distance: F64) -> Vector {
 // through the zenith and carries on, from a place on one side to a place on the other.
 pub fn Curve.crossings(self) -> List<F64> {
   var found = List<F64>()
-  off_zenith = List.filled_by(@samples.size, i => i)
+  off_zenith = List
+    .filled_by(@samples.size, i => i)
     .filter(i => angle_between(@samples[i].point, zenith) > hairs_breadth)
   for i in 1..off_zenith.size {
     (before, after) = (off_zenith[i - 1], off_zenith[i])

@@ -152,7 +152,8 @@ pub fn end_near(rotations: [Int], goal: Int) -> List<Int> {
   last = rotations.size - 1
   var turned: List<Int> = rotations
   while (turned[last] - goal).abs() > half_turn {
-    turned = less_one_turn(turned, Span { first: 0, last }, if turned[last] > goal { 1 } else { -1 })
+    turned =
+      less_one_turn(turned, Span { first: 0, last }, if turned[last] > goal { 1 } else { -1 })
   }
 
   turned
@@ -162,9 +163,14 @@ pub fn end_near(rotations: [Int], goal: Int) -> List<Int> {
 fn less_one_turn(rotations: [Int], frames: Span, way: Int) -> List<Int> {
   claim differ_by_whole_turns(result, rotations)
 
-  sharpest = List.filled_by(frames.last - frames.first, i => frames.first + 1 + i)
-    .max_by(i => way * (rotations[i] - rotations[i - 1])) else panic("a turn takes two frames")
-  List.filled_by(rotations.size, i => rotations[i] - if i < sharpest { 0 } else { way * 2 * half_turn })
+  sharpest = List
+      .filled_by(frames.last - frames.first, i => frames.first + 1 + i)
+      .max_by(i => way * (rotations[i] - rotations[i - 1]))
+    else panic("a turn takes two frames")
+  List.filled_by(
+    rotations.size,
+    i => rotations[i] - if i < sharpest { 0 } else { way * 2 * half_turn },
+  )
 }
 
 // Spreads out each turn that's faster than `step` in a frame, and leaves gentle ones as they are.

@@ -136,7 +136,8 @@ pub fn move_point(index: Size, place: Place) {
 }
 
 // Abandons any drag, so that `places` are the saved ones, and returns which of them is selected.
-// That's none if the selected point was being pulled out of the line, and so has gone with the drag.
+// That's none if the selected point was being pulled out of the line, and so has gone with the
+// drag.
 fn point_to_change() -> Size? {
   is_held = @drag?.gesture.held_index() is not none
   is_pulled_out = is_held and @places.size > @saved.value.flight.places.size

@@ -6,7 +6,8 @@ import page { Rect }
 pub var pin: Rect? = none
 var pressing = Set<Int>()
 
-// The page is at least this tall, since it would scroll back if it shrank while its end was showing.
+// The page is at least this tall, since it would scroll back if it shrank while its end was
+// showing.
 pub var least_height = 0.0
 
 // A window's height is only given in whole pixels.

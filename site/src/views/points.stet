@@ -136,19 +136,11 @@ view SelectedPoint(index: Size, place: Place) {
     <strong>"Point {index + 1} of {editor.places.size}"</strong>
     <label>
       "Azimuth"
-      <input
-        id="azimuth"
-        value={place.azimuth}
-        on.change={editor.set_azimuth(value)}
-      />
+      <input id="azimuth" value={place.azimuth} on.change={editor.set_azimuth(value)}/>
     </label>
     <label>
       "Elevation"
-      <input
-        inputmode="decimal"
-        value={place.elevation}
-        on.change={editor.set_elevation(value)}
-      />
+      <input inputmode="decimal" value={place.elevation} on.change={editor.set_elevation(value)}/>
     </label>
     <label>
       "Hold"

@@ -1,4 +1,5 @@
 import test_tabs { BrowserTab, css, open_tab, role }
+import ../rules/examples { Example }
 import ../rules/flight { Flight, Places }
 import ../rules/samples { climb, in_starting_theater, stop_at, the_rise }
 import ./driver { hold, is_point_near, numbers_in, open_with, saved_show }
@@ -69,6 +70,19 @@ test "a drawn stroke replaces the path, which can then be slid" {
   hold(tab, "#fisheye", (264.0, 240.0), (288.0, 240.0))
   tab.pointer_up()
   expect is_point_near(tab, 0, Place(-90.0, 50.0)) and is_point_near(tab, 4, Place(90.0, 30.0))
+}
+
+test "a title can turn in a hold at the zenith of a drawn path, and be too fast for nobody" {
+  tab = open_with(Example.overhead.show())
+  tab.click("Draw")
+  hold(tab, "#fisheye", (240.0, 369.6), (240.0, 108.0))
+  tab.pointer_up()
+  expect saved_show(tab).flight.places.map(it => it.elevation > 88.0)
+    == [false, false, true, false, false]
+  tab.press_in(css(`#fisheye [aria-label="Point 3"]`), "enter")
+  tab.type("Hold", "6")
+  tab.press("enter")
+  expect tab.value("Elevation") == "90" and tab.is_visible("0 too fast")
 }
 
 test "points can be added, nudged and removed without a pointer" {

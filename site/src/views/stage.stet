@@ -8,7 +8,9 @@ import ./dome { Dome }
 
 // While the pictures are pinned, the element round them keeps their room in the page.
 pub view Stage() {
-  <div style.height={if layout.pin is some(pin) { "{pin.height}px" } else { "auto" }}><Pictures/></div>
+  <div style.height={if layout.pin is some(pin) { "{pin.height}px" } else { "auto" }}>
+    <Pictures/>
+  </div>
 }
 
 view Pictures() {

@@ -1,3 +1,4 @@
+import random
 import vectors { vec2 }
 import ../rules/samples { stop_at, the_rise }
 import ../rules/theater { Seat, Theater }
@@ -122,6 +123,43 @@ test "a stroke through the zenith, round a corner there, or there and back has a
   places = drawn([from, Place(0.0, 90.0), to], each(1, 40))
   expect places.filter(it => it.elevation > 88.0) == [Place(0.0, 90.0)]
   expect places[0] == from and places.last() == to
+}
+
+// Some moves end near the zenith, and some leap over it. A long stroke has more of those than a
+// path has room for.
+test "any stroke that comes near the zenith has a point on it, and none has one just beside it" (
+  house: Theater,
+  seat: (u8, u8),
+  seed: u64,
+) {
+  set_time_limit(120s)
+  var chance = random.new(seed)
+  through = lenses(house, seat.0, seat.1)[chance.below(3)]
+  top = through.project(sphere.zenith)
+  var spots: List<Spot> = [beside(top, 150.0, u8(chance.below(256)))]
+  for _ in 0..[1, 3, 8, 40][chance.below(4)] {
+    aim = beside(top, 9.0 * chance.float(), u8(chance.below(256)))
+    spots.push(match chance.below(3) {
+      0 => aim
+      1 => aim + (aim - spots[spots.size - 1]) * chance.float()
+      else => beside(top, 200.0 * chance.float(), u8(chance.below(256)))
+    })
+  }
+
+  var gesture = Gesture.begin(:draw, through, across, spots[0], 10.0) else panic("a pen can start")
+  var comes_near = false
+  for i in 1..spots.size {
+    gesture.move_to(spots[i])
+    comes_near = comes_near or any step in 0..=500 {
+      (spots[i - 1] + (spots[i] - spots[i - 1]) * (F64(step) / 500.0) - top).length() <= 5.0
+    }
+
+    places = gesture.places
+    if comes_near { expect places.any(it => it.elevation == 90.0) }
+    for place in places {
+      expect place.elevation == 90.0 or (through.project(place.direction()) - top).length() > 5.0
+    }
+  }
 }
 
 test "a stroke that keeps away from the zenith has its other corners smoothed away" {

@@ -93,8 +93,12 @@ The proofs are about the functions in site/src/rules, and say nothing of a call 
 
 **Starting or ending at the zenith never by itself turns the title.**
 - One that's level with the rim keeps the rotation that it arrives with, or already has the one that it leaves with, at either pacing. If it stays at the zenith for the whole show, its rotation is 0. The azimuth that's typed for a point at the zenith makes no difference.
-- A point that's dragged or drawn to within about 2° of the zenith snaps to it. One that's typed, nudged or slid doesn't, and a level title does turn for a near miss.
 - All of that is only tested, on generated paths that start, end, pause or turn back there.
+
+**A point or a stroke that comes near the zenith snaps to it.**
+- Near means about 2° in the projection frame, and the same few pixels in the view from a seat, which is nearer 1°. A stroke that comes that near gives a path with a point exactly on the zenith, and no drawn point is that near without being on it.
+- A point that's typed, nudged or slid doesn't snap, and a level title does turn for a near miss.
+- Only tested, on generated drags and strokes in both pictures.
 
 **The export has exactly one record for each frame.**
 - Proved: there are as many records as the seconds times the frame rate, numbered in order from 0. Each has the title's rotation, direction and top in that frame, and the JSON file reads back as those records.
@@ -132,6 +136,8 @@ The brief leaves these open, and this is what the page does.
 - **A hold fixes where the title is, and not its rotation or its width.** Turns are eased and centered as they are elsewhere, so one can run on into a hold, or begin before it ends. A level title that stops at the zenith twice in a row centers its turn on the whole stay.
 - **A time that's halfway between two frames** goes to the later one. A hold or a cue that's typed more finely than a tenth is refused, and not rounded.
 - **Rotation is measured in the projection frame,** since a roll from the horizon has no meaning at the zenith. The exported azimuth does jump there, as any azimuth must.
+- **Drawing keeps only a stroke's ends and the zenith.** Between those, it puts a point every 28° or less, or further apart if that would take over 24. So a stroke's other corners and small loops are smoothed away. Only Undo brings back a path that's been drawn over, since it isn't kept under "Your earlier shows".
+- **Sliding against the rim changes a path's shape,** since a point that would go below the rim stays on it. Once it's been let go, sliding back doesn't mend it, though Undo does.
 - **A show** has 2 to 24 points and up to 40 characters, and lasts 2 to 60 whole seconds at 24, 30 or 60 frames a second. Letters are placed one by one from left to right, so scripts that join or run from right to left aren't drawn correctly. They aren't needed.
 
 ## The code

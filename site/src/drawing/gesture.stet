@@ -18,7 +18,7 @@ const zenith_pull = 5.0
 type Grip =
   | point(index: Size, offset: Spot)
   | path(from: Vector, before: Places)
-  | pen(stroke: List<Vector>)
+  | pen(stroke: List<Vector>, last: Spot)
 
 // `places` is what the path would be if the drag ended now.
 pub type Gesture { pub readonly lens: Lens, pub readonly places: Places, grip: Grip }
@@ -28,7 +28,7 @@ pub fn Gesture.begin(tool: Tool, lens: Lens, places: Places, spot: Spot, reach: 
   match tool {
     :reshape => hold_point(lens, places, spot, reach) else bend_line(lens, places, spot, reach)
     :slide => Gesture { lens, places, grip: :path(lens.point_at(spot), places) }
-    :draw => Gesture { lens, places, grip: :pen([aimed_at(lens, spot)]) }
+    :draw => Gesture { lens, places, grip: :pen([aimed_at(lens, spot)], spot) }
   }
 }
 
@@ -66,17 +66,37 @@ pub fn Gesture.move_to(edit self, spot: Spot) {
     :point(index, offset) =>
       @places[index] = @places[index].moved_to(aimed_at(@lens, spot + offset))
     :path(from, before) => @places = reshaping.slid(before, from, @lens.point_at(spot))
-    :pen(stroke) => {
+    :pen(stroke, last) => {
+      // A quick hand passes over the zenith between two moves.
+      if is_near_zenith(@lens, nearest_between(last, spot, @lens.project(sphere.zenith))) {
+        stroke.push(sphere.zenith)
+      }
+
       stroke.push(aimed_at(@lens, spot))
-      if reshaping.along_stroke(stroke) is some(drawn) { @places = drawn }
+      last = spot
+      if reshaping.along_stroke(stroke) is some(drawn) {
+        @places = drawn.map(place => snapped(@lens, place))
+      }
     }
   }
 }
 
 // No hand can hit the zenith exactly, and a level title has to swing round for a near miss.
 fn aimed_at(lens: Lens, spot: Spot) -> Vector {
-  is_near_zenith = (spot - lens.project(sphere.zenith)).length() <= zenith_pull
-  if is_near_zenith { sphere.zenith } else { lens.point_at(spot) }
+  if is_near_zenith(lens, spot) { sphere.zenith } else { lens.point_at(spot) }
+}
+
+// A place is rounded, and is on an arc between two moves, so it can be nearer than the hand came.
+fn snapped(lens: Lens, place: Place) -> Place {
+  if is_near_zenith(lens, lens.project(place.direction())) {
+    place.moved_to(sphere.zenith)
+  } else {
+    place
+  }
+}
+
+fn is_near_zenith(lens: Lens, spot: Spot) -> Bool {
+  (spot - lens.project(sphere.zenith)).length() <= zenith_pull
 }
 
 pub fn Gesture.held_index(self) -> Size? {

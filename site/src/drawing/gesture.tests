@@ -162,6 +162,12 @@ test "any stroke that comes near the zenith has a point on it, and none has one 
   }
 }
 
+test "a stroke that lingers at the zenith has one point there, or two if it goes nowhere else" {
+  (low, top, aside) = (Place(0.0, 65.0), Place(0.0, 90.0), Place(90.0, 86.0))
+  expect drawn([low, top, aside, top, aside, top], 10) == [low, top]
+  expect drawn([top, aside, top], 10) == [top, top]
+}
+
 test "a stroke that keeps away from the zenith has its other corners smoothed away" {
   expect drawn([Place(-60.0, 20.0), Place(0.0, 60.0), Place(20.0, 20.0)], 40) == [
     Place(-60.0, 20.0), Place(-46.4, 42.4), Place(-15.0, 58.2), Place(12.3, 44.4),

@@ -1,7 +1,7 @@
 // The ways in which a path's places can be changed.
 import ./curve { Curve }
 import ./flight { Places, max_places }
-import ./sphere { Place, Vector }
+import ./sphere { Place, Vector, is_at_zenith }
 import ./timetable { Stop }
 
 // Both are in degrees. A stroke that's shorter is taken for a slip of the hand.
@@ -37,11 +37,50 @@ pub fn slid(places: Places, from: Vector, to: Vector) -> Places {
   places.map(place => place.moved_to(sphere.carry(place.direction(), from, to)))
 }
 
-// Spaces places evenly along a stroke, however fast or shakily it was drawn.
+// Spaces places evenly along a stroke, however fast or shakily it was drawn. Wherever it's on the
+// zenith, it's cut into pieces that are spaced separately, so that a place falls there.
 pub fn along_stroke(stroke: [Vector]) -> Places? {
-  if stroke.size < 2 { return none }
-  line = Curve.joining(stroke)
-  if line.length() < shortest_stroke { return none }
-  legs = (line.length() / spacing_when_drawn).ceil().to_int_clamped(1, max_places - 1)
-  Places.of(List.filled_by(legs + 1, i => Place.nearest(line.at(F64(i) / F64(legs)))))
+  if stroke.size < 2 or Curve.joining(stroke).length() < shortest_stroke { return none }
+  var pieces = List<Piece>(), start = 0
+  for i in 1..stroke.size {
+    if i == stroke.size - 1 or is_at_zenith(stroke[i]) {
+      pieces.push(Piece(stroke[start..i + 1]))
+      start = i
+    }
+  }
+
+  // With too many places, they're taken from wherever they're closest together.
+  while pieces.sum(piece => piece.places_added()) >= max_places {
+    closest = List
+        .filled_by(pieces.size, i => i)
+        .filter(i => pieces[i].legs > 1)
+        .min_by(i => pieces[i].line.length() / F64(pieces[i].legs - 1))
+      else panic("only the two end pieces add a place with one leg")
+    pieces[closest].legs -= 1
+  }
+
+  added = pieces.flat_map(piece => piece.places())
+  first = Place.nearest(stroke[0])
+  Places.of([first] + if added.is_empty() { [first] } else { added })
+}
+
+data Piece { line: Curve, legs: Size, is_loop: Bool }
+
+fn Piece.new(points: [Vector]) -> Piece {
+  line = Curve.joining(points)
+  Piece {
+    line,
+    legs: (line.length() / spacing_when_drawn).ceil().to_int_clamped(1, max_places - 1),
+    is_loop: is_at_zenith(points[0]) and is_at_zenith(points[points.size - 1]),
+  }
+}
+
+// A loop of one leg would only repeat the zenith.
+fn Piece.places_added(self) -> Size {
+  if @is_loop and @legs == 1 { 0 } else { @legs }
+}
+
+// These don't include its start, which the piece before ends with.
+fn Piece.places(self) -> List<Place> {
+  List.filled_by(@places_added(), i => Place.nearest(@line.at(F64(i + 1) / F64(@legs))))
 }

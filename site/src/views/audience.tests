@@ -5,7 +5,8 @@ import ../rules/samples {
 }
 import ../rules/show { Limits, Show }
 import ../rules/sphere { Place }
-import ../rules/title { Title }
+import ../rules/theater { Theater }
+import ../rules/title { Title, Width }
 import ./driver { hold, open_with, saved_show }
 
 with test_tabs
@@ -102,6 +103,26 @@ test "when it can't help a show that has a cue, the page says that moving a cue 
   tab.click("Slow it down for every seat")
   expect tab.has_text(css(".toast"), "Moving a cue may help.")
   expect saved_show(tab) == design and tab.is_disabled("Undo")
+}
+
+// The title stays where it is, so only its growing can be too fast.
+fn growing(width: Width, end_width: Width) -> Show {
+  Show {
+    title: Title { words: "ANDROMEDA", width, end_width },
+    flight: Flight { places: [Place(0.0, 10.0), Place(0.0, 10.0)], seconds: 8 },
+    theater: Theater { diameter: 30 },
+    limits: Limits { speed: 2 },
+  }
+}
+
+test "when growing alone is too fast, the page suggests a smaller change of width" {
+  tab = open_with(growing(10, 90))
+  tab.click("Slow it down for every seat")
+  expect tab.has_text(css(".toast"), "a smaller change of width")
+  expect saved_show(tab) == growing(10, 90) and tab.is_disabled("Undo")
+  tab.type("End width", "60")
+  tab.click("Slow it down for every seat")
+  expect saved_show(tab).flight.seconds == 26
 }
 
 test "a seat is flagged for the part of a wide title that passes nearest to it" {

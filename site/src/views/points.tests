@@ -104,6 +104,38 @@ test "a typed angle moves the point, unless it's blank or off the dome" {
   expect saved_show(tab).flight.places[0] == Place(-35.5, 20.0)
 }
 
+// Types an entry at point 2, and returns all that the page says about it.
+fn refusal_of(field: Str, text: Str, leaves_by: Str = "enter") -> List<Text> {
+  tab = open_with(Example.stop.show())
+  tab.focus(css(`#fisheye [aria-label="Point 2"]`))
+  before = tab.value(field)
+  tab.type(field, text)
+  tab.press(leaves_by)
+  tab.focus("Words")
+  expect saved_show(tab) == Example.stop.show() and tab.is_disabled("Undo")
+  expect tab.value(field) == before
+  tab.texts(css(".toast, #notices"))
+    .map(it => Text(it.replace("×", "").trim()))
+    .filter(it => it != "")
+}
+
+const azimuth_takes = "An azimuth has to be from -180 to 180."
+const elevation_takes = "An elevation has to be from 0 to 90."
+const hold_takes = "A hold has to be in seconds, to a tenth."
+const cue_takes = "A cue has to be in seconds, to a tenth, or blank."
+
+test "an entry that's refused is told what would do, and changes nothing" {
+  (field, text, takes) = each(
+    ("Azimuth", "270", azimuth_takes),
+    ("Elevation", "95", elevation_takes),
+    ("Elevation", "-5", elevation_takes),
+    ("Hold", "3.25", hold_takes),
+    ("Hold", "x", hold_takes),
+    ("Cue", "5.25", cue_takes),
+  )
+  expect refusal_of(field, text) == [takes]
+}
+
 test "a change in another tab shows here, and Undo can't erase it" {
   tab = open_with(climb)
   tab.type("Azimuth", "10")

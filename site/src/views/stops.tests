@@ -87,8 +87,8 @@ test "one that doesn't is refused with the reason, and leaves nothing to undo" {
     ("Hold", "8.1", "From point 2's cue to the end, the holds and moves need 9.1 s."),
     ("Hold", "-1", "has to be from 0 seconds to the length of the show."),
     ("Cue", "1000000", "has to be from 0 seconds to the length of the show."),
-    ("Hold", "abc", "Hold: This isn't valid."),
-    ("Cue", "3.25", "Cue: This isn't valid."),
+    ("Hold", "abc", "A hold has to be in seconds, to a tenth."),
+    ("Cue", "3.25", "A cue has to be in seconds, to a tenth, or blank."),
   )
   tab = open_with(cued_rise)
   select(tab, 2)

@@ -125,6 +125,28 @@ test "when growing alone is too fast, the page suggests a smaller change of widt
   expect saved_show(tab).flight.seconds == 26
 }
 
+test "it suggests that just when the two widths differ, beside any other advice" {
+  end_width = each<Width?>(none, 20, 48, 70)
+  has_cue = each(false, true)
+  places: Places = [
+    Place(0.0, 0.0),
+    stop_at(60.0, 1.0, cue: if has_cue { 3.0 } else { none }),
+    Place(180.0, 0.0),
+  ]
+  design = Show {
+    ..cued_rise,
+    title: Title { ..cued_rise.title, end_width },
+    limits: Limits { speed: 2 },
+  }
+
+  tab = open_with(design.with_places(places))
+  tab.click("Slow it down for every seat")
+  advice = tab.texts(css(".toast")).join("")
+  expect advice.contains("a shorter path") and advice.contains("a lower turn limit")
+  expect advice.contains("Moving a cue may help.") == has_cue
+  expect advice.contains("a smaller change of width") == (end_width is some(20 | 70))
+}
+
 test "a seat is flagged for the part of a wide title that passes nearest to it" {
   (azimuth, seat) = each((-20.0, "A1"), (20.0, "A11"))
   tab = open_with(voyage(azimuth))

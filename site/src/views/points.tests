@@ -136,6 +136,19 @@ test "an entry that's refused is told what would do, and changes nothing" {
   expect refusal_of(field, text) == [takes]
 }
 
+test "each field says what it takes, whatever is wrong with an entry and however it's ended" {
+  set_time_limit(120s)
+  (field, takes) = each(
+    ("Azimuth", azimuth_takes),
+    ("Elevation", elevation_takes),
+    ("Hold", hold_takes),
+    ("Cue", cue_takes),
+  )
+  text = each("", "NaN", "2°", "-180.05", "1e999", "1,5")
+  if field == "Cue" and text == "" { return }  // That clears the cue.
+  expect refusal_of(field, text, leaves_by: each("enter", "tab")) == [takes]
+}
+
 test "a change in another tab shows here, and Undo can't erase it" {
   tab = open_with(climb)
   tab.type("Azimuth", "10")

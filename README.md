@@ -11,7 +11,7 @@ It's written in Stet, whose pages are experimental. It has only been tried in Ch
 
 ## Using it
 
-1. **Shape the path** in either picture. Drag a point, drag the line to bend it, slide the whole path, or draw a new one. A point can also be typed in, or nudged with the arrow keys, and Enter on it goes to its fields. Delete removes the selected point. In a text field, even a Cue that can't be typed in, the only shortcut that works is Escape, so no key there removes a point. Any change in mid-drag abandons the drag first, and a point that was being pulled out of the line goes with it.
+1. **Shape the path** in either picture. Drag a point, drag the line to bend it, slide the whole path, or draw a new one. A point can also be typed in, and a field that refuses an entry says what it takes. Or it can be nudged with the arrow keys, and Enter on it goes to its fields. Delete removes the selected point. In a text field, even a Cue that can't be typed in, the only shortcut that works is Escape, so no key there removes a point. Any change in mid-drag abandons the drag first, and a point that was being pulled out of the line goes with it.
 2. **Let it stop.** Give the selected point a *hold*, and it's a *stop*, where the title stays for that long. A stop between the two ends can also have a *cue*, which is when the title arrives. Both are in seconds, to a tenth. Stops are blue squares in the pictures, and holds are blue bands on the chart. The selected stop's arrival and departure are under its fields. Paused in a hold, the title's letters are drawn over the points, and that stop is only outlined. It can still be dragged.
 3. **Pick a seat** on the plan, and press Play. The path turns orange where the title is too fast for that seat, and has a violet band where it's out of range. The table gives each row's worst figures, and a notice says if the title leans by more than 15°.
 4. **Set** the title, its motion, the theater and the limits of comfort. Under Width, *Grow or shrink* gives the title an *End width* too, from 10° to 90°. That begins equal to Width, is independent of it from then on, and is forgotten when the switch is turned off.
@@ -120,7 +120,7 @@ The proofs are about the functions in site/src/rules, and say nothing of a call 
 **"Slow it down for every seat" lengthens the show until it's too fast for no seat, if it can.**
 - Proved: of the durations from the show's own up to 60 seconds, it picks the first that it measures as too fast for no seat. It refuses only if there's none.
 - Only tested: that it measures the same title and motion as the flags do, so that the plan then has no seat too fast.
-- Only tested: that the button changes just the duration, so that holds and cues stay. If it refuses a show that has a cue, it says that moving a cue may help.
+- Only tested: that the button changes just the duration, so that holds and cues stay. If it refuses a show that has a cue, it says that moving a cue may help, and if the title's two widths differ, it suggests a smaller change of width.
 
 Everything else is only tested, including the curve, the two projections, dragging and saving. The page tests read back the plan, the table and the downloads on 20 generated shows, and the chart, the figures by the playhead and the dome's drawings on fixed ones. That the show outlasts a crash of the browser has only been tried by hand.
 

@@ -34,7 +34,6 @@ var chosen_point: Size = 0
 
 const out_of_range = "A hold or a cue has to be from 0 seconds to the length of the show."
 const refusal_time = 8s
-var refusal_showing: Text? = none
 
 pub var drag: Drag? = none
 pub var tool = Tool.reshape
@@ -91,18 +90,11 @@ fn fits(timed: Places, seconds: Seconds) -> Bool {
   false
 }
 
-// A slider that's pulled too far is refused at every move, and one toast is enough.
-fn refuse(reason: Str) {
-  if reason != @refusal_showing { show_refusal(reason) }
-}
-
-action show_refusal(reason: Text) {
-  restart if running
-
-  @refusal_showing = reason
+// A slider that's pulled too far is refused at every move, and an entry both at Enter and as it's
+// left. One toast is enough, for as long as it's showing.
+pub fn refuse(reason: Str) {
+  if Window.find(".toast", "").any(((text, _)) => text.contains(reason)) { return }
   toasts.show(reason, kind: :warning, duration: refusal_time)
-  await sleep(refusal_time)
-  @refusal_showing = none
 }
 
 pub fn step_back() { revisit(shown => @history.undo(edit shown)) }

@@ -49,8 +49,11 @@ fn slow_down() {
   } else {
     has_cue = editor.places.any(place => place.cue() is not none)
     advice = if has_cue { "Moving a cue may help. Or try" } else { "Try" }
+    title = editor.show.title
+    widths_differ = title.end_width is some(end_width) and end_width != title.width
+    growth = if widths_differ { "a smaller change of width, " } else { "" }
     toasts.show(
-      "Even {max_seconds} seconds is too fast. {advice} a shorter path, or a lower turn limit.",
+      "Even {max_seconds} seconds is too fast. {advice} {growth}a shorter path, or a lower turn limit.",
       kind: :warning,
     )
   }

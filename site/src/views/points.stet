@@ -1,11 +1,12 @@
 // The path's points: their handles on the dome, and the bar that edits them.
 import icons { Icon }
+import notices
 import vectors { vec2 }
 import ../drawing/gesture { Tool }
 import ../drawing/lens { Lens }
 import ../drawing/shapes
 import ../rules/flight { max_places }
-import ../rules/sphere { Place }
+import ../rules/sphere { Azimuth, Elevation, Place }
 import ../rules/timetable { Tenths }
 import ../state/analysis
 import ../state/editor
@@ -127,29 +128,64 @@ view StopTimes() {
   </p>
 }
 
+table Field | label: Str  | takes: Str {
+  azimuth   | "Azimuth"   | "An azimuth has to be from -180 to 180."
+  elevation | "Elevation" | "An elevation has to be from 0 to 90."
+  hold      | "Hold"      | "A hold has to be in seconds, to a tenth."
+  cue       | "Cue"       | "A cue has to be in seconds, to a tenth, or blank."
+}
+
+// Stet refuses an entry that doesn't read as its field's type, but seldom says what would.
+task explain_refusals {
+  restart on notices.all
+
+  for notice in notices.all {
+    field = Field.all.first_where(it => notice.text.starts_with(it.label)) else continue
+    if notice.kind != :invalid { continue }
+    says_more = not notice.text.ends_with("This isn't valid.")
+    editor.refuse(if says_more { "{notice.text} {field.takes}" } else { field.takes })
+    notice.choose(:dismiss)
+  }
+}
+
 view SelectedPoint(index: Size, place: Place) {
-  live hold: Tenths = place.stop?.hold else 0.0
+  // These are optional so that a blank entry is heard, and can be refused.
+  live azimuth: Azimuth? = place.azimuth
+  live elevation: Elevation? = place.elevation
+  live hold: Tenths? = place.stop?.hold else 0.0
   live cue: Tenths? = place.cue()
   live is_end = index == 0 or index == editor.places.size - 1
 
   <div class="selected-point" on.change={editor.finish_adjusting()}>
     <strong>"Point {index + 1} of {editor.places.size}"</strong>
     <label>
-      "Azimuth"
-      <input id="azimuth" value={place.azimuth} on.change={editor.set_azimuth(value)}/>
+      {Field.azimuth.label}
+      <input
+        id="azimuth"
+        value={@azimuth}
+        on.change={editor.set_azimuth(value else return editor.refuse(Field.azimuth.takes))}
+      />
     </label>
     <label>
-      "Elevation"
-      <input inputmode="decimal" value={place.elevation} on.change={editor.set_elevation(value)}/>
+      {Field.elevation.label}
+      <input
+        inputmode="decimal"
+        value={@elevation}
+        on.change={editor.set_elevation(value else return editor.refuse(Field.elevation.takes))}
+      />
     </label>
     <label>
-      "Hold"
-      <input inputmode="decimal" value={@hold} on.change={editor.set_hold(value)}/>
+      {Field.hold.label}
+      <input
+        inputmode="decimal"
+        value={@hold}
+        on.change={editor.set_hold(value else return editor.refuse(Field.hold.takes))}
+      />
     </label>
     // Tab would skip a disabled field, though the hold that it leaves is about to allow a cue.
     // When it is disabled, a click on it gives the label the focus, which keeps the shortcuts off.
     <label class="cue" tabindex={if @is_end { -1 } else { none }}>
-      "Cue"
+      {Field.cue.label}
       <input
         inputmode="decimal"
         disabled={@is_end}

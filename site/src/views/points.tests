@@ -1,4 +1,4 @@
-import test_tabs { BrowserTab, css, open_tab, role }
+import test_tabs { BrowserTab, css, open_tab, role, wait }
 import ../rules/examples { Example }
 import ../rules/flight { Flight, Places }
 import ../rules/samples { climb, in_starting_theater, stop_at, the_rise }
@@ -147,6 +147,27 @@ test "each field says what it takes, whatever is wrong with an entry and however
   text = each("", "NaN", "2°", "-180.05", "1e999", "1,5")
   if field == "Cue" and text == "" { return }  // That clears the cue.
   expect refusal_of(field, text, leaves_by: each("enter", "tab")) == [takes]
+}
+
+test "an entry that could be two numbers is still told so" {
+  expect refusal_of("Azimuth", "1,000")
+    == ["Azimuth: That could be two numbers. Write 1000 or 1.000. {azimuth_takes}"]
+}
+
+test "a field says so again at the next try, and then takes a good entry" {
+  tab = open_with(climb)
+  for _ in 0..2 {
+    tab.type("Azimuth", "270")
+    tab.press("enter")
+    expect tab.has_text(css(".toast"), azimuth_takes)
+    tab.click(css(".toast button"))
+    wait(1s)
+    expect tab.count(css(".toast")) == 0
+  }
+
+  tab.type("Azimuth", "27")
+  tab.press("enter")
+  expect saved_show(tab).flight.places[0] == Place(27.0, 20.0) and tab.count(css(".toast")) == 0
 }
 
 test "a change in another tab shows here, and Undo can't erase it" {

@@ -11,7 +11,7 @@ It's written in Stet, whose pages are experimental. It has only been tried in Ch
 
 ## Using it
 
-1. **Shape the path** in either picture. Drag a point, drag the line to bend it, slide the whole path, or draw a new one. A point can also be typed in, and a field that refuses an entry says what it takes. Or it can be nudged with the arrow keys, and Enter on it goes to its fields. Delete removes the selected point. In a text field, even a Cue that can't be typed in, the only shortcut that works is Escape, so no key there removes a point. Any change in mid-drag abandons the drag first, and a point that was being pulled out of the line goes with it.
+1. **Shape the path** in either picture. Drag a point, drag the line to bend it, slide the whole path, or draw a new one. A point can also be typed in, or nudged with the arrow keys, and Enter on it goes to its fields. A field that refuses an entry says what it takes. Delete removes the selected point. In a text field, even a Cue that can't be typed in, the only shortcut that works is Escape, so no key there removes a point. Any change in mid-drag abandons the drag first, and a point that was being pulled out of the line goes with it.
 2. **Let it stop.** Give the selected point a *hold*, and it's a *stop*, where the title stays for that long. A stop between the two ends can also have a *cue*, which is when the title arrives. Both are in seconds, to a tenth. Stops are blue squares in the pictures, and holds are blue bands on the chart. The selected stop's arrival and departure are under its fields. Paused in a hold, the title's letters are drawn over the points, and that stop is only outlined. It can still be dragged.
 3. **Pick a seat** on the plan, and press Play. The path turns orange where the title is too fast for that seat, and has a violet band where it's out of range. The table gives each row's worst figures, and a notice says if the title leans by more than 15°.
 4. **Set** the title, its motion, the theater and the limits of comfort. Under Width, *Grow or shrink* gives the title an *End width* too, from 10° to 90°. That begins equal to Width, is independent of it from then on, and is forgotten when the switch is turned off.
@@ -59,7 +59,7 @@ The proofs are about the functions in site/src/rules, and say nothing of a call 
 - Proved: every exported column but `width` follows from the path and its motion alone. The direction and top that are handed on for drawing and measuring don't depend on the size either.
 
 **With the switch off, a show exports just what it did before a title could grow.**
-- Only tested: both files of the five examples and of 100 generated shows with stops are the same, byte for byte.
+- Only tested: both files of the five examples and of 100 generated shows with stops are the same, byte for byte. The exception, here and in the next rule, is a level title that now undoes a turn at the zenith.
 
 **A show with no holds exports just what it did before there were any.**
 - Only tested: the CSV files of the four older examples and of 200 generated shows are the same, byte for byte.
@@ -74,14 +74,14 @@ The proofs are about the functions in site/src/rules, and say nothing of a call 
 **The title is upright wherever the limit on its roll lets it be.**
 - A frame's *lean* is the angle between the title's top and upright, by the chosen meaning, from 0° to 180°. A level title that's exactly at the zenith has none.
 - Proved: if staying upright never takes a faster roll than the limit, the title starts and ends upright. In between, it leans by no more than half a second's worth of the fastest roll that's needed.
-- Proved: if some turn is too fast, a frame that's far enough from it leans by no more than half a second's roll at the limit, and not at all if it's the first or the last. Far enough means that the limit leaves time for all the turning between that frame and any other, whole turns included.
+- Proved: if some turn is too fast, a frame that's far enough from it leans by no more than half a second's roll at the limit, and not at all if it's the first or the last. Far enough means that the limit leaves time for all the turning between that frame and any other, whole turns included. Which way round that turning goes at the zenith is only tested, as the next rule says.
 - Nothing limits the lean in the other frames, which can be the whole show. The title can be upside down there, even in a hold long before the fast turn.
 - Only tested, against the model on generated paths: which rotation is upright, in both senses, the roll that it calls for, and that the lean is really about half of what the proof allows.
 
 **A title that goes out and comes back along the same line, with time to turn, ends with the rotation that it began with.**
 - A path *crosses* the zenith if it goes through it, to within a thousandth of a degree, and the points on either side make a bend of at most 40° there. Either way round would then do for a level title, and **at each crossing it turns the opposite way from the crossing before.**
 - The first crossing takes the shorter way. If the two are equal, it goes clockwise, or by way of a rotation of 0 if a frame falls exactly on the zenith outside a hold. A sharper corner or a near miss isn't a crossing, and takes the shorter way, so a lap round the zenith is a whole turn.
-- Frames can cut across to the other side of a near miss, on the way out but not on the way back. So if a path's points are the same backward, any whole turn that's left over is taken out at its sharpest turn.
+- Frames can cut across to the other side of a near miss, on the way out but not on the way back. So if a path's points are the same backward, any whole turn that's left over is taken out at its sharpest turn. That's the one case in which this rule changes a show that crosses once or never.
 - A title that starts at the zenith has the rotation that it leaves with, so on a curved line its two ends can differ a little.
 - Proved: all of this only ever changes upright by whole turns, and changes nothing if staying upright never takes a faster roll than the limit.
 - Only tested, on generated paths that are straight, curved or unsteady: finding the crossings, the way round that's taken, and the rotation at the end. So is that 200 shows which cross once or never export the same CSV files as before this rule.
@@ -136,7 +136,7 @@ The brief leaves these open, and this is what the page does.
 - **A hold fixes where the title is, and not its rotation or its width.** Turns are eased and centered as they are elsewhere, so one can run on into a hold, or begin before it ends. A level title that stops at the zenith twice in a row centers its turn on the whole stay.
 - **A time that's halfway between two frames** goes to the later one. A hold or a cue that's typed more finely than a tenth is refused, and not rounded.
 - **Rotation is measured in the projection frame,** since a roll from the horizon has no meaning at the zenith. The exported azimuth does jump there, as any azimuth must.
-- **Drawing keeps only a stroke's ends and the zenith.** Between those, it puts a point every 28° or less, or further apart if that would take over 24. So a stroke's other corners and small loops are smoothed away. Only Undo brings back a path that's been drawn over, since it isn't kept under "Your earlier shows".
+- **Drawing keeps only a stroke's ends and the zenith.** Between those, its points are evenly spaced, at most 28° apart unless that would take more than 24 of them. So a stroke's other corners and small loops are smoothed away. Only Undo brings back a path that's been drawn over, since it isn't kept under "Your earlier shows".
 - **Sliding against the rim changes a path's shape,** since a point that would go below the rim stays on it. Once it's been let go, sliding back doesn't mend it, though Undo does.
 - **A show** has 2 to 24 points and up to 40 characters, and lasts 2 to 60 whole seconds at 24, 30 or 60 frames a second. Letters are placed one by one from left to right, so scripts that join or run from right to left aren't drawn correctly. They aren't needed.
 
@@ -146,7 +146,7 @@ The brief leaves these open, and this is what the page does.
 |-|-|
 | rules/ | The sphere, the curve, the timetable, the title's poses, size and lean, the theater, the measuring, the flags, the export and the earlier shows. The claims are all here, with their lemmas in proofs/. |
 | drawing/ | The two lenses, what's drawn through them, and what a drag does. |
-| state/ | The show and its history, the playhead and the chosen seat. |
+| state/ | The show and its history, the playhead, the chosen seat, and what keeps the pictures still. |
 | views/ | The markup, its styles and the page tests. |
 
 The seats are measured in WebAssembly, which keeps dragging smooth, so a host's content policy has to allow `'wasm-unsafe-eval'`, as the one that's built with the site does.

@@ -1,5 +1,7 @@
 # Reviews
 
+Bugs 1 to 4 below have been fixed, and the owner has settled the questions. README.md says what holds today.
+
 ## 2027-01-09, of commit 7584327
 
 A point is (azimuth, elevation). Settings that aren't given are those of the first example, "Opening sweep".

@@ -7,7 +7,7 @@ import ../rules/show { Limits, Show }
 import ../rules/sphere { Place }
 import ../rules/theater { Theater }
 import ../rules/title { Title, Width }
-import ./driver { hold, open_with, saved_show }
+import ./driver { open_with, saved_show, select, start_drag }
 
 with test_tabs
 
@@ -65,7 +65,7 @@ test "slowing down finds a duration between two that are too fast" {
 // The drag halves the climb, which would then be gentle in 9 seconds, and not in the 8 that it has.
 test "slowing down during a drag goes by the path that's left when the drag is abandoned" {
   tab = open_with(Show { ..climb, limits: Limits { speed: 7 } })
-  hold(tab, "#fisheye", (240.0, 216.0), (240.0, 312.0))
+  start_drag(tab, "#fisheye", (240.0, 216.0), (240.0, 312.0))
   tab.press_in("Slow it down for every seat", "enter")
   tab.pointer_up()
   expect saved_show(tab).flight.places == climb.flight.places
@@ -86,7 +86,7 @@ test "slowing down keeps a hold, and gives the time to the moves" {
   tab = open_with(design)
   tab.click("Slow it down for every seat")
   expect saved_show(tab) == Show { ..design, flight: Flight { ..design.flight, seconds: 15 } }
-  tab.press_in(css(`#fisheye [aria-label="Point 2"]`), "enter")
+  select(tab, 2)
   expect tab.is_visible("Arrives at 6.4 s, frame 192. Leaves at 10.4 s, frame 312.")
 }
 

@@ -8,7 +8,7 @@ import ../rules/records
 import ../rules/samples { drawn_show, drawn_stops, with_growth }
 import ../rules/show { Limits, Show }
 import ../rules/theater { Seat }
-import ./driver { open_with, saved_show }
+import ./driver { exported, open_with, saved_show }
 
 with test_tabs
 
@@ -146,22 +146,15 @@ test "the downloads are the files that the export's tests read" {
 }
 
 fn expect_true_downloads(design: Show) {
-  tab = open_with(design)
-  tab.click("Export")
-  tab.click("Download CSV")
-  tab.click("Download JSON")
-  expect tab.downloads().map(it => it.text())
-    == [records.to_csv(design.flight, design.title), records.to_json(design.flight, design.title)]
+  files = exported(open_with(design))
+  expect files.csv == records.to_csv(design.flight, design.title)
+  expect files.json == records.to_json(design.flight, design.title)
 }
 
 test "so are those of a title that stops" {
   set_time_limit(120s)
   seed = each(seeds[..10])
-  design = Show { ..drawn_show(seed), flight: drawn_stops(seed) }
-  tab = open_with(design)
-  tab.click("Export")
-  tab.click("Download CSV")
-  expect tab.downloads()[0].text() == records.to_csv(design.flight, design.title)
+  expect_true_downloads(Show { ..drawn_show(seed), flight: drawn_stops(seed) })
 }
 
 test "and of one that grows or shrinks" {

@@ -1,6 +1,7 @@
 // Helpers for the page's tests.
 import json
 import test_tabs { BrowserTab, css, open_tab }
+import ../rules/examples { Example }
 import ../rules/show { Show }
 import ../rules/sphere { Place }
 
@@ -19,16 +20,44 @@ pub fn is_point_near(tab: BrowserTab, index: Size, place: Place) -> Bool {
   sphere.angle_between(saved_show(tab).flight.places[index].direction(), place.direction()) < 1.0
 }
 
-pub fn exported(tab: BrowserTab) -> Text {
-  for button in ["Export", "Download CSV", "Close"] { tab.click(button) }
-  (tab.downloads().last() else panic("a file was downloaded")).text()
+// The selector for a point's handle. Points count from 1 here, as they do on the page.
+pub fn handle(point: Int, picture: Str = "#fisheye") -> Text {
+  "{picture} [aria-label=\"Point {point}\"]"
+}
+
+pub fn select(tab: BrowserTab, point: Int) { tab.focus(css(handle(point))) }
+
+pub fn enter(tab: BrowserTab, field: Str, text: Str) {
+  tab.type(field, text)
+  tab.press("enter")
 }
 
 // Presses at one spot of a picture and moves to another, without letting go.
-pub fn hold(tab: BrowserTab, picture: Str, from: (F64, F64), to: (F64, F64)) {
+pub fn start_drag(tab: BrowserTab, picture: Str, from: (F64, F64), to: (F64, F64)) {
   tab.point_at(css(picture), from.0, from.1)
   tab.pointer_down()
   tab.point_at(css(picture), to.0, to.1)
+}
+
+pub fn choose_example(tab: BrowserTab, example: Example) {
+  tab.click("Examples")
+  tab.click(example.label)
+}
+
+pub fn open_file(tab: BrowserTab, name: Str, text: Str) {
+  tab.add_file(name, "application/json", text.bytes)
+  tab.type(css("input[type=file]"), name)
+}
+
+pub data Exported { csv: Text, json: Text }
+
+// Downloads both files from the export dialog, and closes it.
+pub fn exported(tab: BrowserTab) -> Exported {
+  earlier = tab.downloads().size
+  for button in ["Export", "Download CSV", "Download JSON", "Close"] { tab.click(button) }
+  files = tab.downloads()[earlier..]
+  expect files.map(it => it.name) == ["title-frames.csv", "title-frames.json"]
+  Exported { csv: files[0].text(), json: files[1].text() }
 }
 
 // The numbers in an attribute such as a path or a transform.

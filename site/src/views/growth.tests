@@ -12,7 +12,7 @@ import ../rules/show { Show }
 import ../rules/sphere { Place }
 import ../rules/theater { Seat }
 import ../rules/title { Title, Width }
-import ./driver { exported, numbers_in, open_with, saved_show }
+import ./driver { exported, numbers_in, open_file, open_with, saved_show }
 
 with test_tabs
 
@@ -22,23 +22,18 @@ fn growing(width: Width, end_width: Width) -> Show {
   Show { ..steady_rise, title: Title { ..one_width, width, end_width } }
 }
 
-fn open_file(tab: BrowserTab, text: Str) {
-  tab.add_file("show.json", "application/json", text.bytes)
-  tab.type(css("input[type=file]"), "show.json")
-}
-
 test "the end width begins equal to Width, is then its own, and is forgotten by the switch" {
   tab = open_with(steady_rise)
   expect not tab.is_checked("Grow or shrink") and not tab.is_visible("End width")
   tab.click("Grow or shrink")
   expect tab.is_visible("End width") and tab.value("End width") == "48"
   expect tab.attribute("End width", "min") == "10" and tab.attribute("End width", "max") == "90"
-  expect exported(tab).lines().count(line => line.ends_with(",48.000")) == 360
+  expect exported(tab).csv.lines().count(line => line.ends_with(",48.000")) == 360
   tab.type("Width", "30")
   expect tab.value("End width") == "48"
 
   tab.click("Grow or shrink")
-  expect exported(tab) == records.to_csv(steady_rise.flight, one_width)
+  expect exported(tab).csv == records.to_csv(steady_rise.flight, one_width)
   tab.click("Undo")
   expect saved_show(tab) == growing(30, 48) and tab.is_checked("Grow or shrink")
 
@@ -67,7 +62,7 @@ test "both widths outlast a reload, and Save and Open" {
   tab.reload()
   tab.click("Save")
   other = open_tab("/", browser: "laptop")
-  open_file(other, tab.downloads()[0].text())
+  open_file(other, "show.json", tab.downloads()[0].text())
   for it in [tab, other] {
     expect it.is_checked("Grow or shrink")
     expect it.value("Width") == "30" and it.value("End width") == "48"
@@ -78,7 +73,11 @@ test "a file is opened only if its end width is in range" {
   (end_width, is_opened) =
     each(("9", false), ("10", true), ("90", true), ("91", false), ("47.5", false))
   tab = open_with(climb)
-  open_file(tab, json.encode(growing(30, 48)).replace(`"end_width":48`, `"end_width":` + end_width))
+  open_file(
+    tab,
+    "show.json",
+    json.encode(growing(30, 48)).replace(`"end_width":48`, `"end_width":` + end_width),
+  )
   expect tab.has_text(css(".toast"), if is_opened { "Opened" } else { "isn't a show" })
   expect (saved_show(tab) != climb) == is_opened
 }
@@ -87,6 +86,7 @@ test "a show that was saved before a title could grow opens with the switch off"
   tab = open_with(growing(20, 60))
   open_file(
     tab,
+    "show.json",
     `{"title":{"words":"ORION","width":32},"flight":{"places":[{"azimuth":-20,"elevation":12},{"azimuth":0,"elevation":32,"stop":{"hold":4.0,"cue":5.0}},{"azimuth":12,"elevation":54}],"seconds":13,"frame_rate":30,"pacing":"steady","upright":"audience","turn_rate":30},"theater":{"diameter":18,"tilt":20,"recline":20,"rows":7,"seats_per_row":11},"limits":{"speed":15,"range":70}}`,
   )
   expect saved_show(tab) == Example.stop.show() and not tab.is_checked("Grow or shrink")

@@ -2,7 +2,7 @@ import test_tabs { BrowserTab, css }
 import ../rules/examples { Example }
 import ../rules/samples { climb }
 import ../rules/sphere { Place }
-import ./driver { hold, open_with, saved_show }
+import ./driver { enter, handle, open_with, saved_show, select, start_drag }
 
 with test_tabs
 
@@ -26,17 +26,15 @@ test "the keys step, play, remove and undo, but not while someone is typing" {
 test "Undo in the middle of a drag takes back only the drag" {
   tab = open_with(climb)
   tab.type("Width", "50")
-  hold(tab, "#fisheye", (240.0, 408.0), (300.0, 350.0))
+  start_drag(tab, "#fisheye", (240.0, 408.0), (300.0, 350.0))
   tab.press("ctrl+z")
   tab.pointer_up()
   expect saved_show(tab).flight == climb.flight and saved_show(tab).title.width == 50
 }
 
-fn select(tab: BrowserTab, point: Int) { tab.click(css("#fisheye [aria-label=\"Point {point}\"]")) }
-
 test "Delete in the Cue field of a point with no hold does nothing" {
   tab = open_with(Example.sweep.show())
-  select(tab, 2)
+  tab.click(css(handle(2)))
   tab.click("Cue")
   tab.press("delete")
   expect saved_show(tab) == Example.sweep.show() and tab.is_disabled("Undo")
@@ -44,7 +42,7 @@ test "Delete in the Cue field of a point with no hold does nothing" {
 
 test "nor does it just after the hold has been taken away" {
   tab = open_with(Example.stop.show())
-  select(tab, 2)
+  tab.click(css(handle(2)))
   tab.type("Hold", "0")
   tab.press("tab")
   tab.press("delete")
@@ -63,9 +61,9 @@ test "nor does it after a click on the Cue of an end, which is disabled" {
 
 test "Delete in the middle of a slide abandons it, and only removes the point" {
   tab = open_with(Example.sweep.show())
-  select(tab, 2)
+  tab.click(css(handle(2)))
   tab.click("Slide")
-  hold(tab, "#fisheye", (240.0, 336.0), (240.0, 288.0))
+  start_drag(tab, "#fisheye", (240.0, 336.0), (240.0, 288.0))
   tab.press("delete")
   tab.pointer_up()
   expect saved_show(tab).flight.places == [Place(-44.0, 16.0), Place(56.0, 36.0)]
@@ -78,7 +76,7 @@ test "no shortcut that's pressed in any text field changes the path or the playh
   set_time_limit(120s)
   tab = open_with(Example.stop.show())
   for button in ["Add a point", "Remove this point", "Undo"] { tab.click(button) }
-  tab.focus(css("#fisheye [aria-label=\"Point {each(1..=4)}\"]"))
+  select(tab, each(1..=4))
   (design, frame) = (saved_show(tab), tab.value("Frame"))
   for field in ["Azimuth", "Elevation", "Hold", "Cue", "Words"] {
     if tab.is_disabled(field) { continue }
@@ -95,10 +93,7 @@ fn change_point(tab: BrowserTab, change: (Str, Str)) {
   match change {
     ("", key) => tab.press(key)
     (button, "") => tab.press_in(button, "enter")
-    (field, text) => {
-      tab.type(field, text)
-      tab.press("enter")
-    }
+    (field, text) => enter(tab, field, text)
   }
 }
 
@@ -125,13 +120,13 @@ test "a change to the points in the middle of any drag keeps nothing of that dra
   ] {
     if change.0 == "Cue" and (is_pulled_out or tool == "Draw") { continue }  // It's read-only.
     tab.click(tool)
-    tab.focus(css(`#fisheye [aria-label="Point 2"]`))
+    select(tab, 2)
     if not is_pulled_out { change_point(tab, change) }
     expected = saved_show(tab)
     if not is_pulled_out { tab.click("Undo") }
 
-    tab.focus(css(`#fisheye [aria-label="Point 2"]`))
-    hold(tab, "#fisheye", from, (140.0, 260.0))
+    select(tab, 2)
+    start_drag(tab, "#fisheye", from, (140.0, 260.0))
     change_point(tab, change)
     tab.pointer_up()
     expect saved_show(tab) == expected

@@ -5,7 +5,7 @@ import ../rules/model
 import ../rules/samples { along_the_rim, climb, in_starting_theater, round_the_zenith }
 import ../rules/show { Limits, Show }
 import ../rules/sphere { Place }
-import ./driver { hold, open_with }
+import ./driver { choose_example, exported, open_with, start_drag }
 
 with test_tabs
 
@@ -22,8 +22,7 @@ test "the notice gives the greatest lean and its time, whichever kind of setting
 test "going round the rim gives a notice only if that takes too fast a roll" {
   tab = open_tab("/")
   expect notices(tab) == []
-  tab.click("Examples")
-  tab.click("Round the rim")
+  choose_example(tab, :orbit)
   tab.click("Motion")
   tab.type("Duration", "5")
   expect notices(tab) == []
@@ -60,9 +59,7 @@ test "the notice goes by the chosen meaning of upright, and by the frame rate" {
 test "a lean flags no seat, and doesn't stop an export" {
   tab = open_with(Show { ..Example.overhead.show(), limits: Limits { speed: 60, range: 120 } })
   expect notices(tab).size == 1 and tab.is_visible("All 77 seats are fine")
-  tab.click("Export")
-  tab.click("Download CSV")
-  expect tab.downloads()[0].text().lines().size == 481
+  expect exported(tab).csv.lines().size == 481
 }
 
 // The level title stops short of the zenith, until its last point is dragged over it.
@@ -72,7 +69,7 @@ test "the notice follows a drag, and doesn't move the picture from under the poi
   tab.resize(each(390, 1440), 900)
   before = tab.bounding_box(css("#fisheye"))
   expect notices(tab) == []
-  hold(tab, "#fisheye", (240.0, 312.0), (240.0, 140.0))
+  start_drag(tab, "#fisheye", (240.0, 312.0), (240.0, 140.0))
   expect notices(tab).size == 1 and tab.bounding_box(css("#fisheye")) == before
   tab.press("escape")
   expect notices(tab) == []

@@ -5,7 +5,7 @@ import ../rules/examples { Example }
 import ../rules/samples { climb, cued_rise }
 import ../rules/show { Show }
 import ../rules/title { Title }
-import ./driver { open_with, saved_show }
+import ./driver { choose_example, exported, open_file, open_with, saved_show }
 import ../rules/records
 
 with test_tabs
@@ -17,19 +17,16 @@ test "the downloads have a record for each frame of the show as it now is" {
   tab.type("Frame rate", "24 frames a second")
   tab.click("Export")
   expect tab.is_visible("Export 72 frames") and tab.is_visible("This path still flags 9 seats.")
-  tab.click("Download CSV")
-  tab.click("Download JSON")
-  downloads = tab.downloads()
-  expect downloads.map(it => it.name) == ["title-frames.csv", "title-frames.json"]
-  sheet = downloads[0].text()
-  expect sheet.lines().size == 73
-  expect sheet.lines()[72].starts_with("71,2.958,180.000,80.000,0.000,")
-  expect json.decode<List<records.Record>>(downloads[1].text()).size == 72
+  tab.click("Close")
+  files = exported(tab)
+  expect files.csv.lines().size == 73
+  expect files.csv.lines()[72].starts_with("71,2.958,180.000,80.000,0.000,")
+  expect json.decode<List<records.Record>>(files.json).size == 72
 }
 
 test "trying a show in another theater, with other limits, never changes its export" {
   tab = open_with(Example.sweep.show())
-  download_both(tab)
+  before = exported(tab)
   tab.click("Theater")
   tab.type("Dome tilt", "0")
   tab.type("Seat recline", "50")
@@ -39,20 +36,13 @@ test "trying a show in another theater, with other limits, never changes its exp
   tab.click("Comfort")
   tab.type("Speed limit", "5")
   tab.type("Viewing range", "20")
-  download_both(tab)
-  files = tab.downloads().map(it => it.text())
-  expect files.size == 4 and files[..2] == files[2..]
-}
-
-fn download_both(tab: BrowserTab) {
-  for button in ["Export", "Download CSV", "Download JSON", "Close"] { tab.click(button) }
+  expect exported(tab) == before
 }
 
 test "an example replaces the show, and Undo brings that back" {
   example = each(Example.all)
   tab = open_with(climb)
-  tab.click("Examples")
-  tab.click(example.label)
+  choose_example(tab, example)
   expect saved_show(tab) == example.show()
   expect tab.is_visible("All 77 seats are fine") == (example is :rise | :stop)
   tab.click("Undo")
@@ -64,8 +54,7 @@ test "a saved show opens in another browser" {
   tab = open_with(design)
   tab.click("Save")
   other = open_tab("/", browser: "laptop")
-  other.add_file("show.json", "application/json", tab.downloads()[0].body)
-  other.type(css("input[type=file]"), "show.json")
+  open_file(other, "show.json", tab.downloads()[0].text())
   expect saved_show(other) == design
 }
 
@@ -78,8 +67,7 @@ test "a file that isn't a show, or breaks its limits, is refused" {
     json.encode(climb).replace(`"elevation":80`, `"elevation":80,"stop":{"hold":1,"cue":7}`),
   )
   tab = open_with(climb)
-  tab.add_file("odd.json", "application/json", text.bytes)
-  tab.type(css("input[type=file]"), "odd.json")
+  open_file(tab, "odd.json", text)
   expect tab.has_text(css(".toast"), "odd.json isn't a show")
   expect saved_show(tab) == climb
 }
@@ -87,8 +75,7 @@ test "a file that isn't a show, or breaks its limits, is refused" {
 test "a file whose holds and cues don't fit is refused, with the reason" {
   tab = open_with(climb)
   text = json.encode(cued_rise).replace(`"seconds":12`, `"seconds":7`)
-  tab.add_file("short.json", "application/json", text.bytes)
-  tab.type(css("input[type=file]"), "short.json")
+  open_file(tab, "short.json", text)
   expect tab.is_visible(
     "short.json wasn't opened, since its holds and cues leave a move less than a second."
   )
@@ -98,8 +85,7 @@ test "a file whose holds and cues don't fit is refused, with the reason" {
 test "a show that was saved before there were stops opens with none" {
   text = `{"title":{"words":"ANDROMEDA","width":48},"flight":{"places":[{"azimuth":-44,"elevation":16},{"azimuth":-36,"elevation":62},{"azimuth":56,"elevation":36}],"seconds":8,"frame_rate":30,"pacing":"steady","upright":"audience","turn_rate":30},"theater":{"diameter":18,"tilt":20,"recline":20,"rows":7,"seats_per_row":11},"limits":{"speed":15,"range":70}}`
   tab = open_with(cued_rise)
-  tab.add_file("old.json", "application/json", text.bytes)
-  tab.type(css("input[type=file]"), "old.json")
+  open_file(tab, "old.json", text)
   expect saved_show(tab) == Example.sweep.show()
   expect not saved_show(tab).flight.places.any(it => it.is_stop())
 }
@@ -131,8 +117,7 @@ test "a show from an earlier version of the page is still there, until it's chan
 test "a show is still to be had after a look at an example in another tab" {
   tab = open_with(climb)
   other = open_tab("/")
-  other.click("Examples")
-  other.click("Slow rise")
+  choose_example(other, :rise)
   other.close()
   expect tab.value("Words") == "First Light" and tab.is_disabled("Undo")
   tab.click("Examples")
@@ -159,14 +144,10 @@ fn drawn_visits(seed: u64) -> List<Visit> {
 fn visit(take tab: BrowserTab, step: Visit, name: Str) -> BrowserTab {
   match step {
     :rename => tab.type("Words", name)
-    :pick(example) => {
-      tab.click("Examples")
-      tab.click(example.label)
-    }
+    :pick(example) => choose_example(tab, example)
     :open_file => {
       opened = Show { ..climb, title: Title { words: name } }
-      tab.add_file("{name}.json", "application/json", json.encode(opened).bytes)
-      tab.type(css("input[type=file]"), "{name}.json")
+      open_file(tab, "{name}.json", json.encode(opened))
     }
     :reload => tab.reload()
     :new_tab => {

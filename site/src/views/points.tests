@@ -2,17 +2,18 @@ import test_tabs { BrowserTab, css, open_tab, role, wait }
 import ../rules/examples { Example }
 import ../rules/flight { Flight, Places }
 import ../rules/samples { climb, in_starting_theater, stop_at, the_rise }
-import ./driver { hold, is_point_near, numbers_in, open_with, saved_show }
+import ./driver {
+  enter, handle, is_point_near, numbers_in, open_with, saved_show, select, start_drag,
+}
 
 with test_tabs
 
 // Where the climb's first point is drawn in the fisheye, at 2.4 units to a degree.
 const start = (240.0, 408.0)
-const first_handle = `#fisheye [aria-label="Point 1"]`
 
 test "a drag in the fisheye is one step to undo, and outlasts a reload" {
   tab = open_with(climb)
-  hold(tab, "#fisheye", start, (300.0, 300.0))
+  start_drag(tab, "#fisheye", start, (300.0, 300.0))
   tab.point_at(css("#fisheye"), 384.0, 240.0)
   tab.pointer_up()
   expect is_point_near(tab, 0, Place(90.0, 30.0))
@@ -20,17 +21,16 @@ test "a drag in the fisheye is one step to undo, and outlasts a reload" {
   expect saved_show(tab) == climb and tab.is_disabled("Undo")
   tab.click("Redo")
   tab.reload()
-  expect numbers_in(tab, first_handle, "transform")[0].is_near(384.0, 2.0)
+  expect numbers_in(tab, handle(1), "transform")[0].is_near(384.0, 2.0)
 }
 
 test "a point that's dragged in the seat's view lands under the pointer" {
   tab = open_with(climb)
   tab.type("Frame", "180")
   if each(false, true) { tab.click("Follow the title") }
-  handle = `#seat-view [aria-label="Point 2"]`
-  at = numbers_in(tab, handle, "transform")
-  hold(tab, "#seat-view", (at[0], at[1]), (500.0, 200.0))
-  moved = numbers_in(tab, handle, "transform")
+  at = numbers_in(tab, handle(2, picture: "#seat-view"), "transform")
+  start_drag(tab, "#seat-view", (at[0], at[1]), (500.0, 200.0))
+  moved = numbers_in(tab, handle(2, picture: "#seat-view"), "transform")
   expect moved[0].is_near(500.0, 2.0) and moved[1].is_near(200.0, 2.0)
   tab.pointer_up()
   expect saved_show(tab).flight.places[1].azimuth > 10.0
@@ -38,7 +38,7 @@ test "a point that's dragged in the seat's view lands under the pointer" {
 
 test "a drag that's interrupted leaves no trace" {
   tab = open_with(climb)
-  hold(tab, "#fisheye", (240.0, 350.0), (300.0, 350.0))
+  start_drag(tab, "#fisheye", (240.0, 350.0), (300.0, 350.0))
   expect tab.is_visible("Point 2 of 3")
   tab.press("escape")
   tab.point_at(css("#fisheye"), 320.0, 350.0)
@@ -53,21 +53,21 @@ test "a second finger doesn't take over a drag, and a canceled touch undoes it" 
   tab.finger_move(css("#fisheye"), 300.0, 380.0)
   tab.finger_down(css("#fisheye"), 240.0, 216.0, finger: 2)
   tab.finger_move(css("#fisheye"), 100.0, 216.0, finger: 2)
-  expect numbers_in(tab, first_handle, "transform")[0].is_near(300.0, 2.0)
+  expect numbers_in(tab, handle(1), "transform")[0].is_near(300.0, 2.0)
   tab.cancel_touch()
-  expect numbers_in(tab, first_handle, "transform") == [240.0, 408.0]
+  expect numbers_in(tab, handle(1), "transform") == [240.0, 408.0]
   expect saved_show(tab) == climb
 }
 
 test "a drawn stroke replaces the path, which can then be slid" {
   tab = open_with(climb)
   tab.click("Draw")
-  hold(tab, "#fisheye", (120.0, 240.0), (360.0, 240.0))
+  start_drag(tab, "#fisheye", (120.0, 240.0), (360.0, 240.0))
   tab.pointer_up()
   expect is_point_near(tab, 0, Place(-90.0, 40.0)) and is_point_near(tab, 4, Place(90.0, 40.0))
   expect tab.attribute("Reshape", "aria-pressed") == "true"
   tab.click("Slide")
-  hold(tab, "#fisheye", (264.0, 240.0), (288.0, 240.0))
+  start_drag(tab, "#fisheye", (264.0, 240.0), (288.0, 240.0))
   tab.pointer_up()
   expect is_point_near(tab, 0, Place(-90.0, 50.0)) and is_point_near(tab, 4, Place(90.0, 30.0))
 }
@@ -75,13 +75,12 @@ test "a drawn stroke replaces the path, which can then be slid" {
 test "a title can turn in a hold at the zenith of a drawn path, and be too fast for nobody" {
   tab = open_with(Example.overhead.show())
   tab.click("Draw")
-  hold(tab, "#fisheye", (240.0, 369.6), (240.0, 108.0))
+  start_drag(tab, "#fisheye", (240.0, 369.6), (240.0, 108.0))
   tab.pointer_up()
   expect saved_show(tab).flight.places.map(it => it.elevation > 88.0)
     == [false, false, true, false, false]
-  tab.press_in(css(`#fisheye [aria-label="Point 3"]`), "enter")
-  tab.type("Hold", "6")
-  tab.press("enter")
+  select(tab, 3)
+  enter(tab, "Hold", "6")
   expect tab.value("Elevation") == "90" and tab.is_visible("0 too fast")
 }
 
@@ -92,22 +91,21 @@ test "points can be added, nudged and removed without a pointer" {
   expect tab.is_visible("Point 2 of 3") and is_point_near(tab, 1, Place(0.0, 60.0))
   tab.click("Remove this point")
   expect saved_show(tab) == climb
-  tab.press_in(css(first_handle), "up")
+  tab.press_in(css(handle(1)), "up")
   expect saved_show(tab).flight.places[0] == Place(0.0, 22.0)
 }
 
 test "a typed angle moves the point, unless it's blank or off the dome" {
   tab = open_with(climb)
   tab.type("Azimuth", "-35.5")
-  tab.type("Elevation", each("95", "", "high"))
-  tab.press("enter")
+  enter(tab, "Elevation", each("95", "", "high"))
   expect saved_show(tab).flight.places[0] == Place(-35.5, 20.0)
 }
 
 // Types an entry at point 2, and returns all that the page says about it.
 fn refusal_of(field: Str, text: Str, leaves_by: Str = "enter") -> List<Text> {
   tab = open_with(Example.stop.show())
-  tab.focus(css(`#fisheye [aria-label="Point 2"]`))
+  select(tab, 2)
   before = tab.value(field)
   tab.type(field, text)
   tab.press(leaves_by)
@@ -157,27 +155,23 @@ test "an entry that could be two numbers is still told so" {
 test "a field says so again at the next try, and then takes a good entry" {
   tab = open_with(climb)
   for _ in 0..2 {
-    tab.type("Azimuth", "270")
-    tab.press("enter")
+    enter(tab, "Azimuth", "270")
     expect tab.has_text(css(".toast"), azimuth_takes)
     tab.click(css(".toast button"))
     wait(1s)
     expect tab.count(css(".toast")) == 0
   }
 
-  tab.type("Azimuth", "27")
-  tab.press("enter")
+  enter(tab, "Azimuth", "27")
   expect saved_show(tab).flight.places[0] == Place(27.0, 20.0) and tab.count(css(".toast")) == 0
 }
 
 test "a change in another tab shows here, and Undo can't erase it" {
   tab = open_with(climb)
-  tab.type("Azimuth", "10")
-  tab.press("enter")
+  enter(tab, "Azimuth", "10")
   expect tab.is_enabled("Undo")
   other = open_tab("/")
-  other.type("Elevation", "45")
-  other.press("enter")
+  enter(other, "Elevation", "45")
   expect tab.value("Elevation") == "45" and tab.is_disabled("Undo")
   expect saved_show(tab).flight.places[0] == Place(10.0, 45.0)
 }
@@ -185,7 +179,7 @@ test "a change in another tab shows here, and Undo can't erase it" {
 test "a level title that's dragged up to the zenith keeps its rotation" {
   flight = Flight { places: [Place(40.0, 20.0), Place(0.0, 60.0)], upright: :rim }
   tab = open_with(in_starting_theater(flight))
-  hold(tab, "#fisheye", (240.0, 312.0), (238.0, 241.0))
+  start_drag(tab, "#fisheye", (240.0, 312.0), (238.0, 241.0))
   tab.pointer_up()
   tab.type("Frame", "359")
   expect tab.texts(css(".readings dd"))[2] == "-40.0°"
@@ -198,7 +192,7 @@ const circuit =
 
 test "where two points coincide, the one on top is dragged, selected and removed" {
   tab = open_with(circuit)
-  hold(tab, "#fisheye", start, (150.0, 350.0))
+  start_drag(tab, "#fisheye", start, (150.0, 350.0))
   tab.pointer_up()
   expect tab.is_visible("Point 4 of 4") and is_point_near(tab, 3, Place(-39.3, 30.8))
   tab.press("delete")
@@ -211,8 +205,8 @@ test "whichever point a drag moves is the one that the fields and the keys then 
   picture = each("#fisheye", "#seat-view")
   (right, down) = each((0.0, 0.0), (8.0, 0.0), (-11.0, 0.0), (0.0, -40.0))
   tab = open_with(climb.with_places([Place(0.0, 20.0), Place(0.0, 60.0), Place(2.0, 20.0)]))
-  at = numbers_in(tab, "{picture} [aria-label=\"Point 1\"]", "transform")
-  hold(tab, picture, (at[0] + right, at[1] + down), (at[0] - 90.0, at[1] - 20.0))
+  at = numbers_in(tab, handle(1, picture: picture), "transform")
+  start_drag(tab, picture, (at[0] + right, at[1] + down), (at[0] - 90.0, at[1] - 20.0))
   tab.pointer_up()
 
   dragged = saved_show(tab).flight.places
@@ -224,7 +218,7 @@ test "whichever point a drag moves is the one that the fields and the keys then 
 
 test "an arrow key does nothing to a drag that's under way" {
   tab = open_with(climb)
-  hold(tab, "#fisheye", (240.0, 350.0), (300.0, 350.0))
+  start_drag(tab, "#fisheye", (240.0, 350.0), (300.0, 350.0))
   tab.press("up")
   tab.pointer_up()
   expect saved_show(tab).flight.places[2] == climb.flight.places[1]
@@ -277,14 +271,14 @@ test "any drag by a finger ends an entry, just as Enter does" {
 
 test "a point in the middle of the path can be typed in without a pointer" {
   tab = open_with(circuit)
-  tab.press_in(css(`#fisheye [aria-label="Point 2"]`), "enter")
+  tab.press_in(css(handle(2)), "enter")
   expect tab.is_focused("Azimuth") and tab.value("Azimuth") == "90"
 }
 
 test "the keys alone reach each point's fields and buttons, from either picture" {
   (picture, index, press) = (each("#fisheye", "#seat-view"), each(0..4), each("enter", "space"))
   tab = open_with(circuit)
-  tab.press_in(css("{picture} [aria-label=\"Point {index + 1}\"]"), press)
+  tab.press_in(css(handle(index + 1, picture: picture)), press)
   for control in [
     role(:field, "Azimuth"),
     role(:field, "Elevation"),
@@ -301,10 +295,9 @@ test "the keys alone reach each point's fields and buttons, from either picture"
 
 test "a stop that's typed or nudged keeps its hold and its cue" {
   tab = open_with(in_starting_theater(Flight { places: the_rise(cue: 3.0) }))
-  tab.press_in(css(`#fisheye [aria-label="Point 2"]`), "up")
+  tab.press_in(css(handle(2)), "up")
   expect saved_show(tab).flight.places[1] == stop_at(42.0, 4.0, cue: 3.0)
   tab.type("Elevation", "45")
-  tab.type("Azimuth", "10")
-  tab.press("enter")
+  enter(tab, "Azimuth", "10")
   expect saved_show(tab).flight.places[1] == Place { ..stop_at(45.0, 4.0, cue: 3.0), azimuth: 10.0 }
 }

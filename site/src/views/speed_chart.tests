@@ -1,7 +1,7 @@
 import test_tabs { css }
 import ../rules/flight { Flight }
 import ../rules/samples { climb, in_starting_theater, three_stops }
-import ./driver { hold, numbers_in, open_with }
+import ./driver { numbers_in, open_with, start_drag }
 
 with test_tabs
 
@@ -20,7 +20,7 @@ test "the chart plots the chosen seat against the dome's center and the limit" {
 test "dragging on the chart scrubs, until it's released" {
   tab = open_with(climb)
   tab.resize(1440, 900)
-  hold(tab, ".speed-chart svg", (30.5, -5.0), (180.5, -5.0))
+  start_drag(tab, ".speed-chart svg", (30.5, -5.0), (180.5, -5.0))
   tab.pointer_up()
   tab.point_at(css(".speed-chart svg"), 60.5, -5.0)
   expect tab.value("Frame") == "180"

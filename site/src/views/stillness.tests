@@ -6,7 +6,7 @@ import ../rules/examples { Example }
 import ../rules/samples
 import ../rules/show { Show }
 import ../rules/sphere { Place }
-import ./driver { hold, is_point_near, open_with }
+import ./driver { handle, is_point_near, open_with, select, start_drag }
 
 with test_tabs
 
@@ -24,7 +24,7 @@ test "the lean notice can go during a drag at the bottom of the page" {
   tab.point_at(css("#fisheye"), 240.0, 120.0)
   before = pictures(tab)
   expect tab.count(css("#lean")) == 1
-  hold(tab, "#fisheye", (240.0, 120.0), (240.0, 336.0))
+  start_drag(tab, "#fisheye", (240.0, 120.0), (240.0, 336.0))
   expect tab.count(css("#lean")) == 0 and pictures(tab) == before
   tab.pointer_up()
   expect is_point_near(tab, 2, Place(0.0, 50.0)) and pictures(tab) == before
@@ -34,9 +34,9 @@ test "clicking a point whose number is longer leaves it where it is" {
   tab = open_with(Example.orbit.show())
   tab.resize(1224, 900)
   for _ in 0..4 { tab.click("Add a point") }
-  tab.click(css(`#fisheye [aria-label="Point 1"]`))
+  tab.click(css(handle(1)))
   before = pictures(tab)
-  hold(tab, "#fisheye", (318.0, 104.9), (319.4, 104.9))
+  start_drag(tab, "#fisheye", (318.0, 104.9), (319.4, 104.9))
   expect tab.is_visible("Point 10 of 10") and pictures(tab) == before
   tab.pointer_up()
   expect is_point_near(tab, 9, Place(150.0, 25.0)) and pictures(tab) == before
@@ -87,14 +87,14 @@ test "nor does the entry that a press ends, though it takes the lean notice away
   is_finger = each(false, true)
   tab = open_with(Example.overhead.show())
   tab.resize(1440, 900)
-  tab.press_in(css(`#fisheye [aria-label="Point 3"]`), "enter")
+  select(tab, 3)
   tab.type("Azimuth", "0")
   scroll_to_bottom(tab)
   before = pictures(tab)
   if is_finger {
     tab.finger_down(css("#fisheye"), 240.0, 408.0)
   } else {
-    hold(tab, "#fisheye", (240.0, 408.0), (240.0, 408.0))
+    start_drag(tab, "#fisheye", (240.0, 408.0), (240.0, 408.0))
   }
 
   expect tab.count(css("#lean")) == 0 and pictures(tab) == before
@@ -103,7 +103,7 @@ test "nor does the entry that a press ends, though it takes the lean notice away
 test "the pictures scroll with the page again after the release, even one behind a dialog" {
   tab = open_with(samples.climb)
   tab.resize(1440, 600)
-  hold(tab, "#fisheye", (240.0, 408.0), (300.0, 408.0))
+  start_drag(tab, "#fisheye", (240.0, 408.0), (300.0, 408.0))
   has_dialog = each(false, true)
   if has_dialog { tab.press("?") }
   tab.pointer_up()

@@ -8,18 +8,11 @@ import ../rules/samples {
 }
 import ../rules/show { Show }
 import ../rules/sphere { Place }
-import ./driver { exported, hold, numbers_in, open_with, saved_show }
+import ./driver {
+  choose_example, enter, exported, handle, numbers_in, open_with, saved_show, select, start_drag,
+}
 
 with test_tabs
-
-fn select(tab: BrowserTab, point: Int) {
-  tab.press_in(css("#fisheye [aria-label=\"Point {point}\"]"), "enter")
-}
-
-fn enter(tab: BrowserTab, field: Str, text: Str) {
-  tab.type(field, text)
-  tab.press("enter")
-}
 
 fn times(tab: BrowserTab) -> Text { tab.texts(css("#stop-times")).join("") }
 
@@ -30,7 +23,7 @@ test "a hold makes a stop, which shows its times, and which the seats and the ex
   expect times(tab) == "A hold, in seconds to a tenth, makes this point a stop."
   enter(tab, "Hold", "4")
   expect times(tab) == "Arrives at 4.6 s, frame 138. Leaves at 8.6 s, frame 258."
-  expect exported(tab) == records.to_csv(Flight { places: the_rise() }, cued_rise.title)
+  expect exported(tab).csv == records.to_csv(Flight { places: the_rise() }, cued_rise.title)
 
   tab.type("Frame", "200")
   for seat in ["0-0", "3-5", "6-10"] {
@@ -63,7 +56,7 @@ test "a cue is cleared by blanking it, or by a hold of 0, and each is a step to 
   tab.click("Undo")
   enter(tab, "Hold", "0")
   expect tab.value("Cue") == "" and saved_show(tab).flight.places == plain_rise
-  expect exported(tab) == records.to_csv(Flight { places: plain_rise }, cued_rise.title)
+  expect exported(tab).csv == records.to_csv(Flight { places: plain_rise }, cued_rise.title)
   tab.click("Undo")
   expect saved_show(tab) == cued_rise
 }
@@ -131,7 +124,7 @@ test "a stop that's left as the first point loses its cue, and Undo brings that 
   for _ in 0..2 { tab.click("Remove this point") }
   expect tab.value("Elevation") == "40" and tab.value("Cue") == ""
   expect times(tab) == "Arrives at 0.0 s, frame 0. Leaves at 2.0 s, frame 60."
-  expect exported(tab) != first
+  expect exported(tab).csv != first.csv
   for _ in 0..2 { tab.click("Undo") }
   expect exported(tab) == first
 }
@@ -148,14 +141,14 @@ test "a hold stays with its point through a slide and a new point, but not a new
   enter(tab, "Hold", "4")
   expect times(tab) == "Arrives at 3.6 s, frame 109. Leaves at 7.6 s, frame 229."
   tab.click("Slide")
-  hold(tab, "#fisheye", (240.0, 300.0), (260.0, 280.0))
+  start_drag(tab, "#fisheye", (240.0, 300.0), (260.0, 280.0))
   tab.pointer_up()
   expect holds_of(tab) == [0, 40, 0] and tab.value("Elevation") != "62"
   select(tab, 1)
   tab.click("Add a point")
   expect holds_of(tab) == [0, 0, 40, 0]
   tab.click("Draw")
-  hold(tab, "#fisheye", (120.0, 240.0), (360.0, 240.0))
+  start_drag(tab, "#fisheye", (120.0, 240.0), (360.0, 240.0))
   tab.pointer_up()
   expect holds_of(tab) == [0, 0, 0, 0, 0]
 }
@@ -166,7 +159,7 @@ test "taking hold of a stop doesn't move the picture from under the pointer" {
   tab = open_with(Show { ..climb, flight: Flight { places, seconds: 60, frame_rate: 60 } })
   tab.resize(each(360, 768, 1024, 1440), 900)
   before = tab.bounding_box(css("#fisheye"))
-  hold(tab, "#fisheye", (240.0, 360.0), (260.0, 360.0))
+  start_drag(tab, "#fisheye", (240.0, 360.0), (260.0, 360.0))
   expect times(tab) == "Arrives at 50.0 s, frame 3000. Leaves at 54.0 s, frame 3240."
   expect tab.bounding_box(css("#fisheye")) == before
   expect not tab.overflows_horizontally(css("html"))
@@ -175,15 +168,14 @@ test "taking hold of a stop doesn't move the picture from under the pointer" {
 test "the stops, and no other points, are marked in both pictures" {
   tab = open_with(in_starting_theater(Flight { places: three_stops, seconds: 20 }))
   for picture in ["#fisheye", "#seat-view"] {
-    marks = List.filled_by(5, i => tab.count(css("{picture} [aria-label=\"Point {i + 1}\"] rect")))
+    marks = List.filled_by(5, i => tab.count(css("{handle(i + 1, picture: picture)} rect")))
     expect marks == [0, 1, 1, 1, 0]
   }
 }
 
 test "an example flies in, holds and flies out, with no seat flagged" {
   tab = open_with(climb)
-  tab.click("Examples")
-  tab.click("Stop to be read")
+  choose_example(tab, :stop)
   select(tab, 2)
   expect tab.is_visible("Point 2 of 3") and tab.is_visible("All 77 seats are fine")
   expect times(tab) == "Arrives at 5.0 s, frame 150. Leaves at 9.0 s, frame 270."
@@ -225,7 +217,7 @@ test "a stop can be dragged from under the title's letters" {
   tab = open_with(Example.stop.show())
   tab.type("Frame", "200")
   at = numbers_in(tab, "{picture} .hollow", "transform")
-  hold(tab, picture, (at[0], at[1]), (at[0] + 40.0, at[1]))
+  start_drag(tab, picture, (at[0], at[1]), (at[0] + 40.0, at[1]))
   tab.pointer_up()
   places = saved_show(tab).flight.places
   expect places.size == 3 and places[1].azimuth > 10.0 and holds_of(tab) == [0, 40, 0]

@@ -2,13 +2,9 @@ import random
 import vectors { vec3 }
 import ./flight { Flight, Places, Pose, Upright }
 import ./model
-import ./samples { PlainPlace, Sketch, climb, drawn_show, hairpin, with_growth }
+import ./samples { PlainPlace, Sketch, climb, generated_show, hairpin, track_of, with_growth }
 import ./sphere { Place, angle_between }
 import ./title { Title }
-
-fn track_of(design: Show) -> Track {
-  Track(design.title.patches(design.flight.poses()), design.flight.frame_rate)
-}
 
 fn reports_on(design: Show) -> List<SeatReport> {
   survey(track_of(design), design.theater, design.limits)
@@ -61,14 +57,14 @@ fn expect_true_step(design: Show, poses: [Pose], frame: Size) {
   }
 }
 
-test "a drawn show's figures are true of every seat, in every frame" (seed: u64) {
+test "a generated show's figures are true of every seat, in every frame" (seed: u64) {
   set_time_limit(120s)
-  expect_true_show(drawn_show(seed))
+  expect_true_show(generated_show(seed))
 }
 
 test "so are those of a title that grows or shrinks" (seed: u64) {
   set_time_limit(120s)
-  expect_true_show(with_growth(drawn_show(seed, max_seconds: 2), seed))
+  expect_true_show(with_growth(generated_show(seed, max_seconds: 2), seed))
 }
 
 fn expect_true_show(design: Show) {
@@ -233,21 +229,21 @@ test "slowing down gives the first duration that flags no seat for speed, if the
   seed: u64,
 ) {
   set_time_limit(120s)
-  expect_first_gentle(drawn_show(seed, max_seconds: 20))
+  expect_first_gentle(generated_show(seed, max_seconds: 20))
 }
 
 // It has longer to grow in too.
 test "so it does for a title that grows or shrinks" {
   set_time_limit(120s)
   seed = u64(each(0..10))
-  expect_first_gentle(with_growth(drawn_show(seed, max_seconds: 20), seed))
+  expect_first_gentle(with_growth(generated_show(seed, max_seconds: 20), seed))
 }
 
-fn expect_first_gentle(drawn: Show) {
+fn expect_first_gentle(given: Show) {
   design = Show {
-    ..drawn,
-    flight: Flight { ..drawn.flight, frame_rate: 24 },
-    theater: Theater { ..drawn.theater, rows: 3, seats_per_row: 3 },
+    ..given,
+    flight: Flight { ..given.flight, frame_rate: 24 },
+    theater: Theater { ..given.theater, rows: 3, seats_per_row: 3 },
   }
 
   first = design.flight.seconds

@@ -2,47 +2,42 @@
 import codec
 import random { Rng }
 import sha256
-import ./comfort { Track }
+import ./comfort
 import ./examples { Example }
-import ./flight { Flight, Places, Seconds, Upright }
+import ./flight { Flight, Places, Upright }
 import ./records
-import ./samples { drawn_show, one_width, stop_at, with_stops }
+import ./samples { generated_show, level_rotations, one_width, stop_at, track_of, with_stops }
+import ./show { Show }
 import ./sphere { Place }
 import ./timetable { Stop }
 
 const low = Place(0.0, 20.0)
 const top = Place(0.0, 90.0)
 
-fn level(places: Places, seconds: Seconds) -> Flight { Flight { places, seconds, upright: :rim } }
-
-fn rotations(places: Places, seconds: Seconds) -> List<Int> {
-  level(places, seconds).poses().map(pose => pose.rotation)
-}
-
 test "a title that goes just past the zenith and straight back hardly turns" {
   past = Place(each(180.0, -180.0), 88.0)
   places: Places = each<List<Place>>([low, past, low], [low, top, past, top, low])
-  turned = rotations(places, 8)
+  turned = level_rotations(places, seconds: 8)
   expect turned[0] == 0 and turned[239] == 0 and turned.all(it => it.abs() <= 4000)
 
-  design = Example.sweep.show()
-  track = Track(design.title.patches(level(places, 8).poses()), 30)
-  expect comfort.survey(track, design.theater, design.limits).count(it => it.speed.is_exceeded)
-    <= 57
+  design = Show { ..Example.sweep.show(), flight: Flight { places, seconds: 8, upright: :rim } }
+  reports = comfort.survey(track_of(design), design.theater, design.limits)
+  expect reports.count(it => it.speed.is_exceeded) <= 57
 }
 
 test "it's upright all through a hold at each end" {
-  turned = rotations([stop_at(20.0, 3.0), Place(180.0, 88.0), stop_at(20.0, 3.0)], 14)
+  turned =
+    level_rotations([stop_at(20.0, 3.0), Place(180.0, 88.0), stop_at(20.0, 3.0)], seconds: 14)
   expect (turned[..91] + turned[330..]).all(it => it == 0)
 }
 
 test "it ends as it began on another line too" {
-  turned = rotations([Place(30.0, 20.0), Place(-150.0, 85.0), Place(30.0, 20.0)], 12)
+  turned = level_rotations([Place(30.0, 20.0), Place(-150.0, 85.0), Place(30.0, 20.0)], seconds: 12)
   expect turned[0] == -30_000 and turned[359] == -30_000
 }
 
 test "with time to turn, it turns round and then turns back" {
-  turned = rotations([low, Place(180.0, 60.0), low], 40)
+  turned = level_rotations([low, Place(180.0, 60.0), low], seconds: 40)
   expect turned[0] == 0 and turned[600].abs() == 180_000 and turned[1199] == 0
 }
 
@@ -52,7 +47,7 @@ fn on_line(azimuth: F64, is_beyond: Bool, elevation: F64) -> Place {
   Place(sphere.tenths((around + 180.0).floor_mod(360.0) - 180.0), elevation)
 }
 
-fn drawn_azimuth(edit chance: Rng) -> F64 { F64(chance.between(-1800, 1800)) / 10.0 }
+fn generated_azimuth(edit chance: Rng) -> F64 { F64(chance.between(-1800, 1800)) / 10.0 }
 
 // The holds at its ends leave time for any turn. The stops between make the way back unlike the way
 // out, and can make either of them very fast.
@@ -60,7 +55,7 @@ fn unhurried(places: Places, seed: u64) -> Flight {
   var timed = copy places
   timed[0].stop = Stop { hold: 20.0 }
   timed[places.size - 1].stop = Stop { hold: 20.0 }
-  plain = Flight { ..drawn_show(seed).flight, places, seconds: 10, turn_rate: 90 }
+  plain = Flight { ..generated_show(seed).flight, places, seconds: 10, turn_rate: 90 }
   for i, place in with_stops(plain, seed).places[1..places.size - 1] {
     timed[i + 1].stop = place.stop.map(it => Stop { ..it, cue: it.cue.map(cue => cue + 20.0) })
   }
@@ -75,11 +70,11 @@ test "a title that goes out and back along any line ends with the rotation that 
 ) {
   set_time_limit(120s)
   var chance = random.new(seed)
-  azimuth = drawn_azimuth(edit chance)
+  azimuth = generated_azimuth(edit chance)
   var out: List<Place> = [Place(azimuth, F64(chance.between(0, 89)))]
   for _ in 0..chance.between(1, 5) {
     elevation = [90.0, 89.9, 89.0, F64(chance.between(0, 89))][min(chance.below(6), 3)]
-    bend = [0.0, 0.0, 0.1, -3.0, drawn_azimuth(edit chance)][chance.below(5)]
+    bend = [0.0, 0.0, 0.1, -3.0, generated_azimuth(edit chance)][chance.below(5)]
     out.push(on_line(azimuth + bend, chance.chance(0.5), elevation))
   }
 
@@ -92,7 +87,7 @@ test "going to and fro over the zenith, however often and however far, takes jus
 ) {
   set_time_limit(120s)
   var chance = random.new(seed)
-  azimuth = drawn_azimuth(edit chance)
+  azimuth = generated_azimuth(edit chance)
   var places = List<Place>()
   for _ in 0..chance.between(3, 6) {
     if chance.chance(0.3) and not places.is_empty() { places.push(top) }
@@ -108,7 +103,7 @@ test "going to and fro over the zenith, however often and however far, takes jus
 test "a path that's drawn through the zenith and back undoes its turn" (seed: u64) {
   set_time_limit(120s)
   var chance = random.new(seed)
-  azimuth = drawn_azimuth(edit chance)
+  azimuth = generated_azimuth(edit chance)
   places = [30, 60, 90, 120, 150, 120, 90, 60, 30].map(along => {
     on_line(azimuth + F64(chance.between(-5, 5)), along > 90, F64(min(along, 180 - along)))
   })
@@ -119,16 +114,18 @@ test "a path that's drawn through the zenith and back undoes its turn" (seed: u6
 
 test "a title still takes the short way at a corner, and a whole turn for a lap" {
   pinwheel: Places = [low, top, Place(90.0, 20.0), Place(180.0, 20.0), top, Place(-90.0, 20.0)]
-  expect rotations(pinwheel, 60).last() == -270_000
-  expect rotations([Place(1.0, 20.0), Place(180.0, 88.0), Place(-1.0, 20.0)], 60).last() == -359_000
+  expect level_rotations(pinwheel, seconds: 60).last() == -270_000
+  expect level_rotations([Place(1.0, 20.0), Place(180.0, 88.0), Place(-1.0, 20.0)], seconds: 60)
+      .last()
+    == -359_000
 }
 
 // The digest is of the files that the page wrote before a title could undo its turn.
-test "200 drawn shows that cross the zenith once, or just miss it, export what they always have" {
+test "200 generated shows that cross the zenith once, or just miss it, export what they always have" {
   set_time_limit(120s)
   files = List.filled_by(200, i => {
     var chance = random.new(u64(i))
-    (azimuth, bend) = (drawn_azimuth(edit chance), [0.0, 0.0, 0.1, -2.0, 30.0][chance.below(5)])
+    (azimuth, bend) = (generated_azimuth(edit chance), [0.0, 0.0, 0.1, -2.0, 30.0][chance.below(5)])
     (from, to) = (Place(azimuth, 20.0), on_line(azimuth + bend, true, F64(chance.between(0, 89))))
     aside = on_line(azimuth + 90.0, false, 89.9)
     routes: List<Places> = [
@@ -138,7 +135,7 @@ test "200 drawn shows that cross the zenith once, or just miss it, export what t
       [from, aside, to],
     ]
     plain = Flight {
-      ..drawn_show(u64(i), max_seconds: 6).flight,
+      ..generated_show(u64(i), max_seconds: 6).flight,
       places: routes[i % 4],
       upright: :rim,
     }

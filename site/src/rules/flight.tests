@@ -2,7 +2,8 @@ import random
 import ./model
 import ./records
 import ./samples {
-  PlainPlace, Sketch, drawn_show, drawn_stops, halting_overhead, stop_at, with_stops,
+  PlainPlace, Sketch, generated_show, generated_flight_with_stops, halting_overhead,
+  level_rotations, stop_at, with_stops,
 }
 import ./sphere { Azimuth, angle_between, direction }
 
@@ -127,9 +128,9 @@ test "on any path, a title is upright wherever the turn limit lets it be" (sketc
   expect_upright(sketch.flight())
 }
 
-test "a title is upright on a drawn path, in either sense" (seed: u64, upright: Upright) {
+test "a title is upright on a generated path, in either sense" (seed: u64, upright: Upright) {
   set_time_limit(120s)
-  expect_upright(Flight { ..drawn_show(seed, max_seconds: 12).flight, upright })
+  expect_upright(Flight { ..generated_show(seed, max_seconds: 12).flight, upright })
 }
 
 // Few of the paths above go round the dome quickly and still call for little roll.
@@ -141,7 +142,7 @@ test "a title is upright as it races round the dome, low down" (seed: u64, uprig
     Place(F64((i * stride).floor_mod(360) - 180), F64(chance.between(0, highest)))
   })
 
-  flight = Flight { ..drawn_show(seed, max_seconds: 12).flight, places, upright }
+  flight = Flight { ..generated_show(seed, max_seconds: 12).flight, places, upright }
   expect_upright(flight)
   expect_no_flip(flight)
 }
@@ -183,10 +184,6 @@ test "passing through the zenith, or just beside it, never flips the title" {
 test "no path makes the title flip or jump" (sketch: Sketch) {
   set_time_limit(120s)
   expect_no_flip(sketch.flight())
-}
-
-fn level_rotations(places: Places, pacing: Pacing = :steady, seconds: Seconds = 12) -> List<Int> {
-  Flight { places, pacing, seconds, upright: :rim }.poses().map(pose => pose.rotation)
 }
 
 test "a title that rises to the zenith keeps the rotation that it arrives with" {
@@ -334,12 +331,12 @@ test "on any path, the title holds still and moves as the model says, with no ju
 
 test "so it does where points coincide, or are at the zenith or the rim" (seed: u64) {
   set_time_limit(120s)
-  expect_true_stops(drawn_stops(seed))
+  expect_true_stops(generated_flight_with_stops(seed))
 }
 
 test "a title that stops is upright wherever the turn limit lets it be" (seed: u64) {
   set_time_limit(120s)
-  expect_upright(drawn_stops(seed))
+  expect_upright(generated_flight_with_stops(seed))
 }
 
 // Staying level takes a roll of 290°, and the limit allows 150° on the way there.

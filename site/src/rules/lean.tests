@@ -2,8 +2,8 @@ import ./examples { Example }
 import ./flight { Flight, Pacing }
 import ./model
 import ./samples {
-  PlainPlace, Sketch, along_the_rim, drawn_show, drawn_stops, halting_overhead, round_the_rim,
-  round_the_zenith, to_the_side,
+  PlainPlace, Sketch, along_the_rim, generated_show, generated_flight_with_stops, halting_overhead,
+  round_the_rim, round_the_zenith, to_the_side,
 }
 import ./sphere { Place }
 
@@ -89,12 +89,12 @@ test "on any path, the notice says what the model sees" (sketch: Sketch) {
 
 test "so it does on a path that often crosses the zenith or meets the rim" (seed: u64) {
   set_time_limit(120s)
-  expect_true_notice(drawn_show(seed, max_seconds: 12).flight)
+  expect_true_notice(generated_show(seed, max_seconds: 12).flight)
 }
 
 test "so it does for a title that stops" (seed: u64) {
   set_time_limit(120s)
-  expect_true_notice(drawn_stops(seed))
+  expect_true_notice(generated_flight_with_stops(seed))
 }
 
 test "a level title that stops at the zenith leans only if its turn outlasts the hold" {

@@ -4,8 +4,8 @@ import vectors { vec3 }
 import ./examples { Example }
 import ./model { Axes, Point, angle, toward }
 import ./samples {
-  Sketch, along_the_rim, climb, drawn_show, drawn_stops, one_width, plain_rise, round_the_rim,
-  round_the_zenith, stop_at, the_rise, to_the_side,
+  Sketch, along_the_rim, climb, generated_show, generated_flight_with_stops, one_width, plain_rise,
+  round_the_rim, round_the_zenith, stop_at, the_rise, to_the_side,
 }
 import ./sphere { Place }
 import ./timetable { Stop }
@@ -150,7 +150,7 @@ test "any path's files follow it, with no flip in the direction or the top" (ske
 
 test "so do those of a path that often crosses the zenith or meets the rim" (seed: u64) {
   set_time_limit(120s)
-  expect_true_files(drawn_show(seed, max_seconds: 12).flight)
+  expect_true_files(generated_show(seed, max_seconds: 12).flight)
 }
 
 test "a title stays upright as it goes round the dome, if its roll is within the limit" {
@@ -198,7 +198,7 @@ test "rising to the zenith exports just one rotation" {
 
 test "the files of a title that stops agree with each other, and have no flip" (seed: u64) {
   set_time_limit(120s)
-  flight = drawn_stops(seed)
+  flight = generated_flight_with_stops(seed)
   lines = lines_of(flight)
   expect json.decode<List<Line>>(to_json(flight, one_width)) == lines
   for line in lines { expect_columns_agree(line, flight.frame_rate) }
@@ -258,9 +258,10 @@ test "an example with no holds exports what it always has, byte for byte" {
   expect digest(to_csv(example.show().flight, one_width)) == expected
 }
 
-test "so do 200 drawn shows" {
+test "so do 200 generated shows" {
   set_time_limit(120s)
-  files = List.filled_by(200, i => to_csv(drawn_show(u64(i), max_seconds: 12).flight, one_width))
+  files =
+    List.filled_by(200, i => to_csv(generated_show(u64(i), max_seconds: 12).flight, one_width))
   expect digest(files.join("")) == "7bc138a7e80b8d50"
 }
 
@@ -277,9 +278,9 @@ test "an example exports both files as it did, byte for byte" {
   expect [digest(to_csv(flight, one_width)), digest(to_json(flight, one_width))] == expected
 }
 
-test "so do 100 drawn shows with stops" {
+test "so do 100 generated shows with stops" {
   set_time_limit(120s)
-  flights = List.filled_by(100, i => drawn_stops(u64(i)))
+  flights = List.filled_by(100, i => generated_flight_with_stops(u64(i)))
   expect digest(flights.map(it => to_csv(it, one_width)).join("")) == "4a7cdd57b380f769"
   expect digest(flights.map(it => to_json(it, one_width)).join("")) == "f67f90768af50504"
 }
@@ -327,7 +328,7 @@ test "any show's exported widths are the model's, and change no other column" (
   end_width: Width,
 ) {
   set_time_limit(120s)
-  flight = drawn_stops(seed)
+  flight = generated_flight_with_stops(seed)
   extents =
     model.extents(Title { ..one_width, width, end_width }, flight.seconds * flight.frame_rate)
   expect widths_of(flight, width, end_width) == extents.map(it => it.width.to_fixed(3))

@@ -1,11 +1,10 @@
-import ./comfort { Track, survey }
-import ./samples { drawn_show }
+import ./comfort { survey }
+import ./samples { generated_show, track_of }
 
 test "each row sums up its own seats, in a theater of any shape" (seed: u64, house: Theater) {
   set_time_limit(120s)
-  design = drawn_show(seed, max_seconds: 2)
-  track = Track(design.title.patches(design.flight.poses()), design.flight.frame_rate)
-  reports = survey(track, house, design.limits)
+  design = generated_show(seed, max_seconds: 2)
+  reports = survey(track_of(design), house, design.limits)
   summaries = by_row(reports, house)
   expect summaries.sum(it => it.flagged) == reports.count(it => it.is_flagged())
   for row, summary in summaries {

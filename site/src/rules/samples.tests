@@ -1,5 +1,6 @@
-// Shows for the tests to share.
+// Shows for the tests to share, both fixed and generated, and the usual ways of flying them.
 import random { Rng }
+import ./comfort { Track }
 import ./examples { Example }
 import ./flight { Flight, FrameRate, Pacing, Places, Seconds, TurnRate, Upright }
 import ./show { Limits, Show }
@@ -124,14 +125,14 @@ pub fn Sketch.flight(self) -> Flight {
 
 // A show that's small enough to try every part of every frame from every seat. Its path may go
 // anywhere, or keep within a few degrees of the zenith, where a title turns the most.
-pub fn drawn_show(seed: u64, max_seconds: Seconds = 3) -> Show {
+pub fn generated_show(seed: u64, max_seconds: Seconds = 3) -> Show {
   var chance = random.new(seed)
   lowest = [0, 0, 60, 85][chance.below(4)]
   rates: [FrameRate; 3] = [24, 30, 60]
   Show {
     title: Title { words: "Milky Way, at first light", width: chance.between(10, 24) },
     flight: Flight {
-      places: List.filled_by(chance.between(2, 4), _ => drawn_place(edit chance, lowest)),
+      places: List.filled_by(chance.between(2, 4), _ => generated_place(edit chance, lowest)),
       seconds: chance.between(2, max_seconds),
       frame_rate: rates[chance.below(3)],
       pacing: Pacing.all[chance.below(2)],
@@ -155,7 +156,7 @@ pub fn with_growth(design: Show, seed: u64) -> Show {
   Show { ..design, title: Title { ..design.title, end_width: chance.between(10, 30) } }
 }
 
-fn drawn_place(edit chance: Rng, lowest: Int) -> Place {
+fn generated_place(edit chance: Rng, lowest: Int) -> Place {
   elevation = if chance.chance(0.2) {
     [lowest, 90][chance.below(2)]
   } else {
@@ -194,9 +195,22 @@ pub fn with_stops(plain: Flight, seed: u64) -> Flight {
 }
 
 // Up to 8 points, of which some coincide, and with stops.
-pub fn drawn_stops(seed: u64) -> Flight {
+pub fn generated_flight_with_stops(seed: u64) -> Flight {
   var chance = random.new(seed), places = List<Place>()
-  plain = drawn_show(seed, max_seconds: 20).flight
+  plain = generated_show(seed, max_seconds: 20).flight
   for place in plain.places { places.grow_by(chance.between(1, 2), place) }
   with_stops(Flight { ..plain, places }, seed)
+}
+
+pub fn track_of(design: Show) -> Track {
+  Track(design.title.patches(design.flight.poses()), design.flight.frame_rate)
+}
+
+// The rotation in each frame of a title that's level with the rim.
+pub fn level_rotations(
+  places: Places,
+  pacing: Pacing = :steady,
+  seconds: Seconds = 12,
+) -> List<Int> {
+  Flight { places, pacing, seconds, upright: :rim }.poses().map(pose => pose.rotation)
 }

@@ -3,7 +3,7 @@ import random
 import ./curve { Curve }
 import ./flight { Flight }
 import ./model
-import ./samples { drawn_stops, stop_at, the_rise, three_stops }
+import ./samples { generated_flight_with_stops, stop_at, the_rise, three_stops }
 
 test misfit {
   the_rise(cue: 3.0), 12                      => none
@@ -88,7 +88,7 @@ test "a hold that falls halfway between frames keeps its length" {
 
 test "each arrival and departure is in the frame that's nearest the model's time" (seed: u64) {
   set_time_limit(120s)
-  flight = drawn_stops(seed)
+  flight = generated_flight_with_stops(seed)
   (places, curve) = (flight.places, Curve.through(flight.places))
   distances = List.filled_by(places.size, point => curve.distance_to(point))
   stops = model.visits(places, distances, flight.seconds).filter(it => places[it.point].is_stop())

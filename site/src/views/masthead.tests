@@ -130,7 +130,7 @@ test "a show is still to be had after a look at an example in another tab" {
 type Visit = rename | pick(Example) | open_file | reload | new_tab
 
 // Opening the page is slow, so the test tries just a few runs of these.
-fn drawn_visits(seed: u64) -> List<Visit> {
+fn generated_visits(seed: u64) -> List<Visit> {
   var chance = random.new(seed)
   List.filled_by(6, _ => {
     example = Example.all[chance.below(Example.all.size)]
@@ -162,7 +162,7 @@ fn visit(take tab: BrowserTab, step: Visit, name: Str) -> BrowserTab {
 test "every show of someone's own that's been replaced can be had back, newest first" {
   set_time_limit(120s)
   var tab = open_with(climb), replaced = List<Show>()
-  for i, step in drawn_visits(u64(each(0..12))) {
+  for i, step in generated_visits(u64(each(0..12))) {
     shown = saved_show(tab)
     if step is :pick(_) | :open_file and Example.all.all(it => it.show() != shown) {
       replaced.insert(0, shown)

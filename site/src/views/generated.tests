@@ -1,11 +1,11 @@
-// Reads the whole page back on drawn shows. The claims stop at the rules, so this is what checks
-// that the page gives them the right show, and shows the right answer in the right place.
+// Reads the whole page back on generated shows. The claims stop at the rules, so this is what
+// checks that the page gives them the right show, and shows the right answer in the right place.
 import test_tabs { BrowserTab, css }
 import ../rules/comfort
 import ../rules/flight { Flight }
 import ../rules/model { Figures }
 import ../rules/records
-import ../rules/samples { drawn_show, drawn_stops, with_growth }
+import ../rules/samples { generated_show, generated_flight_with_stops, with_growth }
 import ../rules/show { Limits, Show }
 import ../rules/theater { Seat }
 import ./driver { exported, open_with, saved_show }
@@ -103,30 +103,30 @@ fn expect_true_page(tab: BrowserTab, limits: Limits, rows: [List<Figures>]) {
 // The limits are set by one seat's figures, so that some seats are over them and some aren't.
 test "the plan and the table say what the model sees from each seat" {
   set_time_limit(120s)
-  expect_true_plan(drawn_show(each(seeds)))
+  expect_true_plan(generated_show(each(seeds)))
 }
 
 test "so they do of a title that grows or shrinks" {
   set_time_limit(120s)
   seed = each(seeds[..10])
-  expect_true_plan(with_growth(drawn_show(seed), seed))
+  expect_true_plan(with_growth(generated_show(seed), seed))
 }
 
-fn expect_true_plan(drawn: Show) {
-  worst = worst_figures(drawn)
+fn expect_true_plan(design: Show) {
+  worst = worst_figures(design)
   Figures { speed, offset } = worst[1][1]
   limits = Limits {
     speed: speed.round().to_int_clamped(2, 60),
     range: offset.round().to_int_clamped(20, 120),
   }
 
-  expect_true_page(open_with(Show { ..drawn, limits }), limits, worst)
+  expect_true_page(open_with(Show { ..design, limits }), limits, worst)
 }
 
 // The limit is low enough that some of these can't be slowed down enough.
 test "slowing down leaves no seat too fast, and changes only the duration" {
   set_time_limit(120s)
-  design = Show { ..drawn_show(each(seeds)), limits: Limits { speed: 4 } }
+  design = Show { ..generated_show(each(seeds)), limits: Limits { speed: 4 } }
   tab = open_with(design)
   if tab.is_visible("0 too fast") { return }
   tab.click("Slow it down for every seat")
@@ -142,7 +142,7 @@ test "slowing down leaves no seat too fast, and changes only the duration" {
 // The export's own tests run as native code, and this shows that a browser writes the same files.
 test "the downloads are the files that the export's tests read" {
   set_time_limit(120s)
-  expect_true_downloads(drawn_show(each(seeds)))
+  expect_true_downloads(generated_show(each(seeds)))
 }
 
 fn expect_true_downloads(design: Show) {
@@ -154,11 +154,11 @@ fn expect_true_downloads(design: Show) {
 test "so are those of a title that stops" {
   set_time_limit(120s)
   seed = each(seeds[..10])
-  expect_true_downloads(Show { ..drawn_show(seed), flight: drawn_stops(seed) })
+  expect_true_downloads(Show { ..generated_show(seed), flight: generated_flight_with_stops(seed) })
 }
 
 test "and of one that grows or shrinks" {
   set_time_limit(120s)
   seed = each(seeds[..5])
-  expect_true_downloads(with_growth(drawn_show(seed), seed))
+  expect_true_downloads(with_growth(generated_show(seed), seed))
 }

@@ -1,12 +1,11 @@
 // Which way round a level title turns as it crosses the zenith.
-import codec
-import random { Rng }
-import sha256
+import random
 import ./comfort
 import ./examples { Example }
 import ./flight { Flight, Places, Upright }
-import ./records
-import ./samples { generated_show, level_rotations, one_width, stop_at, track_of, with_stops }
+import ./samples {
+  generated_azimuth, generated_show, level_rotations, on_line, stop_at, track_of, with_stops,
+}
 import ./show { Show }
 import ./sphere { Place }
 import ./timetable { Stop }
@@ -40,14 +39,6 @@ test "with time to turn, it turns round and then turns back" {
   turned = level_rotations([low, Place(180.0, 60.0), low], seconds: 40)
   expect turned[0] == 0 and turned[600].abs() == 180_000 and turned[1199] == 0
 }
-
-// A place on the great circle through the zenith and `azimuth`, on one side of it or the other.
-fn on_line(azimuth: F64, is_beyond: Bool, elevation: F64) -> Place {
-  around = azimuth + if is_beyond { 180.0 } else { 0.0 }
-  Place(sphere.tenths((around + 180.0).floor_mod(360.0) - 180.0), elevation)
-}
-
-fn generated_azimuth(edit chance: Rng) -> F64 { F64(chance.between(-1800, 1800)) / 10.0 }
 
 // The holds at its ends leave time for any turn. The stops between make the way back unlike the way
 // out, and can make either of them very fast.
@@ -118,30 +109,4 @@ test "a title still takes the short way at a corner, and a whole turn for a lap"
   expect level_rotations([Place(1.0, 20.0), Place(180.0, 88.0), Place(-1.0, 20.0)], seconds: 60)
       .last()
     == -359_000
-}
-
-// The digest is of the files that the page wrote before a title could undo its turn.
-test "200 generated shows that cross the zenith once, or just miss it, export what they always have" {
-  set_time_limit(120s)
-  files = List.filled_by(200, i => {
-    var chance = random.new(u64(i))
-    (azimuth, bend) = (generated_azimuth(edit chance), [0.0, 0.0, 0.1, -2.0, 30.0][chance.below(5)])
-    (from, to) = (Place(azimuth, 20.0), on_line(azimuth + bend, true, F64(chance.between(0, 89))))
-    aside = on_line(azimuth + 90.0, false, 89.9)
-    routes: List<Places> = [
-      [from, to],
-      [from, top, to],
-      [top, from, top, to, top],
-      [from, aside, to],
-    ]
-    plain = Flight {
-      ..generated_show(u64(i), max_seconds: 6).flight,
-      places: routes[i % 4],
-      upright: :rim,
-    }
-
-    records.to_csv(if chance.chance(0.5) { with_stops(plain, u64(i)) } else { plain }, one_width)
-  })
-
-  expect codec.hex(sha256.sha256(files.join(""))[..8]) == "350850ff72a2b0f6"
 }

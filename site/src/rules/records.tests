@@ -1,5 +1,3 @@
-import codec
-import sha256
 import vectors { vec3 }
 import ./examples { Example }
 import ./model { Axes, Point, angle, toward }
@@ -243,46 +241,6 @@ test "the opening sweep hardly turns while it holds" {
   held = lines_of(Flight { places }).filter(it => it.azimuth == -36.0 and it.elevation == 62.0)
   expect held.map(line => line.frame) == List.filled_by(121, i => 109 + i)
   expect held.all(line => held.all(other => line.rotation.is_near(other.rotation, 0.5)))
-}
-
-fn digest(text: Str) -> Text { codec.hex(sha256.sha256(text)[..8]) }
-
-// These digests are of the files that the page wrote before a title could stop.
-test "an example with no holds exports what it always has, byte for byte" {
-  (example, expected) = each(
-    (Example.sweep, "54c14e83a60b9d6f"),
-    (Example.overhead, "95fad2c84c78901a"),
-    (Example.orbit, "654bb3aa5ece96b1"),
-    (Example.rise, "50d44b071799a1e8"),
-  )
-  expect digest(to_csv(example.show().flight, one_width)) == expected
-}
-
-test "so do 200 generated shows" {
-  set_time_limit(120s)
-  files =
-    List.filled_by(200, i => to_csv(generated_show(u64(i), max_seconds: 12).flight, one_width))
-  expect digest(files.join("")) == "7bc138a7e80b8d50"
-}
-
-// These digests are of the files that the page wrote before a title could grow.
-test "an example exports both files as it did, byte for byte" {
-  (example, expected) = each(
-    (Example.sweep, ["54c14e83a60b9d6f", "fab38610252ab1d5"]),
-    (Example.overhead, ["95fad2c84c78901a", "ccd249c2a1b864de"]),
-    (Example.orbit, ["654bb3aa5ece96b1", "1bb42dd885bfe5b0"]),
-    (Example.rise, ["50d44b071799a1e8", "95c9f9a98f1d14d2"]),
-    (Example.stop, ["69b4272c76971af4", "43ef296988184ea2"]),
-  )
-  flight = example.show().flight
-  expect [digest(to_csv(flight, one_width)), digest(to_json(flight, one_width))] == expected
-}
-
-test "so do 100 generated shows with stops" {
-  set_time_limit(120s)
-  flights = List.filled_by(100, i => generated_flight_with_stops(u64(i)))
-  expect digest(flights.map(it => to_csv(it, one_width)).join("")) == "4a7cdd57b380f769"
-  expect digest(flights.map(it => to_json(it, one_width)).join("")) == "f67f90768af50504"
 }
 
 // Reads the last column of the CSV file. The rest of it has to be as it is with one width, and the

@@ -166,6 +166,14 @@ fn generated_place(edit chance: Rng, lowest: Int) -> Place {
   Place(F64(chance.between(-180, 180)), F64(elevation))
 }
 
+pub fn generated_azimuth(edit chance: Rng) -> F64 { F64(chance.between(-1800, 1800)) / 10.0 }
+
+// A place on the great circle through the zenith and `azimuth`, on one side of it or the other.
+pub fn on_line(azimuth: F64, is_beyond: Bool, elevation: F64) -> Place {
+  around = azimuth + if is_beyond { 180.0 } else { 0.0 }
+  Place(sphere.tenths((around + 180.0).floor_mod(360.0) - 180.0), elevation)
+}
+
 // Tries some holds and cues, and keeps those that fit. Many are as far as they can go, which leaves
 // a move just its one second.
 pub fn with_stops(plain: Flight, seed: u64) -> Flight {

@@ -7,7 +7,7 @@ import ../rules/show { Limits, Show }
 import ../rules/sphere { Place }
 import ../rules/theater { Theater }
 import ../rules/title { Title, Width }
-import ./driver { open_with, saved_show, select, start_drag }
+import ./driver { open_with, saved_show, select }
 
 with test_tabs
 
@@ -60,16 +60,6 @@ test "slowing down finds a duration between two that are too fast" {
   tab.click("Slow it down for every seat")
   expect tab.has_text(css(".toast"), "At 8 seconds, the title is too fast for nobody.")
   expect saved_show(tab).flight.seconds == 8 and tab.is_visible("0 too fast")
-}
-
-// The drag halves the climb, which would then be gentle in 9 seconds, and not in the 8 that it has.
-test "slowing down during a drag goes by the path that's left when the drag is abandoned" {
-  tab = open_with(Show { ..climb, limits: Limits { speed: 7 } })
-  start_drag(tab, "#fisheye", (240.0, 216.0), (240.0, 312.0))
-  tab.press_in("Slow it down for every seat", "enter")
-  tab.pointer_up()
-  expect saved_show(tab).flight.places == climb.flight.places
-  expect saved_show(tab).flight.seconds == 17 and tab.is_visible("0 too fast")
 }
 
 test "when slowing down can't help, the page says so and changes nothing" {

@@ -82,16 +82,6 @@ test "a file is opened only if its end width is in range" {
   expect (saved_show(tab) != climb) == is_opened
 }
 
-test "a show that was saved before a title could grow opens with the switch off" {
-  tab = open_with(growing(20, 60))
-  open_file(
-    tab,
-    "show.json",
-    `{"title":{"words":"ORION","width":32},"flight":{"places":[{"azimuth":-20,"elevation":12},{"azimuth":0,"elevation":32,"stop":{"hold":4.0,"cue":5.0}},{"azimuth":12,"elevation":54}],"seconds":13,"frame_rate":30,"pacing":"steady","upright":"audience","turn_rate":30},"theater":{"diameter":18,"tilt":20,"recline":20,"rows":7,"seats_per_row":11},"limits":{"speed":15,"range":70}}`,
-  )
-  expect saved_show(tab) == Example.stop.show() and not tab.is_checked("Grow or shrink")
-}
-
 test "the figures by the playhead have the width, and the dialog explains it, with the switch on" {
   tab = open_with(growing(20, 60))
   expect tab.texts(css(".readings dt"))[3] == "Width"

@@ -4,8 +4,7 @@ import ../rules/flight { Flight }
 import ../rules/model
 import ../rules/samples { along_the_rim, climb, in_starting_theater, round_the_zenith }
 import ../rules/show { Limits, Show }
-import ../rules/sphere { Place }
-import ./driver { choose_example, exported, open_with, start_drag }
+import ./driver { choose_example, exported, open_with }
 
 with test_tabs
 
@@ -60,17 +59,4 @@ test "a lean flags no seat, and doesn't stop an export" {
   tab = open_with(Show { ..Example.overhead.show(), limits: Limits { speed: 60, range: 120 } })
   expect notices(tab).size == 1 and tab.is_visible("All 77 seats are fine")
   expect exported(tab).csv.lines().size == 481
-}
-
-// The level title stops short of the zenith, until its last point is dragged over it.
-test "the notice follows a drag, and doesn't move the picture from under the pointer" {
-  places = [Place(0.0, 20.0), Place(0.0, 60.0)]
-  tab = open_with(Show { ..climb, flight: Flight { places, upright: :rim } })
-  tab.resize(each(390, 1440), 900)
-  before = tab.bounding_box(css("#fisheye"))
-  expect notices(tab) == []
-  start_drag(tab, "#fisheye", (240.0, 312.0), (240.0, 140.0))
-  expect notices(tab).size == 1 and tab.bounding_box(css("#fisheye")) == before
-  tab.press("escape")
-  expect notices(tab) == []
 }

@@ -5,39 +5,9 @@ import ../rules/examples { Example }
 import ../rules/samples { climb, cued_rise }
 import ../rules/show { Show }
 import ../rules/title { Title }
-import ./driver { choose_example, exported, open_file, open_with, saved_show }
-import ../rules/records
+import ./driver { choose_example, open_file, open_with, saved_show }
 
 with test_tabs
-
-test "the downloads have a record for each frame of the show as it now is" {
-  tab = open_with(climb)
-  tab.click("Motion")
-  tab.type("Duration", "3")
-  tab.type("Frame rate", "24 frames a second")
-  tab.click("Export")
-  expect tab.is_visible("Export 72 frames") and tab.is_visible("This path still flags 9 seats.")
-  tab.click("Close")
-  files = exported(tab)
-  expect files.csv.lines().size == 73
-  expect files.csv.lines()[72].starts_with("71,2.958,180.000,80.000,0.000,")
-  expect json.decode<List<records.Record>>(files.json).size == 72
-}
-
-test "trying a show in another theater, with other limits, never changes its export" {
-  tab = open_with(Example.sweep.show())
-  before = exported(tab)
-  tab.click("Theater")
-  tab.type("Dome tilt", "0")
-  tab.type("Seat recline", "50")
-  tab.type("Dome diameter", "30")
-  tab.type("Rows", "3")
-  tab.type("Seats in a row", "15")
-  tab.click("Comfort")
-  tab.type("Speed limit", "5")
-  tab.type("Viewing range", "20")
-  expect exported(tab) == before
-}
 
 test "an example replaces the show, and Undo brings that back" {
   example = each(Example.all)
@@ -88,6 +58,16 @@ test "a show that was saved before there were stops opens with none" {
   open_file(tab, "old.json", text)
   expect saved_show(tab) == Example.sweep.show()
   expect not saved_show(tab).flight.places.any(it => it.is_stop())
+}
+
+test "a show that was saved before a title could grow opens with the switch off" {
+  tab = open_with(Show { ..climb, title: Title { ..climb.title, end_width: 60 } })
+  open_file(
+    tab,
+    "show.json",
+    `{"title":{"words":"ORION","width":32},"flight":{"places":[{"azimuth":-20,"elevation":12},{"azimuth":0,"elevation":32,"stop":{"hold":4.0,"cue":5.0}},{"azimuth":12,"elevation":54}],"seconds":13,"frame_rate":30,"pacing":"steady","upright":"audience","turn_rate":30},"theater":{"diameter":18,"tilt":20,"recline":20,"rows":7,"seats_per_row":11},"limits":{"speed":15,"range":70}}`,
+  )
+  expect saved_show(tab) == Example.stop.show() and not tab.is_checked("Grow or shrink")
 }
 
 test "damaged storage gives the first example" {

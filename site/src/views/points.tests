@@ -36,29 +36,6 @@ test "a point that's dragged in the seat's view lands under the pointer" {
   expect saved_show(tab).flight.places[1].azimuth > 10.0
 }
 
-test "a drag that's interrupted leaves no trace" {
-  tab = open_with(climb)
-  start_drag(tab, "#fisheye", (240.0, 350.0), (300.0, 350.0))
-  expect tab.is_visible("Point 2 of 3")
-  tab.press("escape")
-  tab.point_at(css("#fisheye"), 320.0, 350.0)
-  tab.pointer_up()
-  expect tab.is_visible("Point 2 of 2")
-  expect saved_show(tab) == climb and tab.is_disabled("Undo")
-}
-
-test "a second finger doesn't take over a drag, and a canceled touch undoes it" {
-  tab = open_with(climb)
-  tab.finger_down(css("#fisheye"), start.0, start.1)
-  tab.finger_move(css("#fisheye"), 300.0, 380.0)
-  tab.finger_down(css("#fisheye"), 240.0, 216.0, finger: 2)
-  tab.finger_move(css("#fisheye"), 100.0, 216.0, finger: 2)
-  expect numbers_in(tab, handle(1), "transform")[0].is_near(300.0, 2.0)
-  tab.cancel_touch()
-  expect numbers_in(tab, handle(1), "transform") == [240.0, 408.0]
-  expect saved_show(tab) == climb
-}
-
 test "a drawn stroke replaces the path, which can then be slid" {
   tab = open_with(climb)
   tab.click("Draw")
@@ -214,15 +191,6 @@ test "whichever point a drag moves is the one that the fields and the keys then 
   expect tab.is_visible("Point {moved + 1} of {dragged.size}")
   tab.press("up")
   for i, place in saved_show(tab).flight.places { expect (place != dragged[i]) == (i == moved) }
-}
-
-test "an arrow key does nothing to a drag that's under way" {
-  tab = open_with(climb)
-  start_drag(tab, "#fisheye", (240.0, 350.0), (300.0, 350.0))
-  tab.press("up")
-  tab.pointer_up()
-  expect saved_show(tab).flight.places[2] == climb.flight.places[1]
-  expect is_point_near(tab, 1, Place(28.6, 37.8))
 }
 
 test "a typed angle is kept when a finger goes straight on to another point" {

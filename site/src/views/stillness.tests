@@ -3,7 +3,8 @@ import json
 import random { Rng }
 import test_tabs { BoundingBox, BrowserTab, css }
 import ../rules/examples { Example }
-import ../rules/samples
+import ../rules/flight { Flight, Places }
+import ../rules/samples { climb, stop_at, with_growth }
 import ../rules/show { Show }
 import ../rules/sphere { Place }
 import ./driver { handle, is_point_near, open_with, select, start_drag }
@@ -13,6 +14,19 @@ with test_tabs
 fn pictures(tab: BrowserTab) -> List<BoundingBox> { tab.bounding_boxes(css(".dome")) }
 
 fn scroll_to_bottom(tab: BrowserTab) { tab.scroll_by(css("#fisheye"), 0.0, 5000.0) }
+
+// The level title stops short of the zenith, until its last point is dragged over it.
+test "the lean notice follows a drag, and doesn't move the picture from under the pointer" {
+  places = [Place(0.0, 20.0), Place(0.0, 60.0)]
+  tab = open_with(Show { ..climb, flight: Flight { places, upright: :rim } })
+  tab.resize(each(390, 1440), 900)
+  before = tab.bounding_box(css("#fisheye"))
+  expect tab.count(css("#lean")) == 0
+  start_drag(tab, "#fisheye", (240.0, 312.0), (240.0, 140.0))
+  expect tab.count(css("#lean")) == 1 and tab.bounding_box(css("#fisheye")) == before
+  tab.press("escape")
+  expect tab.count(css("#lean")) == 0
+}
 
 test "the lean notice can go during a drag at the bottom of the page" {
   (width, height) = each((1440, 900), (1366, 768), (1920, 1080))
@@ -42,14 +56,27 @@ test "clicking a point whose number is longer leaves it where it is" {
   expect is_point_near(tab, 9, Place(150.0, 25.0)) and pictures(tab) == before
 }
 
+test "taking hold of a stop doesn't move the picture from under the pointer" {
+  set_time_limit(120s)
+  places: Places = [Place(0.0, 10.0), stop_at(40.0, 4.0, cue: 50.0), Place(0.0, 60.0)]
+  tab = open_with(Show { ..climb, flight: Flight { places, seconds: 60, frame_rate: 60 } })
+  tab.resize(each(360, 768, 1024, 1440), 900)
+  before = tab.bounding_box(css("#fisheye"))
+  start_drag(tab, "#fisheye", (240.0, 360.0), (260.0, 360.0))
+  expect tab.texts(css("#stop-times"))
+    == ["Arrives at 50.0 s, frame 3000. Leaves at 54.0 s, frame 3240."]
+  expect tab.bounding_box(css("#fisheye")) == before
+  expect not tab.overflows_horizontally(css("html"))
+}
+
 // These differ in all that the page makes room for: the notice, stops, the width and the points.
 fn shows() -> List<Show> {
   (overhead, stop) = (Example.overhead.show(), Example.stop.show())
   [
     overhead,
-    samples.with_growth(stop, 1),
+    with_growth(stop, 1),
     overhead.with_places(List.filled_by(24, i => Place(F64(i) * 15.0 - 180.0, 70.0))),
-    samples.climb,
+    climb,
   ]
 }
 
@@ -101,7 +128,7 @@ test "nor does the entry that a press ends, though it takes the lean notice away
 }
 
 test "the pictures scroll with the page again after the release, even one behind a dialog" {
-  tab = open_with(samples.climb)
+  tab = open_with(climb)
   tab.resize(1440, 600)
   start_drag(tab, "#fisheye", (240.0, 408.0), (300.0, 408.0))
   has_dialog = each(false, true)

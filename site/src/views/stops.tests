@@ -153,18 +153,6 @@ test "a hold stays with its point through a slide and a new point, but not a new
   expect holds_of(tab) == [0, 0, 0, 0, 0]
 }
 
-test "taking hold of a stop doesn't move the picture from under the pointer" {
-  set_time_limit(120s)
-  places: Places = [Place(0.0, 10.0), stop_at(40.0, 4.0, cue: 50.0), Place(0.0, 60.0)]
-  tab = open_with(Show { ..climb, flight: Flight { places, seconds: 60, frame_rate: 60 } })
-  tab.resize(each(360, 768, 1024, 1440), 900)
-  before = tab.bounding_box(css("#fisheye"))
-  start_drag(tab, "#fisheye", (240.0, 360.0), (260.0, 360.0))
-  expect times(tab) == "Arrives at 50.0 s, frame 3000. Leaves at 54.0 s, frame 3240."
-  expect tab.bounding_box(css("#fisheye")) == before
-  expect not tab.overflows_horizontally(css("html"))
-}
-
 test "the stops, and no other points, are marked in both pictures" {
   tab = open_with(in_starting_theater(Flight { places: three_stops, seconds: 20 }))
   for picture in ["#fisheye", "#seat-view"] {

@@ -62,7 +62,7 @@ test "a generated show's figures are true of every seat, in every frame" (seed: 
   expect_true_show(generated_show(seed))
 }
 
-test "so are those of a title that grows or shrinks" (seed: u64) {
+test "a growing or shrinking title's figures are true of every seat, in every frame" (seed: u64) {
   set_time_limit(120s)
   expect_true_show(with_growth(generated_show(seed, max_seconds: 2), seed))
 }
@@ -203,7 +203,7 @@ test "a title that stays put has no speed at all" (place: PlainPlace) {
 expect gentle_seconds(climb) == 10
 expect gentle_seconds(Show { ..climb, limits: Limits { speed: 15 } }) == 8
 
-test "a path may be too long for any duration" {
+test "slowing down finds no duration for a path that's too long" {
   flight = Flight { places: [Place(0.0, 0.0), Place(180.0, 0.0)] }
   expect gentle_seconds(Show { ..climb, flight, limits: Limits { speed: 2 } }) is none
 }
@@ -232,8 +232,8 @@ test "slowing down gives the first duration that flags no seat for speed, if the
   expect_first_gentle(generated_show(seed, max_seconds: 20))
 }
 
-// It has longer to grow in too.
-test "so it does for a title that grows or shrinks" {
+// A longer show also gives the title longer to grow in.
+test "slowing down gives the first gentle duration for a title that grows or shrinks" {
   set_time_limit(120s)
   seed = u64(each(0..10))
   expect_first_gentle(with_growth(generated_show(seed, max_seconds: 20), seed))

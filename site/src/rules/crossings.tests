@@ -24,18 +24,18 @@ test "a title that goes just past the zenith and straight back hardly turns" {
   expect reports.count(it => it.speed.is_exceeded) <= 57
 }
 
-test "it's upright all through a hold at each end" {
+test "a title that goes just past the zenith and back is upright all through a hold at each end" {
   turned =
     level_rotations([stop_at(20.0, 3.0), Place(180.0, 88.0), stop_at(20.0, 3.0)], seconds: 14)
   expect (turned[..91] + turned[330..]).all(it => it == 0)
 }
 
-test "it ends as it began on another line too" {
+test "a title that goes just past the zenith and back, off the center line, ends as it began" {
   turned = level_rotations([Place(30.0, 20.0), Place(-150.0, 85.0), Place(30.0, 20.0)], seconds: 12)
   expect turned[0] == -30_000 and turned[359] == -30_000
 }
 
-test "with time to turn, it turns round and then turns back" {
+test "a title that crosses the zenith and comes back, with time to turn, turns round and back" {
   turned = level_rotations([low, Place(180.0, 60.0), low], seconds: 40)
   expect turned[0] == 0 and turned[600].abs() == 180_000 and turned[1199] == 0
 }
@@ -103,7 +103,7 @@ test "a path that's drawn through the zenith and back undoes its turn" (seed: u6
   expect (poses[poses.size - 1].rotation - poses[0].rotation).abs() <= 10_000
 }
 
-test "a title still takes the short way at a corner, and a whole turn for a lap" {
+test "a title takes the short way at a corner on the zenith, and a whole turn for a lap" {
   pinwheel: Places = [low, top, Place(90.0, 20.0), Place(180.0, 20.0), top, Place(-90.0, 20.0)]
   expect level_rotations(pinwheel, seconds: 60).last() == -270_000
   expect level_rotations([Place(1.0, 20.0), Place(180.0, 88.0), Place(-1.0, 20.0)], seconds: 60)

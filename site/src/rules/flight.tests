@@ -205,7 +205,7 @@ test "a frame that falls on the zenith doesn't send the title the long way round
   expect rotations.all(rotation => -190_000 <= rotation <= -170_000)
 }
 
-test "a title that goes straight on from such a frame is halfway round there" {
+test "a title that goes straight through the zenith is halfway round in a frame that falls on it" {
   from = each(0.0, 10.0, 90.0, 140.0)
   rotations = level_rotations([Place(from, 20.0), Place(from - 180.0, 30.0)], seconds: 10)
   expect (rotations[299] - rotations[0]).abs() == 180_000
@@ -329,7 +329,9 @@ test "on any path, the title holds still and moves as the model says, with no ju
   expect_true_stops(with_stops(sketch.flight(), seed))
 }
 
-test "so it does where points coincide, or are at the zenith or the rim" (seed: u64) {
+test "the title stops and moves as the model says where points coincide, or are at the zenith or rim" (
+  seed: u64,
+) {
   set_time_limit(120s)
   expect_true_stops(generated_flight_with_stops(seed))
 }
@@ -348,7 +350,7 @@ test "a title that arrives leaning goes on coming upright while it holds" {
   expect leans[150] > 45.0 and leans[180].is_near(leans[150] - 30.0, 0.1) and leans[449] < 0.01
 }
 
-test "with no stops, each frame is just where it was before there were any" (sketch: Sketch) {
+test "with no stops, the title goes along the whole curve in one move" (sketch: Sketch) {
   set_time_limit(120s)
   flight = sketch.flight()
   curve = Curve.through(flight.places)
@@ -369,7 +371,7 @@ test "a level title that stops at the zenith is halfway round in the middle of i
 }
 
 // Each move has 10 seconds, which leaves time for the slowest turn.
-test "that's so whichever way it comes and goes, and if it stops there twice" (
+test "a turn is centered on a stay at the zenith, by any way there and with one stop or two" (
   degrees: i8,
   hold: u8,
   is_back: Bool,

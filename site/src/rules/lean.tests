@@ -87,12 +87,14 @@ test "on any path, the notice says what the model sees" (sketch: Sketch) {
   expect_true_notice(sketch.flight())
 }
 
-test "so it does on a path that often crosses the zenith or meets the rim" (seed: u64) {
+test "on a path that often crosses the zenith or meets the rim, the notice says what the model sees" (
+  seed: u64,
+) {
   set_time_limit(120s)
   expect_true_notice(generated_show(seed, max_seconds: 12).flight)
 }
 
-test "so it does for a title that stops" (seed: u64) {
+test "for a title that stops, the notice says what the model sees" (seed: u64) {
   set_time_limit(120s)
   expect_true_notice(generated_flight_with_stops(seed))
 }

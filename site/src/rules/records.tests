@@ -146,7 +146,9 @@ test "any path's files follow it, with no flip in the direction or the top" (ske
   expect_true_files(sketch.flight())
 }
 
-test "so do those of a path that often crosses the zenith or meets the rim" (seed: u64) {
+test "the files follow a path that often crosses the zenith or meets the rim, with no flip" (
+  seed: u64,
+) {
   set_time_limit(120s)
   expect_true_files(generated_show(seed, max_seconds: 12).flight)
 }
@@ -265,7 +267,7 @@ test "a title that grows ends each record with its width" {
   expect [0, 90, 180, 359].map(frame => widths[frame]) == ["20.000", "30.028", "40.056", "60.000"]
 }
 
-test "it goes on growing through a hold, and takes no notice of the pacing" {
+test "a title goes on growing through a hold, and takes no notice of the pacing" {
   flight = Flight { places: the_rise() }
   widths = widths_of(flight, 20, 40)
   expect frames_at(lines_of(flight), 40.0) == List.filled_by(121, i => 138 + i)

@@ -42,7 +42,7 @@ test "a saved flight is read back with its holds and cues" (flight: Flight) {
   expect json.decode<Flight>(json.encode(flight)) == flight
 }
 
-test "one that doesn't fit isn't read, nor is one with a cue at an end or with no hold" {
+test "a saved flight isn't read if it doesn't fit, or has a cue at an end or a stop with no hold" {
   (from, to) = each(
     (`"seconds":12`, `"seconds":7`),
     (`"hold":4.0`, `"hold":0`),

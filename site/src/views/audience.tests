@@ -22,7 +22,7 @@ test "the plan flags each seat for its own reason" {
   expect tab.count(css(".seat.fast")) == 3 and tab.count(css(".seat.far")) == 5
 }
 
-test "a seat that's only too fast is flagged too" {
+test "a seat that's only too fast is flagged" {
   tab = open_with(Show { ..climb, limits: Limits { speed: 14, range: 86 } })
   expect tab.texts(css("#verdict")) == ["2 of 9 seats flagged"]
   expect tab.is_visible("A1: too fast") and tab.is_visible("A2: fine")
@@ -80,7 +80,7 @@ test "slowing down keeps a hold, and gives the time to the moves" {
   expect tab.is_visible("Arrives at 6.4 s, frame 192. Leaves at 10.4 s, frame 312.")
 }
 
-test "when it can't help a show that has a cue, the page says that moving a cue may" {
+test "when slowing down can't help a show that has a cue, the page says that moving a cue may" {
   fast_after_cue: Places = [
     Place(0.0, 10.0),
     stop_at(20.0, 1.0, cue: 5.0),
@@ -115,7 +115,7 @@ test "when growing alone is too fast, the page suggests a smaller change of widt
   expect saved_show(tab).flight.seconds == 26
 }
 
-test "it suggests that just when the two widths differ, beside any other advice" {
+test "a smaller change of width is suggested just when the widths differ, beside any other advice" {
   end_width = each<Width?>(none, 20, 48, 70)
   has_cue = each(false, true)
   places: Places = [
@@ -150,7 +150,7 @@ test "a seat is flagged for the part of a wide title that passes nearest to it" 
   expect tab.texts(css(".rows td:nth-child(2)"))[0] == "14.0°/s"  // 13.92, rounded up.
 }
 
-test "a title of the starting width is flagged for its fastest part too" {
+test "a title of the starting width is flagged for its fastest part" {
   flight = Flight { places: [Place(-35.0, 8.0), Place(-35.0, 40.0)], seconds: 5 }
   tab = open_with(Show { ..in_starting_theater(flight), limits: Limits { speed: 14, range: 120 } })
   expect tab.texts(css("#verdict")) == ["1 of 77 seats flagged"]

@@ -106,7 +106,7 @@ test "the plan and the table say what the model sees from each seat" {
   expect_true_plan(generated_show(each(seeds)))
 }
 
-test "so they do of a title that grows or shrinks" {
+test "the plan and the table say what the model sees of a title that grows or shrinks" {
   set_time_limit(120s)
   seed = each(seeds[..10])
   expect_true_plan(with_growth(generated_show(seed), seed))
@@ -151,13 +151,13 @@ fn expect_true_downloads(design: Show) {
   expect files.json == records.to_json(design.flight, design.title)
 }
 
-test "so are those of a title that stops" {
+test "the downloads of a title that stops are the files that the export's tests read" {
   set_time_limit(120s)
   seed = each(seeds[..10])
   expect_true_downloads(Show { ..generated_show(seed), flight: generated_flight_with_stops(seed) })
 }
 
-test "and of one that grows or shrinks" {
+test "the downloads of a title that grows or shrinks are the files that the export's tests read" {
   set_time_limit(120s)
   seed = each(seeds[..5])
   expect_true_downloads(with_growth(generated_show(seed), seed))

@@ -69,7 +69,7 @@ test "both widths outlast a reload, and Save and Open" {
   }
 }
 
-test "a file is opened only if its end width is in range" {
+test "a file is opened only if its end width is a whole number from 10 to 90" {
   (end_width, is_opened) =
     each(("9", false), ("10", true), ("90", true), ("91", false), ("47.5", false))
   tab = open_with(climb)

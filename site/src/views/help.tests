@@ -31,7 +31,7 @@ test "Delete in the Cue field of a point with no hold does nothing" {
   expect saved_show(tab) == Example.sweep.show() and tab.is_disabled("Undo")
 }
 
-test "nor does it just after the hold has been taken away" {
+test "Delete in the Cue field does nothing just after the hold has been taken away" {
   tab = open_with(Example.stop.show())
   tab.click(css(handle(2)))
   tab.type("Hold", "0")
@@ -40,7 +40,7 @@ test "nor does it just after the hold has been taken away" {
   expect saved_show(tab).flight.places == [Place(-20.0, 12.0), Place(0.0, 32.0), Place(12.0, 54.0)]
 }
 
-test "nor does it after a click on the Cue of an end, which is disabled" {
+test "Delete does nothing after a click on the Cue of an end, which is disabled" {
   tab = open_with(Example.sweep.show())
   label = tab.bounding_box(css(".cue"))
   tab.point_at(css(".cue"), label.width - 20.0, label.height / 2.0)

@@ -124,12 +124,12 @@ test "each field says what it takes, whatever is wrong with an entry and however
   expect refusal_of(field, text, leaves_by: each("enter", "tab")) == [takes]
 }
 
-test "an entry that could be two numbers is still told so" {
+test "an entry that could be two numbers is told so, and what the field takes" {
   expect refusal_of("Azimuth", "1,000")
     == ["Azimuth: That could be two numbers. Write 1000 or 1.000. {azimuth_takes}"]
 }
 
-test "a field says so again at the next try, and then takes a good entry" {
+test "a field says what it takes at each bad entry, and then takes a good one" {
   tab = open_with(climb)
   for _ in 0..2 {
     enter(tab, "Azimuth", "270")

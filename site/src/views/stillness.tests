@@ -110,7 +110,7 @@ test "nothing that happens during a press moves the pictures, in any window, how
   }
 }
 
-test "nor does the entry that a press ends, though it takes the lean notice away" {
+test "the entry that a press ends doesn't move the pictures, though it takes the lean notice away" {
   is_finger = each(false, true)
   tab = open_with(Example.overhead.show())
   tab.resize(1440, 900)

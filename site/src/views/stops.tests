@@ -73,7 +73,7 @@ test "a hold or a cue that only just fits is taken" {
   expect saved_show(tab) == cued_rise.with_places(places) and tab.count(css(".toast")) == 0
 }
 
-test "one that doesn't is refused with the reason, and leaves nothing to undo" {
+test "a hold or a cue that doesn't fit is refused with the reason, and leaves nothing to undo" {
   (field, text, reason) = each(
     ("Cue", "0.9", "From the start to point 2's cue, the holds and moves need 1.0 s."),
     ("Cue", "7.1", "From point 2's cue to the end, the holds and moves need 5.0 s."),
@@ -193,7 +193,7 @@ test "paused in a hold, and only then, the letters are over the handles and the 
   expect_on_top(tab, "", [])
 }
 
-test "another point in the same place is hollow too" {
+test "paused in a hold, every point that's in the same place as the stop is hollow" {
   design = Example.stop.show()
   tab = open_with(design.with_places(design.flight.places + [Place(0.0, 32.0)]))
   tab.type("Frame", "200")

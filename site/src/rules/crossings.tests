@@ -110,3 +110,9 @@ test "a title takes the short way at a corner on the zenith, and a whole turn fo
       .last()
     == -359_000
 }
+
+test "a bend of 39° at the zenith is a crossing, and one of 41° is a corner" {
+  (beyond, end, last) = each((141.0, -78.0, 78_000), (139.0, -82.0, -278_000))
+  turned = level_rotations([low, top, Place(beyond, 20.0), top, Place(end, 20.0)], seconds: 60)
+  expect turned[0] == 0 and turned.last() == last
+}

@@ -137,6 +137,22 @@ test "a smaller change of width is suggested just when the widths differ, beside
   expect advice.contains("a smaller change of width") == (end_width is some(20 | 70))
 }
 
+test "when slowing down can't help, all of the advice is given in one message" {
+  tab = open_with(Show {
+    title: Title { words: "ANDROMEDA", width: 48, end_width: 70 },
+    flight: Flight {
+      places: [Place(0.0, 0.0), stop_at(60.0, 1.0, cue: 3.0), Place(180.0, 0.0)],
+      seconds: 8,
+    },
+    limits: Limits { speed: 2 },
+  })
+
+  tab.click("Slow it down for every seat")
+  expect tab.is_visible(
+    "Even 60 seconds is too fast. Moving a cue may help. Or try a smaller change of width, a shorter path, or a lower turn limit."
+  )
+}
+
 test "a seat is flagged for the part of a wide title that passes nearest to it" {
   (azimuth, seat) = each((-20.0, "A1"), (20.0, "A11"))
   tab = open_with(voyage(azimuth))

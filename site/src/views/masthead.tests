@@ -5,7 +5,7 @@ import ../rules/examples { Example }
 import ../rules/samples { climb, cued_rise }
 import ../rules/show { Show }
 import ../rules/title { Title }
-import ./driver { choose_example, open_file, open_with, saved_show }
+import ./driver { choose_example, enter, open_file, open_with, saved_show, select }
 
 with test_tabs
 
@@ -17,6 +17,17 @@ test "an example replaces the show, and Undo brings that back" {
   expect tab.is_visible("All 77 seats are fine") == (example is :rise | :stop)
   tab.click("Undo")
   expect saved_show(tab) == climb
+}
+
+test "Undo takes back the last 200 changes and no more, and the keys then redo one" {
+  set_time_limit(120s)
+  tab = open_tab("/")
+  for azimuth in -100..=100 { enter(tab, "Azimuth", "{azimuth}") }
+  for _ in 0..200 { tab.click("Undo") }
+  expect tab.is_disabled("Undo") and tab.value("Azimuth") == "-100"
+  select(tab, 1)
+  tab.press("ctrl+shift+z")
+  expect tab.value("Azimuth") == "-99"
 }
 
 test "a saved show opens in another browser" {
@@ -40,6 +51,16 @@ test "a file that isn't a show, or breaks its limits, is refused" {
   open_file(tab, "odd.json", text)
   expect tab.has_text(css(".toast"), "odd.json isn't a show")
   expect saved_show(tab) == climb
+}
+
+test "a file of 1,000,000 bytes is opened, and one with a byte more isn't" {
+  tab = open_with(climb)
+  text = json.encode(Example.sweep.show())
+  open_file(tab, "long.json", text.pad_end(1_000_001))
+  expect tab.is_visible("long.json isn't a show from this page's Save button.")
+  expect saved_show(tab) == climb and tab.is_disabled("Undo")
+  open_file(tab, "full.json", text.pad_end(1_000_000))
+  expect saved_show(tab) == Example.sweep.show()
 }
 
 test "a file whose holds and cues don't fit is refused, with the reason" {

@@ -49,6 +49,33 @@ test "a drawn stroke replaces the path, which can then be slid" {
   expect is_point_near(tab, 0, Place(-90.0, 50.0)) and is_point_near(tab, 4, Place(90.0, 30.0))
 }
 
+// In the fisheye, (0, 70) is drawn at y = 288, and (0, 30) at y = 384.
+test "sliding against the rim changes the path's shape once it's let go, and Undo mends it" {
+  sweep = Example.sweep.show()
+  tab = open_with(sweep)
+  tab.click("Slide")
+  start_drag(tab, "#fisheye", (240.0, 288.0), (240.0, 384.0))
+  tab.pointer_up()
+  expect saved_show(tab).flight.places[0].elevation == 0.0
+  start_drag(tab, "#fisheye", (240.0, 384.0), (240.0, 288.0))
+  tab.pointer_up()
+  expect is_point_near(tab, 0, Place(-51.0, 27.8))
+  for i in 1..3 { expect is_point_near(tab, i, sweep.flight.places[i]) }
+  for _ in 0..2 { tab.click("Undo") }
+  expect saved_show(tab) == sweep
+}
+
+test "sliding against the rim and back in one drag keeps the path's shape" {
+  sweep = Example.sweep.show()
+  tab = open_with(sweep)
+  tab.click("Slide")
+  start_drag(tab, "#fisheye", (240.0, 288.0), (240.0, 384.0))
+  expect tab.value("Elevation") == "0"
+  tab.point_at(css("#fisheye"), 240.0, 288.0)
+  tab.pointer_up()
+  for i, place in sweep.flight.places { expect is_point_near(tab, i, place) }
+}
+
 test "a title can turn in a hold at the zenith of a drawn path, and be too fast for nobody" {
   tab = open_with(Example.overhead.show())
   tab.click("Draw")
@@ -70,6 +97,24 @@ test "points can be added, nudged and removed without a pointer" {
   expect saved_show(tab) == climb
   tab.press_in(css(handle(1)), "up")
   expect saved_show(tab).flight.places[0] == Place(0.0, 22.0)
+}
+
+test "a point that's added at the last goes before it, until the path has 24" {
+  set_time_limit(120s)
+  tab = open_tab("/")
+  select(tab, 3)
+  tab.click("Add a point")
+  expect saved_show(tab).flight.places[2] == Place(27.8, 61.0) and tab.is_visible("Point 3 of 4")
+  for _ in 0..20 { tab.click("Add a point") }
+  expect saved_show(tab).flight.places.size == 24 and tab.is_disabled("Add a point")
+}
+
+test "a point that's nudged over the zenith doesn't snap to it" {
+  tab = open_with(Example.sweep.show().with_places([Place(0.0, 87.0), Place(90.0, 20.0)]))
+  tab.press_in(css(handle(1)), "up")
+  expect saved_show(tab).flight.places[0] == Place(0.0, 89.0)
+  tab.press("up")
+  expect saved_show(tab).flight.places[0] == Place(180.0, 89.0)
 }
 
 test "a typed angle moves the point, unless it's blank or off the dome" {

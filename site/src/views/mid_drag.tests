@@ -1,11 +1,13 @@
 // What becomes of a drag when something else is done before it's released.
+import json
 import test_tabs { BrowserTab, css }
 import ../rules/examples { Example }
-import ../rules/samples { climb }
+import ../rules/flight { Flight }
+import ../rules/samples { climb, cued_rise }
 import ../rules/show { Limits, Show }
 import ../rules/sphere { Place }
 import ./driver {
-  enter, handle, is_point_near, numbers_in, open_with, saved_show, select, start_drag,
+  enter, handle, is_point_near, numbers_in, open_file, open_with, saved_show, select, start_drag,
 }
 
 with test_tabs
@@ -63,7 +65,8 @@ test "Delete in the middle of a slide abandons it, and only removes the point" {
   expect saved_show(tab) == Example.sweep.show() and tab.is_disabled("Undo")
 }
 
-fn change_point(tab: BrowserTab, change: (Str, Str)) {
+// A change is a field and its entry, or a button alone, or a key alone.
+fn make_change(tab: BrowserTab, change: (Str, Str)) {
   match change {
     ("", key) => tab.press(key)
     (button, "") => tab.press_in(button, "enter")
@@ -95,13 +98,13 @@ test "a change to the points in the middle of any drag keeps nothing of that dra
     if change.0 == "Cue" and (is_pulled_out or tool == "Draw") { continue }  // It's read-only.
     tab.click(tool)
     select(tab, 2)
-    if not is_pulled_out { change_point(tab, change) }
+    if not is_pulled_out { make_change(tab, change) }
     expected = saved_show(tab)
     if not is_pulled_out { tab.click("Undo") }
 
     select(tab, 2)
     start_drag(tab, "#fisheye", from, (140.0, 260.0))
-    change_point(tab, change)
+    make_change(tab, change)
     tab.pointer_up()
     expect saved_show(tab) == expected
     if not is_pulled_out { tab.click("Undo") }
@@ -117,4 +120,43 @@ test "slowing down during a drag goes by the path that's left when the drag is a
   tab.pointer_up()
   expect saved_show(tab).flight.places == climb.flight.places
   expect saved_show(tab).flight.seconds == 17 and tab.is_visible("0 too fast")
+}
+
+// The rise's stop, which is point 2, is drawn at (240, 360).
+fn drag_the_stop(tab: BrowserTab) {
+  start_drag(tab, "#fisheye", (240.0, 360.0), (360.0, 240.0))
+  expect tab.value("Azimuth") == "90"
+}
+
+test "a setting, a file or another tab's change in the middle of a drag abandons it" {
+  shorter = Show { ..cued_rise, flight: Flight { ..cued_rise.flight, seconds: 8 } }
+  tab = open_with(cued_rise)
+  tab.click("Motion")
+  drag_the_stop(tab)
+  match each("setting", "file", "tab") {
+    "setting" => tab.type("Duration", "8")
+    "file" => open_file(tab, "shorter.json", json.encode(shorter))
+    else => tab.store(:unsent, "show", json.encode(shorter))
+  }
+
+  tab.pointer_up()
+  expect saved_show(tab) == shorter
+}
+
+test "a hold or a slowing down that's refused in the middle of a drag still abandons it" {
+  design = Show { ..cued_rise, limits: Limits { speed: 2 } }
+  tab = open_with(design)
+  drag_the_stop(tab)
+  make_change(tab, each(("Hold", "-1"), ("Hold", "9"), ("Slow it down for every seat", "")))
+  tab.pointer_up()
+  expect tab.count(css(".toast")) == 1 and saved_show(tab) == design
+}
+
+test "a duration or a blank angle that's refused in the middle of a drag leaves it going" {
+  tab = open_with(cued_rise)
+  tab.click("Motion")
+  drag_the_stop(tab)
+  if each(true, false) { tab.type("Duration", "7") } else { enter(tab, "Azimuth", "") }
+  tab.pointer_up()
+  expect tab.count(css(".toast")) == 1 and is_point_near(tab, 1, Place(90.0, 40.0))
 }

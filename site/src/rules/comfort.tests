@@ -1,7 +1,8 @@
 import random
 import vectors { vec3 }
-import ./flight { Flight, Places, Pose, Upright }
+import ./flight { Flight, Places, Upright }
 import ./model
+import ./pose { Pose }
 import ./samples { PlainPlace, Sketch, climb, generated_show, hairpin, track_of, with_growth }
 import ./sphere { Place, angle_between }
 import ./title { Title }

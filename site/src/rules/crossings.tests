@@ -43,15 +43,15 @@ test "a title that crosses the zenith and comes back, with time to turn, turns r
 // The holds at its ends leave time for any turn. The stops between make the way back unlike the way
 // out, and can make either of them very fast.
 fn unhurried(places: Places, seed: u64) -> Flight {
-  var timed = copy places
-  timed[0].stop = Stop { hold: 20.0 }
-  timed[places.size - 1].stop = Stop { hold: 20.0 }
+  var stopping = copy places
+  stopping[0].stop = Stop { hold: 20.0 }
+  stopping[places.size - 1].stop = Stop { hold: 20.0 }
   plain = Flight { ..generated_show(seed).flight, places, seconds: 10, turn_rate: 90 }
   for i, place in with_stops(plain, seed).places[1..places.size - 1] {
-    timed[i + 1].stop = place.stop.map(it => Stop { ..it, cue: it.cue.map(cue => cue + 20.0) })
+    stopping[i + 1].stop = place.stop.map(it => Stop { ..it, cue: it.cue.map(cue => cue + 20.0) })
   }
 
-  Flight { ..plain, places: timed, seconds: 50 }
+  Flight { ..plain, places: stopping, seconds: 50 }
 }
 
 // The line can be straight or curved, and go through the zenith, just beside it or round it.

@@ -2,7 +2,9 @@
 import json { Json }
 import ./curve { Curve, hairs_breadth }
 import ./gauge { Span }
-import ./sphere { Place, Vector, carry, front, zenith }
+import ./pacing { Pacing }
+import ./pose { Pose, drifts_along, in_units, roll }
+import ./sphere { Place, Vector, carry, zenith }
 import ./timetable { Hold }
 import ./turning { differ_by_whole_turns, is_gradual, keeps_up, units_per_degree }
 
@@ -15,11 +17,6 @@ pub type FrameRate = Int where it == 24 or it == 30 or it == 60
 
 // The fastest that a title may roll on the dome, in degrees a second.
 pub type TurnRate = Int where 10 <= it <= 90
-
-pub table Pacing | label: Str {
-  steady         | "Steady"
-  eased          | "Ease in and out"
-}
 
 pub table Upright | label: Str {
   audience        | "For an audience facing front"
@@ -38,10 +35,6 @@ pub data Flight {
     timetable.misfit(places, seconds) is none, "must leave each move at least a second"
 
 pub Flight is Json
-
-// `rotation` is clockwise, in thousandths of a degree. At 0, the title's top is toward the top of
-// the fisheye frame. Unlike a roll from the horizon, that still means something at the zenith.
-pub data Pose { direction: Vector, rotation: Int }
 
 // Where an audience that faces the front is looking when it looks straight ahead.
 const straight_ahead = sphere.direction(0.0, 20.0)
@@ -76,8 +69,8 @@ pub fn Flight.poses(self) -> List<Pose> {
   }
 
   // In every frame of a hold, the title is exactly at its point.
-  spec timed = @holds(Curve.through(@places))
-  claim every hold in timed {
+  spec holds = @holds(Curve.through(@places))
+  claim every hold in holds {
     every frame in hold.arrival..=hold.departure {
       identical(result[frame].direction, @places[hold.point].direction())
     }
@@ -88,111 +81,48 @@ pub fn Flight.poses(self) -> List<Pose> {
   spec carried = drifts_along(route)
   claim keeps_up(
     range_list(0, result.size).map(frame => result[frame].rotation - carried[frame]),
-    @wanted_twists(Curve.through(@places), timed, route, carried),
+    @wanted_twists(Curve.through(@places), holds, route, carried),
     @turn_rate * 1000 / @frame_rate,
     @frame_rate / 2,
   )
 
   curve = Curve.through(@places)
   count = @frame_count()
-  stays = @holds(curve)
-  directions = List.filled_by(count, frame => @direction_in(frame, curve, stays))
+  holds = @holds(curve)
+  directions = List.filled_by(count, frame => pacing.direction_in(self, frame, curve, holds))
   step = @turn_rate * units_per_degree / @frame_rate
   half_second = @frame_rate / 2
 
   // A title's twist is its rotation less its drift so far, and so changes by just its roll.
   drifts = drifts_along(directions)
-  twists = turning.follow(@wanted_twists(curve, stays, directions, drifts), step, half_second)
+  twists = turning.follow(@wanted_twists(curve, holds, directions, drifts), step, half_second)
   List.filled_by(count, frame => Pose {
     direction: directions[frame],
     rotation: twists[frame] + drifts[frame],
   })
 }
 
-// One end of a move: its frame, how far along the curve it is, and whether it's a stop.
-data End { frame: Size, distance: F64, is_stop: Bool }
-
-fn Flight.direction_in(self, frame: Size, curve: Curve, stays: [Hold]) -> Vector {
-  proved require every later in 0..stays.size {
-    every earlier in 0..later { stays[earlier].departure < stays[later].arrival }
-  }
-
-  proved require every hold in stays { hold.arrival <= hold.departure }
-
-  claim every hold in stays {
-    if hold.arrival <= frame <= hold.departure {
-      identical(result, @places[hold.point].direction())
-    }
-  }
-
-  if stays.first_where(it => it.arrival <= frame <= it.departure) is some(hold) {
-    return @places[hold.point].direction()
-  }
-
-  curve.at_distance(@distance_in(frame, curve, stays))
-}
-
-// How far along the curve the title is.
-fn Flight.distance_in(self, frame: Size, curve: Curve, stays: [Hold]) -> F64 {
-  var from = End { frame: 0, distance: 0.0, is_stop: false }
-  var to = End { frame: @frame_count() - 1, distance: curve.length(), is_stop: false }
-  for hold in stays {
-    distance = curve.distance_to(hold.point)
-    if frame < hold.arrival {
-      to = End { frame: hold.arrival, distance, is_stop: true }
-      break
-    }
-
-    if frame <= hold.departure { return distance }
-    from = End { frame: hold.departure, distance, is_stop: true }
-  }
-
-  share = @pacing.progress(frame, from, to, @frame_rate)
-  from.distance + (to.distance - from.distance) * share
-}
-
-// How much of a move has been covered by one of its frames.
-fn Pacing.progress(self, frame: Size, from: End, to: End, frame_rate: FrameRate) -> F64 {
-  (gone, left, whole) = (F64(frame - from.frame), F64(to.frame - frame), F64(to.frame - from.frame))
-  match self {
-    :steady => {
-      // While its speed changes evenly, the title covers half of what it would at full speed.
-      ramp = min(F64(frame_rate), whole / 2.0)
-      (rising, falling) =
-        (if from.is_stop { ramp } else { 0.0 }, if to.is_stop { ramp } else { 0.0 })
-      length = whole - (rising + falling) / 2.0
-      if gone < rising { return gone * gone / (2.0 * rising) / length }
-      if left < falling { return 1.0 - left * left / (2.0 * falling) / length }
-      (gone - rising / 2.0) / length
-    }
-    :eased => {
-      time = gone / whole
-      time * time * (3.0 - 2.0 * time)
-    }
-  }
-}
-
 // The twists that would keep a title upright, with no needless whole turn as it crosses the zenith.
 fn Flight.wanted_twists(
   self,
   curve: Curve,
-  stays: [Hold],
+  holds: [Hold],
   directions: [Vector],
   drifts: [Int],
 ) -> List<Int> {
   require drifts.size == directions.size
 
   // They're upright wherever the smallest rolls are, and are just those if the limit allows them.
-  spec smallest = @upright.twists_along(directions, drifts, stays)
+  spec smallest = @upright.twists_along(directions, drifts, holds)
   claim differ_by_whole_turns(result, smallest)
   claim if is_gradual(smallest, @turn_rate * 1000 / @frame_rate) { result == smallest }
 
-  twists = @upright.twists_along(directions, drifts, stays)
+  twists = @upright.twists_along(directions, drifts, holds)
   step = @turn_rate * units_per_degree / @frame_rate
   is_gentle = every i in 1..twists.size { (twists[i] - twists[i - 1]).abs() <= step }
   if is_gentle or @upright == :audience { return twists }
 
-  undone = turning.alternate(twists, @crossings(curve, stays))
+  undone = turning.alternate(twists, @crossings(curve, holds))
   if not @retraces_itself() { return undone }
 
   // Where the path only just misses the zenith, the frames can cut across to the other side of it,
@@ -201,9 +131,9 @@ fn Flight.wanted_twists(
 }
 
 // For each crossing of the zenith, the last frame that's clear of it before, and the first after.
-fn Flight.crossings(self, curve: Curve, stays: [Hold]) -> List<Span> {
+fn Flight.crossings(self, curve: Curve, holds: [Hold]) -> List<Span> {
   clearance = 10.0 * hairs_breadth
-  distances = List.filled_by(@frame_count(), frame => @distance_in(frame, curve, stays))
+  distances = List.filled_by(@frame_count(), frame => pacing.distance_in(self, frame, curve, holds))
   curve.crossings().map(distance => Span {
     first: distances.find_last_where(it => it < distance - clearance) else 0,
     last: distances.find_where(it => it > distance + clearance) else (distances.size - 1),
@@ -219,7 +149,7 @@ fn Flight.retraces_itself(self) -> Bool {
 }
 
 // The twists that would keep a title upright, each reached from the last by the smallest roll.
-fn Upright.twists_along(self, directions: [Vector], drifts: [Int], stays: [Hold]) -> List<Int> {
+fn Upright.twists_along(self, directions: [Vector], drifts: [Int], holds: [Hold]) -> List<Int> {
   require drifts.size == directions.size
   claim result.size == directions.size
   claim is_gradual(result, 180_000)
@@ -231,7 +161,7 @@ fn Upright.twists_along(self, directions: [Vector], drifts: [Int], stays: [Hold]
 
   // A level title that stops at the zenith has the whole of its stay there to turn in.
   known = directions.map(direction => @rotation_at(direction))
-  rotations = turning.fill_gaps(turning.split_gaps(known, stays.map(hold => hold.arrival)))
+  rotations = turning.fill_gaps(turning.split_gaps(known, holds.map(hold => hold.arrival)))
   turning.unwrap(List.filled_by(rotations.size, i => rotations[i] - drifts[i]))
 }
 
@@ -250,44 +180,3 @@ pub fn Upright.rotation_at(self, direction: Vector) -> Int? {
   unturned = Pose { direction, rotation: 0 }
   some(in_units(up.dot(unturned.right()).atan2(up.dot(unturned.up()))))
 }
-
-// How far a title turns on the dome from one frame to the next, apart from being carried along.
-pub spec fn roll(before: Pose, now: Pose) -> Int {
-  now.rotation - before.rotation - drift(before.direction, now.direction)
-}
-
-// How much a title's rotation changes just by being carried along the shortest arc, with no twist.
-// That's the area of the triangle which the arc makes with the zenith.
-fn drift(from: Vector, to: Vector) -> Int {
-  in_units(2.0 * from.cross(to).z.atan2(1.0 + from.z + to.z + from.dot(to)))
-}
-
-// The drift from the first direction to each one, by way of those between.
-fn drifts_along(directions: [Vector]) -> List<Int> {
-  claim result.size == directions.size
-  claim every i in 0..result.size {
-    result[i] == if i == 0 { 0 } else { result[i - 1] + drift(directions[i - 1], directions[i]) }
-  }
-
-  var drifts = List<Int>()
-  for i, direction in directions {
-    drifts.push(if i == 0 { 0 } else { drifts[i - 1] + drift(directions[i - 1], direction) })
-  }
-
-  drifts
-}
-
-fn in_units(radians: F64) -> Int {
-  (radians.to_degrees() * F64(units_per_degree)).round().to_int() else panic("an angle is finite")
-}
-
-pub fn Pose.degrees(self) -> F64 { F64(@rotation) / F64(units_per_degree) }
-
-// The way from the title's center to its top.
-pub fn Pose.up(self) -> Vector {
-  angle = @degrees().to_radians()
-  carry(sphere.right * angle.sin() - front * angle.cos(), zenith, @direction)
-}
-
-// The way that the title is read, from inside the dome.
-pub fn Pose.right(self) -> Vector { @direction.cross(@up()) }

@@ -2,36 +2,17 @@ import random
 import ./model
 import ./records
 import ./samples {
-  PlainPlace, Sketch, generated_show, generated_flight_with_stops, halting_overhead,
-  level_rotations, stop_at, with_stops,
+  PlainPlace, Sketch, generated_flight_with_stops, generated_show, halting_overhead,
+  level_rotations, overhead, stop_at, with_stops,
 }
-import ./sphere { Azimuth, angle_between, direction }
-
-const overhead = Flight { places: [Place(0.0, 30.0), Place(180.0, 30.0)], seconds: 20 }
+import ./sphere { Azimuth, angle_between }
 
 fn pose_at(place: Place, upright: Upright) -> Pose {
   Flight { places: [place, place], seconds: 2, upright }.poses()[0]
 }
 
-// The claims take the drift as given, so this holds it to the model's way of carrying a title.
-test "a title whose rotation changes by just the drift doesn't roll" (
-  from: Place,
-  to: Place,
-  rotation: i32,
-) {
-  before = Pose { direction: from.direction(), rotation }
-  now = Pose {
-    direction: to.direction(),
-    rotation: Int(rotation) + drift(from.direction(), to.direction()),
-  }
-
-  // Opposite points have no one shortest arc, and no title gets that far in a frame.
-  if angle_between(before.direction, now.direction) > 179.9 { return }
-  expect model.axes(now).roll_since(model.axes(before)).abs() <= 0.000501
-}
-
 // Each frame's drift is rounded to a thousandth of a degree.
-fn expect_no_fast_roll(poses: [Pose], flight: Flight) {
+pub fn expect_no_fast_roll(poses: [Pose], flight: Flight) {
   turn_limit = F64(flight.turn_rate) / F64(flight.frame_rate)
   for i in 1..poses.size {
     expect model.axes(poses[i]).roll_since(model.axes(poses[i - 1])).abs() <= turn_limit + 0.000501
@@ -46,20 +27,6 @@ fn expect_no_flip(flight: Flight) {
     moved = angle_between(poses[i - 1].direction, poses[i].direction)
     expect moved <= move_limit + 1e-4
   }
-}
-
-test "the frames run from the first place to the last" {
-  poses = overhead.poses()
-  expect poses.size == 600
-  expect angle_between(poses[0].direction, direction(0.0, 30.0)) < 1e-6
-  expect angle_between(poses[100].direction, direction(0.0, 30.0 + 12000.0 / 599.0)) < 1e-6
-  expect angle_between(poses[599].direction, direction(180.0, 30.0)) < 1e-6
-}
-
-test "an eased flight starts from rest, and peaks at one and a half times the steady speed" {
-  poses = Flight { ..overhead, pacing: :eased }.poses()
-  expect angle_between(poses[0].direction, poses[1].direction) < 0.002
-  expect angle_between(poses[299].direction, poses[300].direction).is_near(180.0 / 599.0, 1e-4)
 }
 
 test "a title at the front is upright, and reads to the right" {
@@ -279,63 +246,6 @@ test "the azimuth that's typed for the zenith makes no difference to the export"
     == records.of(Flight { ..typed, places: plain }, samples.one_width)
 }
 
-fn expect_true_move(flight: Flight, poses: [Pose], curve: Curve, from: Size, to: Size) {
-  (start, end) = (curve.distance_to(from), curve.distance_to(to))
-  stops = (flight.places[from].is_stop(), flight.places[to].is_stop())
-  for i, share in model.progress(flight.pacing, poses.size - 1, flight.frame_rate, stops) {
-    wanted = curve.at_distance(start + (end - start) * share)
-    expect model.angle(poses[i].direction, wanted) < 1e-6 * (end - start) + 1e-4
-  }
-
-  // The step to or from a stop is a small part of the move's average, and so is no jump.
-  small = 0.15 * (end - start) / F64(poses.size - 1) + 1e-4
-  last = poses.size - 1
-  if stops.0 {
-    expect model.angle(poses[0].direction, poses[1].direction) < small
-  }
-
-  if stops.1 {
-    expect model.angle(poses[last - 1].direction, poses[last].direction) < small
-  }
-}
-
-fn expect_true_stops(flight: Flight) {
-  (poses, curve) = (flight.poses(), Curve.through(flight.places))
-  var point = 0, frame = 0
-  for hold in flight.holds(curve) {
-    if hold.point > 0 {
-      expect_true_move(flight, poses[frame..hold.arrival + 1], curve, point, hold.point)
-    }
-
-    place = flight.places[hold.point]
-    for pose in poses[hold.arrival..hold.departure + 1] {
-      expect model.angle(pose.direction, model.toward(place.azimuth, place.elevation)) < 1e-12
-    }
-
-    point = hold.point
-    frame = hold.departure
-  }
-
-  last = flight.places.size - 1
-  if point < last { expect_true_move(flight, poses[frame..], curve, point, last) }
-  expect_no_fast_roll(poses, flight)
-}
-
-test "on any path, the title holds still and moves as the model says, with no jump or flip" (
-  sketch: Sketch,
-  seed: u64,
-) {
-  set_time_limit(120s)
-  expect_true_stops(with_stops(sketch.flight(), seed))
-}
-
-test "the title stops and moves as the model says where points coincide, or are at the zenith or rim" (
-  seed: u64,
-) {
-  set_time_limit(120s)
-  expect_true_stops(generated_flight_with_stops(seed))
-}
-
 test "a title that stops is upright wherever the turn limit lets it be" (seed: u64) {
   set_time_limit(120s)
   expect_upright(generated_flight_with_stops(seed))
@@ -348,17 +258,6 @@ test "a title that arrives leaning goes on coming upright while it holds" {
   leans =
     Flight { places, seconds: 15, upright: :rim }.poses().map(it => model.lean(it, :rim).abs())
   expect leans[150] > 45.0 and leans[180].is_near(leans[150] - 30.0, 0.1) and leans[449] < 0.01
-}
-
-test "with no stops, the title goes along the whole curve in one move" (sketch: Sketch) {
-  set_time_limit(120s)
-  flight = sketch.flight()
-  curve = Curve.through(flight.places)
-  for frame, pose in flight.poses() {
-    time = F64(frame) / F64(flight.frame_count() - 1)
-    share = if flight.pacing == :eased { time * time * (3.0 - 2.0 * time) } else { time }
-    expect pose.direction == curve.at(share)
-  }
 }
 
 test "a level title that stops at the zenith is halfway round in the middle of its hold" {
@@ -385,8 +284,8 @@ test "a turn is centered on a stay at the zenith, by any way there and with one 
   stops: List<Place> = if stops_twice { [first, stop_at(90.0, 2.0)] } else { [first] }
   places = [Place(from, 20.0)] + stops + [Place(to, 40.0)]
   flight = Flight { ..sketch.flight(), places, seconds: 33, upright: :rim }
-  (poses, stays) = (flight.poses(), flight.holds(Curve.through(places)))
-  middle = (stays[0].arrival + stays[stays.size - 1].departure) / 2
+  (poses, holds) = (flight.poses(), flight.holds(Curve.through(places)))
+  middle = (holds[0].arrival + holds[holds.size - 1].departure) / 2
   turn = poses[poses.size - 1].degrees() - poses[0].degrees()
   expect turn.abs().is_near(if is_back { 0.0 } else { 180.0 }, 0.01)
 

@@ -1,5 +1,6 @@
 // How far the title leans from upright, and the rule for when the page says so.
-import ./flight { Pose, Upright }
+import ./flight { Upright }
+import ./pose { Pose }
 import ./turning { half_turn, units_per_degree }
 
 const most_unnoticed = 15 * units_per_degree

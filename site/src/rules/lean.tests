@@ -1,6 +1,7 @@
 import ./examples { Example }
-import ./flight { Flight, Pacing }
+import ./flight { Flight }
 import ./model
+import ./pacing { Pacing }
 import ./samples {
   PlainPlace, Sketch, along_the_rim, generated_show, generated_flight_with_stops, halting_overhead,
   round_the_rim, round_the_zenith, to_the_side,

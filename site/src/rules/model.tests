@@ -4,7 +4,9 @@
 // It must never call the program's geometry or use its constants, or one slip would change both.
 import unicode
 import vectors { vec3 }
-import ./flight { Pacing, Pose, Upright }
+import ./flight { Upright }
+import ./pacing { Pacing }
+import ./pose { Pose }
 import ./samples { climb }
 import ./show { Show }
 import ./sphere { Place }

@@ -1,7 +1,8 @@
 // The export: one record for each frame, with the title's direction, rotation and any growth.
 import csv
 import json { Json }
-import ./flight { Flight, Pose, roll }
+import ./flight { Flight }
+import ./pose { Pose, roll }
 import ./sphere
 import ./title { Title }
 

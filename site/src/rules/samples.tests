@@ -2,7 +2,8 @@
 import random { Rng }
 import ./comfort { Track }
 import ./examples { Example }
-import ./flight { Flight, FrameRate, Pacing, Places, Seconds, TurnRate, Upright }
+import ./flight { Flight, FrameRate, Places, Seconds, TurnRate, Upright }
+import ./pacing { Pacing }
 import ./show { Limits, Show }
 import ./sphere { Azimuth, Elevation, Place }
 import ./theater { Theater }
@@ -70,6 +71,8 @@ pub const along_the_rim = Flight {
   upright: :rim,
   turn_rate: 10,
 }
+
+pub const overhead = Flight { places: [Place(0.0, 30.0), Place(180.0, 30.0)], seconds: 20 }
 
 // This one is upright for an audience, and has to roll to stay so.
 pub const to_the_side = Flight { places: [Place(0.0, 0.0), Place(120.0, 0.0)], seconds: 5 }

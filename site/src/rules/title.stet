@@ -1,7 +1,7 @@
 // The title's words, and the patch of dome that they cover.
 import json { Json }
 import unicode
-import ./flight { Pose }
+import ./pose { Pose }
 import ./sphere { Vector }
 
 // In degrees, as seen from the center of the dome.

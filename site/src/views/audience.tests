@@ -1,5 +1,6 @@
 import test_tabs { css, role }
-import ../rules/flight { Flight, Pacing, Places }
+import ../rules/flight { Flight, Places }
+import ../rules/pacing { Pacing }
 import ../rules/samples {
   climb, cued_rise, hairpin, in_starting_theater, stop_at, the_rise, voyage,
 }

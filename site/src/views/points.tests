@@ -2,7 +2,9 @@ import test_tabs { BrowserTab, css, open_tab, role, wait }
 import ../rules/examples { Example }
 import ../rules/flight { Flight, Places }
 import ../rules/samples { climb, in_starting_theater, stop_at, the_rise }
-import ./driver { enter, handle, is_point_near, numbers_in, open_with, saved_show, select, start_drag }
+import ./driver {
+  enter, handle, is_point_near, numbers_in, open_with, saved_show, select, start_drag,
+}
 
 with test_tabs
 

@@ -1,6 +1,7 @@
 // The controls for the title, its motion, the theater and the limits of comfort.
 import widgets/tabs
-import ../rules/flight { Pacing, Upright, max_seconds }
+import ../rules/flight { Upright, max_seconds }
+import ../rules/pacing { Pacing }
 import ../rules/title { max_letters }
 import ../state/analysis
 import ../state/editor { adjust }

@@ -8,7 +8,9 @@ import ../rules/samples {
 }
 import ../rules/show { Show }
 import ../rules/sphere { Place }
-import ./driver { choose_example, enter, exported, handle, numbers_in, open_with, saved_show, select, start_drag }
+import ./driver {
+  choose_example, enter, exported, handle, numbers_in, open_with, saved_show, select, start_drag,
+}
 
 with test_tabs
 

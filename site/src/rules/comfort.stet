@@ -1,6 +1,6 @@
 // What each seat sees of the title, and the rule that flags a seat.
 import ./flight { Flight, FrameRate, Seconds, max_seconds }
-import ./gauge { Gauge, Span }
+import ./gauge { Gauge }
 import ./outline { Outline }
 import ./show { Limits, Show }
 import ./sphere { Vector }

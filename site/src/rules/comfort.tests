@@ -1,11 +1,12 @@
 import random
 import vectors { vec3 }
-import ./flight { Flight, Places, Upright }
+import ./flight { Flight, Places }
 import ./model
 import ./pose { Pose }
 import ./samples { PlainPlace, Sketch, climb, generated_show, hairpin, track_of, with_growth }
-import ./sphere { Place, angle_between }
+import ./sphere { Place }
 import ./title { Title }
+import ./upright { Upright }
 
 fn reports_on(design: Show) -> List<SeatReport> {
   survey(track_of(design), design.theater, design.limits)

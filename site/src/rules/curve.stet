@@ -2,15 +2,9 @@
 //
 // Each leg is a cubic Bézier curve that's built from great-circle arcs in place of straight lines.
 // Its shape owes nothing to azimuth or elevation, so the zenith is a point like any other.
-import ./sphere { Place, Vector, angle_between, heading, onto_dome, slerp, travel, zenith }
+import ./sphere { Place, Vector, angle_between, heading, onto_dome, slerp, travel }
 
 const samples_per_leg = 64
-
-// In degrees. The export can't tell a place that's this near the zenith from one that's on it.
-pub const hairs_breadth = 0.001
-
-// At a sharper corner, both legs keep to its inside, and so that's plainly the short way round.
-const most_bend_in_crossing = 40.0
 
 // `leg` counts from 0, and `distance` is in degrees from the start of the curve.
 pub data Sample { point: Vector, leg: Size, distance: F64 }
@@ -52,6 +46,9 @@ pub fn Curve.length(self) -> F64 { @samples[@samples.size - 1].distance }
 // How far along the curve one of the places that it goes through is.
 pub fn Curve.distance_to(self, place: Size) -> F64 { @samples[place * samples_per_leg].distance }
 
+// The point of the curve that's at one of those places.
+pub fn Curve.point_of(self, place: Size) -> Vector { @samples[place * samples_per_leg].point }
+
 // The point that's a share of the curve's length from its start.
 pub fn Curve.at(self, share: F64) -> Vector { @at_distance(@length() * share) }
 
@@ -61,28 +58,6 @@ pub fn Curve.at_distance(self, distance: F64) -> Vector {
   gap = after.distance - before.distance
   if gap <= 0.0 { return after.point }
   slerp(before.point, after.point, (distance - before.distance) / gap)
-}
-
-// How far along the curve it crosses the zenith, each time that it does. That's where it goes
-// through the zenith and carries on, from a place on one side to a place on the other.
-pub fn Curve.crossings(self) -> List<F64> {
-  var found = List<F64>()
-  off_zenith = List
-    .filled_by(@samples.size, i => i)
-    .filter(i => angle_between(@samples[i].point, zenith) > hairs_breadth)
-  for i in 1..off_zenith.size {
-    (before, after) = (off_zenith[i - 1], off_zenith[i])
-    distance = @samples[before].distance + angle_between(@samples[before].point, zenith)
-    if distance > @samples[after].distance { continue }
-    if angle_between(@at_distance(distance), zenith) > hairs_breadth { continue }
-
-    from = @samples[before / samples_per_leg * samples_per_leg].point
-    to = @samples[after.ceil_div(samples_per_leg) * samples_per_leg].point
-    bend = angle_between(-heading(zenith, from), heading(zenith, to))
-    if bend <= most_bend_in_crossing { found.push(distance) }
-  }
-
-  found
 }
 
 // A leg's two ends, with the handles that steer it between them.

@@ -1,7 +1,7 @@
 // How far the title leans from upright, and the rule for when the page says so.
-import ./flight { Upright }
 import ./pose { Pose }
 import ./turning { half_turn, units_per_degree }
+import ./upright { Upright }
 
 const most_unnoticed = 15 * units_per_degree
 

@@ -4,7 +4,6 @@
 // It must never call the program's geometry or use its constants, or one slip would change both.
 import unicode
 import vectors { vec3 }
-import ./flight { Upright }
 import ./pacing { Pacing }
 import ./pose { Pose }
 import ./samples { climb }
@@ -12,6 +11,7 @@ import ./show { Show }
 import ./sphere { Place }
 import ./theater { Seat, Theater }
 import ./title { Title }
+import ./upright { Upright }
 
 pub type Point = vectors.Vec3<F64>
 

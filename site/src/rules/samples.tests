@@ -2,13 +2,14 @@
 import random { Rng }
 import ./comfort { Track }
 import ./examples { Example }
-import ./flight { Flight, FrameRate, Places, Seconds, TurnRate, Upright }
+import ./flight { Flight, FrameRate, Places, Seconds, TurnRate }
 import ./pacing { Pacing }
 import ./show { Limits, Show }
 import ./sphere { Azimuth, Elevation, Place }
 import ./theater { Theater }
 import ./timetable { Stop, Tenths, Time }
 import ./title { Title }
+import ./upright { Upright }
 
 // A title that's 41° by 10° climbs the center line for 80°, ending just past the zenith. The
 // figures that tests expect of it came from a separate calculation in plain trigonometry.

@@ -54,6 +54,8 @@ pub fn direction(azimuth: F64, elevation: F64) -> Vector {
   vec3(around.sin() * up.cos(), around.cos() * up.cos(), up.sin())
 }
 
+// Whether a direction is so exactly overhead that it has no azimuth. A path that goes through the
+// zenith is judged more loosely, by `hairs_breadth` in upright.stet.
 pub fn is_at_zenith(toward: Vector) -> Bool { toward.xy().length() < negligible }
 
 // At the zenith every azimuth is as good as another, so this gives 0 there.

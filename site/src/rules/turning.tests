@@ -1,14 +1,3 @@
-expect fill_gaps([]) == []
-expect fill_gaps([none, none]) == [0, 0]
-expect fill_gaps([none, none, 40, 50, none]) == [40, 40, 40, 50, 50]
-expect fill_gaps([-40, none, none, -40]) == [-40, -40, -40, -40]
-expect fill_gaps([90_000, none, -90_000]) == [90_000, 0, -90_000]
-expect fill_gaps([170_000, none, -170_000]) == [170_000, 170_000, -170_000]
-
-expect unwrap([170_000, -175_000, -160_000]) == [170_000, 185_000, 200_000]
-expect unwrap([-179_000, 179_000, -179_000]) == [-179_000, -181_000, -179_000]
-expect unwrap([]) == []
-
 expect soften([], 5) == []
 expect soften([7], 0) == [7]
 expect soften([0, 5, 3, -2], 5) == [0, 5, 3, -2]

@@ -3,7 +3,6 @@ import json
 import test_tabs { BrowserTab, css, open_tab }
 import vectors { vec2 }
 import ../drawing/lens { Lens, resting }
-import ../rules/examples { Example }
 import ../rules/flight { Flight }
 import ../rules/model
 import ../rules/records

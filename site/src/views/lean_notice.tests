@@ -2,7 +2,7 @@ import test_tabs { BrowserTab, css, open_tab }
 import ../rules/examples { Example }
 import ../rules/flight { Flight }
 import ../rules/model
-import ../rules/samples { along_the_rim, climb, in_starting_theater, round_the_zenith }
+import ../rules/samples { along_the_rim, in_starting_theater, round_the_zenith }
 import ../rules/show { Limits, Show }
 import ./driver { choose_example, exported, open_with }
 

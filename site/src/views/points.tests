@@ -1,4 +1,4 @@
-import test_tabs { BrowserTab, css, open_tab, role, wait }
+import test_tabs { css, open_tab, role, wait }
 import ../rules/examples { Example }
 import ../rules/flight { Flight, Places }
 import ../rules/samples { climb, in_starting_theater, stop_at, the_rise }

@@ -1,8 +1,9 @@
 // The controls for the title, its motion, the theater and the limits of comfort.
 import widgets/tabs
-import ../rules/flight { Upright, max_seconds }
+import ../rules/flight { max_seconds }
 import ../rules/pacing { Pacing }
 import ../rules/title { max_letters }
+import ../rules/upright { Upright }
 import ../state/analysis
 import ../state/editor { adjust }
 

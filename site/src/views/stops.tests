@@ -1,12 +1,10 @@
 // Holds and cues, as someone sets them and reads them on the page.
 import test_tabs { BrowserTab, css }
 import ../rules/examples { Example }
-import ../rules/flight { Flight, Places }
+import ../rules/flight { Flight }
 import ../rules/records
-import ../rules/samples {
-  climb, cued_rise, in_starting_theater, plain_rise, stop_at, the_rise, three_stops,
-}
-import ../rules/show { Show }
+import ../rules/samples { climb, cued_rise, in_starting_theater, plain_rise, the_rise, three_stops }
+import ../rules/show
 import ../rules/sphere { Place }
 import ./driver {
   choose_example, enter, exported, handle, numbers_in, open_with, saved_show, select, start_drag,

@@ -17,8 +17,8 @@ pub const right: Vector = vec3(1.0, 0.0, 0.0)
 // A vector that's shorter than this is rounding error, and points nowhere in particular.
 const negligible = 1e-9
 
-pub type Azimuth = F64 where -180.0 <= it <= 180.0, "Use an azimuth from -180 to 180."
-pub type Elevation = F64 where 0.0 <= it <= 90.0, "Use an elevation from 0 to 90."
+pub type Azimuth = F64 where -180.0 <= it <= 180.0
+pub type Elevation = F64 where 0.0 <= it <= 90.0
 
 // A place on the dome. Azimuth goes from the front to the right, and elevation up from the rim. In
 // a path, it may be a stop.

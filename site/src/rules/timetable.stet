@@ -9,7 +9,7 @@ import ./sphere { Place }
 part proofs/timetable
 
 pub type Tenths = Decimal(1)
-pub type Time = Tenths where 0.0 <= it <= 60.0, "Use a time from 0 to 60 seconds."
+pub type Time = Tenths where 0.0 <= it <= 60.0
 
 // `hold` is how long the title stays, and `cue` is when it arrives.
 pub data Stop { hold: Time, cue: Time? = none } where hold > 0.0

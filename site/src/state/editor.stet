@@ -4,7 +4,6 @@
 // and any other change abandons it first.
 import storage
 import extra/undo
-import widgets/toasts
 import ../drawing/gesture { Gesture, Tool }
 import ../drawing/lens { Lens, Spot }
 import ../rules/examples { Example }
@@ -14,6 +13,7 @@ import ../rules/shelf
 import ../rules/show { Show }
 import ../rules/sphere { Azimuth, Elevation, Place }
 import ../rules/timetable { Stop, Tenths, Time }
+import ./refusals
 
 pub data Drag { pointer: Int, gesture: Gesture }
 
@@ -31,9 +31,6 @@ var history = undo.History<Show>.new(max_steps: 200)
 // The control that made the latest step, while it's still being slid or typed in.
 var busy_control: Text? = none
 var chosen_point: Size = 0
-
-const out_of_range = "A hold or a cue has to be from 0 seconds to the length of the show."
-const refusal_time = 8s
 
 pub var drag: Drag? = none
 pub var tool = Tool.reshape
@@ -80,21 +77,10 @@ pub fn set_duration(seconds: Seconds) {
 }
 
 // If they don't fit, this says why.
-fn fits(timed: Places, seconds: Seconds) -> Bool {
-  misfit = timetable.misfit(timed, seconds) else return true
-  from = if misfit.from == 0 { "the start" } else { "point {misfit.from + 1}'s cue" }
-  to = if misfit.to == timed.size - 1 { "the end" } else { "point {misfit.to + 1}'s cue" }
-  refuse(
-    "That would leave a move less than a second. From {from} to {to}, the holds and moves need {misfit.needed} s."
-  )
+fn fits(path: Places, seconds: Seconds) -> Bool {
+  misfit = timetable.misfit(path, seconds) else return true
+  refusals.explain_misfit(misfit, path)
   false
-}
-
-// A slider that's pulled too far is refused at every move, and an entry both at Enter and as it's
-// left. One toast is enough, for as long as it's showing.
-pub fn refuse(reason: Str) {
-  if Window.find(".toast", "").any(((text, _)) => text.contains(reason)) { return }
-  toasts.show(reason, kind: :warning, duration: refusal_time)
 }
 
 pub fn step_back() { revisit(shown => @history.undo(edit shown)) }
@@ -150,7 +136,7 @@ pub fn set_elevation(elevation: Elevation) {
 // A hold of 0 is no stop, and so takes the cue with it.
 pub fn set_hold(typed: Tenths) {
   index = point_to_change() else return
-  hold = Time.of(typed) else return refuse(out_of_range)
+  hold = Time.of(typed) else return refusals.explain_time()
   set_stop(index, if hold == 0.0 { none } else { Stop { hold, cue: @places[index].cue() } })
 }
 
@@ -158,7 +144,7 @@ pub fn set_cue(typed: Tenths?) {
   index = point_to_change() else return
   stop = @places[index].stop else return
   cue = if typed is some(time) {
-    some(Time.of(time) else return refuse(out_of_range))
+    some(Time.of(time) else return refusals.explain_time())
   } else {
     none
   }

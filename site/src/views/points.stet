@@ -1,6 +1,5 @@
 // The path's points: their handles on the dome, and the bar that edits them.
 import icons { Icon }
-import notices
 import vectors { vec2 }
 import ../drawing/gesture { Tool }
 import ../drawing/lens { Lens }
@@ -11,6 +10,7 @@ import ../rules/timetable { Tenths }
 import ../state/analysis
 import ../state/editor
 import ../state/playback
+import ../state/refusals { Field, explain_entry }
 
 const nudge_distance = 4.8
 
@@ -128,26 +128,6 @@ view StopTimes() {
   </p>
 }
 
-table Field | label: Str  | takes: Str {
-  azimuth   | "Azimuth"   | "An azimuth has to be from -180 to 180."
-  elevation | "Elevation" | "An elevation has to be from 0 to 90."
-  hold      | "Hold"      | "A hold has to be in seconds, to a tenth."
-  cue       | "Cue"       | "A cue has to be in seconds, to a tenth, or blank."
-}
-
-// Stet refuses an entry that doesn't read as its field's type, but seldom says what would.
-task explain_refusals {
-  restart on notices.all
-
-  for notice in notices.all {
-    field = Field.all.first_where(it => notice.text.starts_with(it.label)) else continue
-    if notice.kind != :invalid { continue }
-    says_more = not notice.text.ends_with("This isn't valid.")
-    editor.refuse(if says_more { "{notice.text} {field.takes}" } else { field.takes })
-    notice.choose(:dismiss)
-  }
-}
-
 view SelectedPoint(index: Size, place: Place) {
   // These are optional so that a blank entry is heard, and can be refused.
   live azimuth: Azimuth? = place.azimuth
@@ -163,7 +143,7 @@ view SelectedPoint(index: Size, place: Place) {
       <input
         id="azimuth"
         value={@azimuth}
-        on.change={editor.set_azimuth(value else return editor.refuse(Field.azimuth.takes))}
+        on.change={editor.set_azimuth(value else return explain_entry(:azimuth))}
       />
     </label>
     <label>
@@ -171,7 +151,7 @@ view SelectedPoint(index: Size, place: Place) {
       <input
         inputmode="decimal"
         value={@elevation}
-        on.change={editor.set_elevation(value else return editor.refuse(Field.elevation.takes))}
+        on.change={editor.set_elevation(value else return explain_entry(:elevation))}
       />
     </label>
     <label>
@@ -179,7 +159,7 @@ view SelectedPoint(index: Size, place: Place) {
       <input
         inputmode="decimal"
         value={@hold}
-        on.change={editor.set_hold(value else return editor.refuse(Field.hold.takes))}
+        on.change={editor.set_hold(value else return explain_entry(:hold))}
       />
     </label>
     // Tab would skip a disabled field, though the hold that it leaves is about to allow a cue.

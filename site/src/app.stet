@@ -6,7 +6,7 @@ import ./views/audience { Audience }
 import ./views/help { Help }
 import ./views/lean_notice { LeanNotice }
 import ./views/masthead { Masthead }
-import ./views/points { PathBar }
+import ./views/path_bar { PathBar }
 import ./views/row_table { RowTable }
 import ./views/settings { Settings }
 import ./views/speed_chart { SpeedChart }

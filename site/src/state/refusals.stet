@@ -1,8 +1,8 @@
 // What each of a point's fields takes, and all that the page says when it refuses an entry.
 import notices
 import widgets/toasts
-import ../rules/flight { Places }
-import ../rules/timetable { Misfit }
+import ../rules/flight { Places, Seconds }
+import ../rules/timetable
 
 const toast_time = 8s
 
@@ -21,12 +21,15 @@ pub fn explain_time() {
   warn("A hold or a cue has to be from 0 seconds to the length of the show.")
 }
 
-pub fn explain_misfit(misfit: Misfit, places: Places) {
+// Whether the holds and cues fit in that time. If they don't, this says why.
+pub fn check_fit(places: Places, seconds: Seconds) -> Bool {
+  misfit = timetable.misfit(places, seconds) else return true
   from = if misfit.from == 0 { "the start" } else { "point {misfit.from + 1}'s cue" }
   to = if misfit.to == places.size - 1 { "the end" } else { "point {misfit.to + 1}'s cue" }
   warn(
     "That would leave a move less than a second. From {from} to {to}, the holds and moves need {misfit.needed} s."
   )
+  false
 }
 
 // Stet refuses an entry that doesn't read as its field's type, but seldom says what would.

@@ -2,7 +2,7 @@
 import ../drawing/lens { following, resting }
 import ../rules/theater { Seat }
 import ./analysis
-import ./editor
+import ./drag
 import ./playback
 
 var chosen = Seat { row: 1, column: 3 }
@@ -17,8 +17,8 @@ pub live eye = analysis.theater.eye(@seat)
 pub live gaze = analysis.theater.gaze()
 
 // The view holds still while it's dragged in, or following the title would chase the pointer.
-pub live seat_lens = if editor.drag is some(drag) and drag.gesture.lens is :seat(_) {
-  drag.gesture.lens
+pub live seat_lens = if drag.current is some(it) and it.gesture.lens is :seat(_) {
+  it.gesture.lens
 } else if @is_following {
   following(@eye, @gaze, analysis.poses[playback.frame].direction)
 } else {

@@ -2,6 +2,7 @@
 import widgets/toasts
 import ../rules/comfort { SeatReport }
 import ../rules/flight { max_seconds }
+import ../rules/show { Show }
 import ../rules/theater { Seat, row_name }
 import ../state/analysis
 import ../state/editor
@@ -33,30 +34,25 @@ pub view Audience() {
       <li><i class="far"></i>"{@out_of_range} out of range"</li>
       <li><i></i>"{analysis.reports.size - @flagged} fine"</li>
     </ul>
-    <button class="small" disabled={@too_fast == 0} on.click={slow_down()}>
+    <button class="small" disabled={@too_fast == 0} on.click={editor.change(slow_down)}>
       "Slow it down for every seat"
     </button>
   </section>
 }
 
-fn slow_down() {
-  // Any change abandons a drag, so the duration has to suit the path that's left.
-  editor.cancel_drag()
-  if comfort.gentle_seconds(editor.show) is some(seconds) {
-    editor.adjust("slow down", it => it.flight.seconds = seconds)
-    editor.finish_adjusting()
-    toasts.show("At {seconds} seconds, the title is too fast for nobody.", kind: :success)
-  } else {
-    has_cue = editor.places.any(place => place.cue() is not none)
-    advice = if has_cue { "Moving a cue may help. Or try" } else { "Try" }
-    title = editor.show.title
-    widths_differ = title.end_width is some(end_width) and end_width != title.width
-    growth = if widths_differ { "a smaller change of width, " } else { "" }
-    toasts.show(
-      "Even {max_seconds} seconds is too fast. {advice} {growth}a shorter path, or a lower turn limit.",
-      kind: :warning,
-    )
-  }
+fn slow_down(edit design: Show) {
+  seconds = comfort.gentle_seconds(design) else return toasts.show(advice(design), kind: :warning)
+  design.flight.seconds = seconds
+  toasts.show("At {seconds} seconds, the title is too fast for nobody.", kind: :success)
+}
+
+// What to try when no duration will do.
+fn advice(design: Show) -> Text {
+  has_cue = design.flight.places.any(place => place.cue() is not none)
+  opening = if has_cue { "Moving a cue may help. Or try" } else { "Try" }
+  widths_differ = design.title.end_width is some(end_width) and end_width != design.title.width
+  growth = if widths_differ { "a smaller change of width, " } else { "" }
+  "Even {max_seconds} seconds is too fast. {opening} {growth}a shorter path, or a lower turn limit."
 }
 
 view Plan() {

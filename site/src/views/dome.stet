@@ -6,11 +6,12 @@ import ../drawing/scenery
 import ../drawing/shapes
 import ../rules/gauge { Gauge }
 import ../state/analysis
+import ../state/drag
 import ../state/editor
 import ../state/layout
 import ../state/playback
 import ../state/viewer
-import ./points { Handles, handle_id }
+import ./path_bar { Handles, handle_id }
 
 // How near a press has to be to a point or the line, in screen pixels.
 const mouse_reach = 14.0
@@ -25,17 +26,17 @@ pub view Dome(lens: Lens, label: Str, children: view(), ...svg) {
     if event.button != 0 { return }
     layout.press(event.id)
     reach = if event.touch { finger_reach } else { mouse_reach }
-    editor.begin_drag(event.id, lens, spot_of(event), reach * units_per_pixel(event))
+    drag.begin(event.id, lens, spot_of(event), reach * units_per_pixel(event))
 
     // The focus selects a point, and the browser would give it to whichever handle is on top.
-    if editor.drag is some(drag) and drag.gesture.held_index() is some(index) {
+    if drag.current is some(it) and it.gesture.held_index() is some(index) {
       event.prevent_default()
-      Window.focus(handle_id(drag.gesture.lens, index))
+      Window.focus(handle_id(it.gesture.lens, index))
     }
   }
 
   <svg
-    class="dome tool-{editor.tool.name}"
+    class="dome tool-{drag.tool.name}"
     viewBox="0 0 {lens.size().x} {lens.size().y}"
     role="group"
     aria-label={label}
@@ -44,9 +45,9 @@ pub view Dome(lens: Lens, label: Str, children: view(), ...svg) {
       if event.touch { leave_field() }
     }
     on.pointerdown={press(event)}
-    on.pointermove={editor.continue_drag(event.id, spot_of(event))}
-    on.pointerup={editor.end_drag(event.id)}
-    on.pointercancel={editor.cancel_drag()}
+    on.pointermove={drag.move_to(event.id, spot_of(event))}
+    on.pointerup={drag.release(event.id)}
+    on.pointercancel={drag.abandon()}
     ...
   >
     <Sky lens={lens}/>

@@ -2,8 +2,10 @@
 import page
 import widgets/dialog
 import widgets/shortcuts { Command }
+import ../state/drag
 import ../state/editor
 import ../state/playback
+import ../state/points
 
 type Shortcut = play | earlier | later | remove | cancel | undo | redo | help
 
@@ -31,8 +33,8 @@ pub fn run_shortcut(press: KeyEvent) {
     :play => playback.toggle()
     :earlier => playback.go_to(playback.frame - 1)
     :later => playback.go_to(playback.frame + 1)
-    :remove => editor.remove_point()
-    :cancel => editor.cancel_drag()
+    :remove => points.remove()
+    :cancel => drag.abandon()
     :undo => editor.step_back()
     :redo => editor.step_forward()
     :help => open()

@@ -1,11 +1,12 @@
 // The controls for the title, its motion, the theater and the limits of comfort.
 import widgets/tabs
-import ../rules/flight { max_seconds }
+import ../rules/flight { Seconds, max_seconds }
 import ../rules/pacing { Pacing }
 import ../rules/title { max_letters }
 import ../rules/upright { Upright }
 import ../state/analysis
-import ../state/editor { adjust }
+import ../state/editor { change }
+import ../state/refusals
 
 table Section | label: Str {
   title       | "Title"
@@ -17,7 +18,7 @@ table Section | label: Str {
 pub view Settings() {
   var section = Section.title
 
-  <section class="panel settings" aria-label="Settings" on.change={editor.finish_adjusting()}>
+  <section class="panel settings" aria-label="Settings" on.change={editor.finish_step()}>
     <tabs.Tabs
       id="settings"
       aria-label="Kinds of setting"
@@ -44,7 +45,7 @@ view TitleFields() {
     <input
       maxlength={max_letters}
       value={analysis.title.words}
-      on.input={adjust("words", it => it.title.words = copy value)}
+      on.input={change(it => it.title.words = copy value, control: "words")}
     />
   </label>
   <Slider
@@ -53,16 +54,16 @@ view TitleFields() {
     least={10}
     most={90}
     amount={analysis.title.width}
-    on.slide={adjust("width", it => it.title.width = value)}
+    on.slide={change(it => it.title.width = value, control: "width")}
   />
   <label>
     <input
       type="checkbox"
       role="switch"
       checked={analysis.title.grows_or_shrinks()}
-      on.change={adjust(
-        "grow",
+      on.change={change(
         it => it.title.end_width = if checked { it.title.width } else { none },
+        control: "grow",
       )}
     />
     "Grow or shrink"
@@ -74,14 +75,14 @@ view TitleFields() {
       least={10}
       most={90}
       amount={end_width}
-      on.slide={adjust("end width", it => it.title.end_width = value)}
+      on.slide={change(it => it.title.end_width = value, control: "end width")}
     />
   }
   <label>
     "Keep it upright"
     <select
       value={analysis.flight.upright}
-      on.change={adjust("upright", it => it.flight.upright = value)}
+      on.change={change(it => it.flight.upright = value, control: "upright")}
     >
       for choice in Upright.all { <option value={choice.name}>{choice.label}</option> }
     </select>
@@ -92,7 +93,7 @@ view TitleFields() {
     least={10}
     most={90}
     amount={analysis.flight.turn_rate}
-    on.slide={adjust("turn", it => it.flight.turn_rate = value)}
+    on.slide={change(it => it.flight.turn_rate = value, control: "turn")}
   />
   <small>
     "The title never rolls on the dome faster than this, so it turns gradually overhead. Going round the dome isn't by itself a roll. If staying upright takes a faster roll, the title leans."
@@ -108,13 +109,13 @@ view MotionFields() {
     least={2}
     most={max_seconds}
     amount={analysis.flight.seconds}
-    on.slide={editor.set_duration(value)}
+    on.slide={set_duration(value)}
   />
   <label>
     "Pacing"
     <select
       value={analysis.flight.pacing}
-      on.change={adjust("pacing", it => it.flight.pacing = value)}
+      on.change={change(it => it.flight.pacing = value, control: "pacing")}
     >
       for choice in Pacing.all { <option value={choice.name}>{choice.label}</option> }
     </select>
@@ -123,7 +124,7 @@ view MotionFields() {
     "Frame rate"
     <select
       value={analysis.flight.frame_rate}
-      on.change={adjust("rate", it => it.flight.frame_rate = value)}
+      on.change={change(it => it.flight.frame_rate = value, control: "rate")}
     >
       for rate in [24, 30, 60] { <option value={rate}>"{rate} frames a second"</option> }
     </select>
@@ -133,6 +134,13 @@ view MotionFields() {
   </small>
 }
 
+// This checks before it changes anything, so a duration that's refused leaves a drag going.
+fn set_duration(seconds: Seconds) {
+  if refusals.check_fit(editor.saved.flight.places, seconds) {
+    change(it => it.flight.seconds = seconds, control: "duration")
+  }
+}
+
 view TheaterFields() {
   <Slider
     label="Dome diameter"
@@ -140,7 +148,7 @@ view TheaterFields() {
     least={8}
     most={30}
     amount={analysis.theater.diameter}
-    on.slide={adjust("diameter", it => it.theater.diameter = value)}
+    on.slide={change(it => it.theater.diameter = value, control: "diameter")}
   />
   <Slider
     label="Dome tilt"
@@ -148,7 +156,7 @@ view TheaterFields() {
     least={0}
     most={30}
     amount={analysis.theater.tilt}
-    on.slide={adjust("tilt", it => it.theater.tilt = value)}
+    on.slide={change(it => it.theater.tilt = value, control: "tilt")}
   />
   <Slider
     label="Seat recline"
@@ -156,21 +164,21 @@ view TheaterFields() {
     least={10}
     most={50}
     amount={analysis.theater.recline}
-    on.slide={adjust("recline", it => it.theater.recline = value)}
+    on.slide={change(it => it.theater.recline = value, control: "recline")}
   />
   <Slider
     label="Rows"
     least={3}
     most={10}
     amount={analysis.theater.rows}
-    on.slide={adjust("rows", it => it.theater.rows = value)}
+    on.slide={change(it => it.theater.rows = value, control: "rows")}
   />
   <Slider
     label="Seats in a row"
     least={3}
     most={15}
     amount={analysis.theater.seats_per_row}
-    on.slide={adjust("seats", it => it.theater.seats_per_row = value)}
+    on.slide={change(it => it.theater.seats_per_row = value, control: "seats")}
   />
 }
 
@@ -181,7 +189,7 @@ view ComfortFields() {
     least={2}
     most={60}
     amount={analysis.limits.speed}
-    on.slide={adjust("speed", it => it.limits.speed = value)}
+    on.slide={change(it => it.limits.speed = value, control: "speed")}
   />
   <small>
     "A seat is flagged if the title crosses its view faster than this, even for one frame."
@@ -192,7 +200,7 @@ view ComfortFields() {
     least={20}
     most={120}
     amount={analysis.limits.range}
-    on.slide={adjust("range", it => it.limits.range = value)}
+    on.slide={change(it => it.limits.range = value, control: "range")}
   />
   <small>
     "It's also flagged if any part of the title strays further than this from where they look at rest. The dashed line on the dome is that edge."

@@ -8,8 +8,10 @@ import ../rules/flight { max_places }
 import ../rules/sphere { Azimuth, Elevation, Place }
 import ../rules/timetable { Tenths }
 import ../state/analysis
+import ../state/drag
 import ../state/editor
 import ../state/playback
+import ../state/points
 import ../state/refusals { Field, explain_entry }
 
 const nudge_distance = 4.8
@@ -28,17 +30,17 @@ pub view Handles(lens: Lens) {
       class="handle"
       class.faded={playback.is_playing}
       class.hollow={place.direction() == @held_at}
-      class.selected={i == editor.selected_point}
+      class.selected={i == points.selected}
       transform="translate({shapes.coordinates(lens.project(place.direction()))})"
       role="button"
       tabindex="0"
       aria-label="Point {i + 1}"
       aria-description={if place.is_stop() { "A stop" } else { none }}
-      on.focus={editor.select_point(i)}
+      on.focus={points.select(i)}
       on.keydown={nudge(lens, i, event)}
       on.keydown.enter.prevent={go_to_fields()}
       on.keydown.space.prevent={go_to_fields()}
-      on.keyup={editor.finish_adjusting()}
+      on.keyup={editor.finish_step()}
     >
       if place.is_stop() {
         <rect x="-9" y="-9" width="18" height="18" rx="2"/>
@@ -68,26 +70,23 @@ fn nudge(through: Lens, index: Size, press: KeyEvent) {
   }
 
   press.prevent_default()
-
-  // A point that's being pulled out of the line isn't in the saved path, so its index is another's.
-  if editor.drag is not none { return }
   spot = through.project(editor.places[index].direction()) + step * nudge_distance
-  editor.move_point(index, Place.nearest(through.point_at(spot)))
+  points.nudge(index, through.point_at(spot))
 }
 
 pub view PathBar() {
   <div class="path-bar">
     <div class="segmented" role="group" aria-label="Tool">
       for tool in Tool.all {
-        <button aria-pressed={tool == editor.tool} on.click={editor.choose_tool(tool)}>
+        <button aria-pressed={tool == drag.tool} on.click={drag.choose_tool(tool)}>
           {tool.label}
         </button>
       }
     </div>
     <SelectedPoint
-      key={editor.selected_point}
-      index={editor.selected_point}
-      place={editor.places[editor.selected_point]}
+      key={points.selected}
+      index={points.selected}
+      place={editor.places[points.selected]}
     />
     <div class="row">
       <button
@@ -95,7 +94,7 @@ pub view PathBar() {
         aria-label="Add a point"
         data-tip="Add a point"
         disabled={editor.places.size == max_places}
-        on.click={editor.add_point()}
+        on.click={points.add()}
       >
         <Icon name={icons.plus}/>
       </button>
@@ -104,12 +103,12 @@ pub view PathBar() {
         aria-label="Remove this point"
         data-tip="Remove this point"
         disabled={editor.places.size == 2}
-        on.click={editor.remove_point()}
+        on.click={points.remove()}
       >
         <Icon name={icons.minus}/>
       </button>
     </div>
-    <div class="notes muted"><p>{editor.tool.hint}</p><StopTimes/></div>
+    <div class="notes muted"><p>{drag.tool.hint}</p><StopTimes/></div>
   </div>
 }
 
@@ -120,7 +119,7 @@ view StopTimes() {
   }
 
   <p id="stop-times">
-    if analysis.holds.first_where(it => it.point == editor.selected_point) is some(hold) {
+    if analysis.holds.first_where(it => it.point == points.selected) is some(hold) {
       "Arrives at {moment(hold.arrival)}. Leaves at {moment(hold.departure)}."
     } else {
       "A hold, in seconds to a tenth, makes this point a stop."
@@ -136,14 +135,14 @@ view SelectedPoint(index: Size, place: Place) {
   live cue: Tenths? = place.cue()
   live is_end = index == 0 or index == editor.places.size - 1
 
-  <div class="selected-point" on.change={editor.finish_adjusting()}>
+  <div class="selected-point" on.change={editor.finish_step()}>
     <strong>"Point {index + 1} of {editor.places.size}"</strong>
     <label>
       {Field.azimuth.label}
       <input
         id="azimuth"
         value={@azimuth}
-        on.change={editor.set_azimuth(value else return explain_entry(:azimuth))}
+        on.change={points.set_azimuth(value else return explain_entry(:azimuth))}
       />
     </label>
     <label>
@@ -151,7 +150,7 @@ view SelectedPoint(index: Size, place: Place) {
       <input
         inputmode="decimal"
         value={@elevation}
-        on.change={editor.set_elevation(value else return explain_entry(:elevation))}
+        on.change={points.set_elevation(value else return explain_entry(:elevation))}
       />
     </label>
     <label>
@@ -159,7 +158,7 @@ view SelectedPoint(index: Size, place: Place) {
       <input
         inputmode="decimal"
         value={@hold}
-        on.change={editor.set_hold(value else return explain_entry(:hold))}
+        on.change={points.set_hold(value else return explain_entry(:hold))}
       />
     </label>
     // Tab would skip a disabled field, though the hold that it leaves is about to allow a cue.
@@ -171,7 +170,7 @@ view SelectedPoint(index: Size, place: Place) {
         disabled={@is_end}
         readonly={not place.is_stop()}
         value={@cue}
-        on.change={editor.set_cue(value)}
+        on.change={points.set_cue(value)}
       />
     </label>
   </div>

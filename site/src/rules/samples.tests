@@ -20,6 +20,10 @@ pub const climb = Show {
   limits: Limits { speed: 12, range: 60 },
 }
 
+// It ends where it starts, so the last point is drawn on top of the first.
+pub const circuit =
+  climb.with_places([Place(0.0, 20.0), Place(90.0, 40.0), Place(180.0, 40.0), Place(0.0, 20.0)])
+
 pub const one_width = Title { words: "ANDROMEDA", width: 48 }
 
 // The starting theater, where any angle up to 120° is in range.

@@ -11,7 +11,7 @@ import ../state/editor
 import ../state/layout
 import ../state/playback
 import ../state/viewer
-import ./path_bar { Handles, handle_id }
+import ./handles { Handles, handle_id }
 
 // How near a press has to be to a point or the line, in screen pixels.
 const mouse_reach = 14.0

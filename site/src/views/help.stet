@@ -1,11 +1,11 @@
 // The keyboard's shortcuts, and the dialog that lists them and explains the pictures.
-import page
 import widgets/dialog
 import widgets/shortcuts { Command }
 import ../state/drag
 import ../state/editor
 import ../state/playback
 import ../state/points
+import ./point_fields
 
 type Shortcut = play | earlier | later | remove | cancel | undo | redo | help
 
@@ -27,7 +27,7 @@ pub fn open() { @is_open = true }
 
 pub fn run_shortcut(press: KeyEvent) {
   // The listener doesn't count Cue as a text field while it's read-only or disabled.
-  if page.exists(".cue:focus-within") and not @listener.is_free_in_field(press) { return }
+  if point_fields.is_cue_focused() and not @listener.is_free_in_field(press) { return }
   shortcut = @listener.press(press, commands) else return
   match shortcut {
     :play => playback.toggle()

@@ -4,6 +4,7 @@ import test_tabs { BrowserTab, TabStorageArea, css, open_tab }
 import ../rules/examples { Example }
 import ../rules/samples { climb, cued_rise }
 import ../rules/show { Show }
+import ../rules/sphere { Place }
 import ../rules/title { Title }
 import ./driver { choose_example, enter, open_file, open_with, saved_show, select }
 
@@ -28,6 +29,16 @@ test "Undo takes back the last 200 changes and no more, and the keys then redo o
   select(tab, 1)
   tab.press("ctrl+shift+z")
   expect tab.value("Azimuth") == "-99"
+}
+
+test "a change in another tab shows here, and Undo can't erase it" {
+  tab = open_with(climb)
+  enter(tab, "Azimuth", "10")
+  expect tab.is_enabled("Undo")
+  other = open_tab("/")
+  enter(other, "Elevation", "45")
+  expect tab.value("Elevation") == "45" and tab.is_disabled("Undo")
+  expect saved_show(tab).flight.places[0] == Place(10.0, 45.0)
 }
 
 test "a saved show opens in another browser" {

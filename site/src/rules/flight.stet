@@ -12,14 +12,17 @@ import ./turning { keeps_up, units_per_degree }
 import ./upright { Upright, wanted_twists }
 
 pub const max_places = 24
+pub const min_seconds = 2
 pub const max_seconds = 60
+pub const min_turn_rate = 10
+pub const max_turn_rate = 90
 
 pub type Places = List<Place> where 2 <= it.size <= max_places, "must have 2 to 24 points"
-pub type Seconds = Int where 2 <= it <= max_seconds
+pub type Seconds = Int where min_seconds <= it <= max_seconds
 pub type FrameRate = Int where it == 24 or it == 30 or it == 60
 
 // The fastest that a title may roll on the dome, in degrees a second.
-pub type TurnRate = Int where 10 <= it <= 90
+pub type TurnRate = Int where min_turn_rate <= it <= max_turn_rate
 
 pub data Flight {
   places: Places,

@@ -4,8 +4,13 @@ import ./flight { Flight, Places }
 import ./theater { Theater }
 import ./title { Title }
 
-pub type SpeedLimit = Int where 2 <= it <= 60
-pub type ViewingRange = Int where 20 <= it <= 120
+pub const min_speed_limit = 2
+pub const max_speed_limit = 60
+pub const min_viewing_range = 20
+pub const max_viewing_range = 120
+
+pub type SpeedLimit = Int where min_speed_limit <= it <= max_speed_limit
+pub type ViewingRange = Int where min_viewing_range <= it <= max_viewing_range
 
 // `speed` is in degrees a second, and `range` in degrees from the resting gaze.
 pub data Limits { speed: SpeedLimit = 15, range: ViewingRange = 70 }

@@ -4,11 +4,22 @@ import json { Json }
 import vectors { vec3 }
 import ./sphere { Vector }
 
-pub type Meters = Int where 8 <= it <= 30
-pub type Tilt = Int where 0 <= it <= 30
-pub type Recline = Int where 10 <= it <= 50
-pub type RowCount = Int where 3 <= it <= 10
-pub type RowLength = Int where 3 <= it <= 15
+pub const min_diameter = 8
+pub const max_diameter = 30
+pub const min_tilt = 0
+pub const max_tilt = 30
+pub const min_recline = 10
+pub const max_recline = 50
+pub const min_rows = 3
+pub const max_rows = 10
+pub const min_seats_per_row = 3
+pub const max_seats_per_row = 15
+
+pub type Meters = Int where min_diameter <= it <= max_diameter
+pub type Tilt = Int where min_tilt <= it <= max_tilt
+pub type Recline = Int where min_recline <= it <= max_recline
+pub type RowCount = Int where min_rows <= it <= max_rows
+pub type RowLength = Int where min_seats_per_row <= it <= max_seats_per_row
 
 // `recline` is how far above level someone looks when they're sitting back.
 pub data Theater {

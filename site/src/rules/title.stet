@@ -4,8 +4,11 @@ import unicode
 import ./pose { Pose }
 import ./sphere { Vector }
 
+pub const min_width = 10
+pub const max_width = 90
+
 // In degrees, as seen from the center of the dome.
-pub type Width = Int where 10 <= it <= 90
+pub type Width = Int where min_width <= it <= max_width
 
 pub const max_letters = 40
 

@@ -1,8 +1,10 @@
 // The controls for the title, its motion, the theater and the limits of comfort.
 import widgets/tabs
-import ../rules/flight { Seconds, max_seconds }
+import ../rules/flight { Seconds }
 import ../rules/pacing { Pacing }
-import ../rules/title { max_letters }
+import ../rules/show
+import ../rules/theater
+import ../rules/title
 import ../rules/upright { Upright }
 import ../state/analysis
 import ../state/editor { change }
@@ -43,7 +45,7 @@ view TitleFields() {
   <label>
     "Words"
     <input
-      maxlength={max_letters}
+      maxlength={title.max_letters}
       value={analysis.title.words}
       on.input={change(it => it.title.words = copy value, control: "words")}
     />
@@ -51,8 +53,8 @@ view TitleFields() {
   <Slider
     label="Width"
     unit="°"
-    least={10}
-    most={90}
+    least={title.min_width}
+    most={title.max_width}
     amount={analysis.title.width}
     on.slide={change(it => it.title.width = value, control: "width")}
   />
@@ -72,8 +74,8 @@ view TitleFields() {
     <Slider
       label="End width"
       unit="°"
-      least={10}
-      most={90}
+      least={title.min_width}
+      most={title.max_width}
       amount={end_width}
       on.slide={change(it => it.title.end_width = value, control: "end width")}
     />
@@ -90,8 +92,8 @@ view TitleFields() {
   <Slider
     label="Turn limit"
     unit="°/s"
-    least={10}
-    most={90}
+    least={flight.min_turn_rate}
+    most={flight.max_turn_rate}
     amount={analysis.flight.turn_rate}
     on.slide={change(it => it.flight.turn_rate = value, control: "turn")}
   />
@@ -106,8 +108,8 @@ view MotionFields() {
   <Slider
     label="Duration"
     unit=" s"
-    least={2}
-    most={max_seconds}
+    least={flight.min_seconds}
+    most={flight.max_seconds}
     amount={analysis.flight.seconds}
     on.slide={set_duration(value)}
   />
@@ -145,38 +147,38 @@ view TheaterFields() {
   <Slider
     label="Dome diameter"
     unit=" m"
-    least={8}
-    most={30}
+    least={theater.min_diameter}
+    most={theater.max_diameter}
     amount={analysis.theater.diameter}
     on.slide={change(it => it.theater.diameter = value, control: "diameter")}
   />
   <Slider
     label="Dome tilt"
     unit="°"
-    least={0}
-    most={30}
+    least={theater.min_tilt}
+    most={theater.max_tilt}
     amount={analysis.theater.tilt}
     on.slide={change(it => it.theater.tilt = value, control: "tilt")}
   />
   <Slider
     label="Seat recline"
     unit="°"
-    least={10}
-    most={50}
+    least={theater.min_recline}
+    most={theater.max_recline}
     amount={analysis.theater.recline}
     on.slide={change(it => it.theater.recline = value, control: "recline")}
   />
   <Slider
     label="Rows"
-    least={3}
-    most={10}
+    least={theater.min_rows}
+    most={theater.max_rows}
     amount={analysis.theater.rows}
     on.slide={change(it => it.theater.rows = value, control: "rows")}
   />
   <Slider
     label="Seats in a row"
-    least={3}
-    most={15}
+    least={theater.min_seats_per_row}
+    most={theater.max_seats_per_row}
     amount={analysis.theater.seats_per_row}
     on.slide={change(it => it.theater.seats_per_row = value, control: "seats")}
   />
@@ -186,8 +188,8 @@ view ComfortFields() {
   <Slider
     label="Speed limit"
     unit="°/s"
-    least={2}
-    most={60}
+    least={show.min_speed_limit}
+    most={show.max_speed_limit}
     amount={analysis.limits.speed}
     on.slide={change(it => it.limits.speed = value, control: "speed")}
   />
@@ -197,8 +199,8 @@ view ComfortFields() {
   <Slider
     label="Viewing range"
     unit="°"
-    least={20}
-    most={120}
+    least={show.min_viewing_range}
+    most={show.max_viewing_range}
     amount={analysis.limits.range}
     on.slide={change(it => it.limits.range = value, control: "range")}
   />

@@ -45,6 +45,25 @@ test "each control changes its own setting" {
   }
 }
 
+test "each slider runs from the least to the most that its setting can be" {
+  tab = open_with(climb)
+  for (section, slider, least, most) in [
+    ("Title", "Width", "10", "90"),
+    ("Title", "Turn limit", "10", "90"),
+    ("Motion", "Duration", "2", "60"),
+    ("Theater", "Dome diameter", "8", "30"),
+    ("Theater", "Dome tilt", "0", "30"),
+    ("Theater", "Seat recline", "10", "50"),
+    ("Theater", "Rows", "3", "10"),
+    ("Theater", "Seats in a row", "3", "15"),
+    ("Comfort", "Speed limit", "2", "60"),
+    ("Comfort", "Viewing range", "20", "120"),
+  ] {
+    tab.click(section)
+    expect tab.attribute(slider, "min") == least and tab.attribute(slider, "max") == most
+  }
+}
+
 test "the flags follow the limits" {
   tab = open_with(climb)
   tab.click("Comfort")

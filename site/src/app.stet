@@ -26,7 +26,8 @@ view Page() {
       <PathBar/>
       <Stage/>
       <Transport/>
-      // Above the pictures, this would move them as it came and went during a drag.
+      // The pictures are pinned only during a press. Above them, this would make them jump at the
+      // release, and whenever a setting made it come or go.
       <LeanNotice/>
       <div class="measurements"><SpeedChart/><RowTable/></div>
     </main>

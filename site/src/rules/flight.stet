@@ -39,6 +39,9 @@ pub Flight is Json
 
 pub fn Flight.frame_count(self) -> Size { @seconds * @frame_rate }
 
+// When a frame begins, in seconds from the start of the show.
+pub fn Flight.time_of(self, frame: Size) -> F64 { F64(frame) / F64(@frame_rate) }
+
 // The turn limit for one frame, in thousandths of a degree.
 pub fn Flight.roll_limit(self) -> Size { @turn_rate * units_per_degree / @frame_rate }
 

@@ -20,7 +20,6 @@ pub data RowReport {
 pub RowReport is fields.Fields
 
 pub fn sum_up(reports: [SeatReport], row: Size) -> RowReport {
-  claim (result.flagged > 0) == (any report in reports { report.is_flagged() })
   claim result.row == row and result.flagged == reports.count(it => it.is_flagged())
   claim every it in reports {
     not (it.speed.peak > result.top_speed) and not (it.offset.peak > result.widest_offset)

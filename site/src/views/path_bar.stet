@@ -46,10 +46,11 @@ pub view PathBar() {
   </div>
 }
 
-// This always takes one line, so that choosing a point doesn't move the pictures under the pointer.
+// This always takes one line, so that choosing a point doesn't shift the pictures. They're pinned
+// only during a press, and would otherwise jump at its release, or when a key chooses the point.
 view StopTimes() {
   fn moment(frame: Size) -> Text {
-    "{(F64(frame) / F64(analysis.flight.frame_rate)).to_fixed(1)} s, frame {frame}"
+    "{analysis.flight.time_of(frame).to_fixed(1)} s, frame {frame}"
   }
 
   <p id="stop-times">

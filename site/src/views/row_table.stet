@@ -71,8 +71,10 @@ view Strip(report: RowReport) {
 
 fn times(spans: [Span]) -> Text {
   if spans.is_empty() { return "never" }
-  rate = F64(analysis.flight.frame_rate)
   spans
-    .map(it => "{(F64(it.first) / rate).to_fixed(1)} to {(F64(it.last + 1) / rate).to_fixed(1)} s")
+    .map(it => {
+      (from, to) = (analysis.flight.time_of(it.first), analysis.flight.time_of(it.last + 1))
+      "{from.to_fixed(1)} to {to.to_fixed(1)} s"
+    })
     .join(", ")
 }

@@ -7,7 +7,7 @@ import ../state/playback
 import ../state/viewer
 
 pub view Transport() {
-  live seconds = F64(playback.frame) / F64(analysis.flight.frame_rate)
+  live seconds = analysis.flight.time_of(playback.frame)
 
   <section class="panel transport" aria-label="Playback">
     <div class="scrubber">
